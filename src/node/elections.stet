@@ -1,0 +1,40 @@
+// How a node becomes the leader of a term, and how it stops being one.
+part of node
+
+fn Node.enter_term(edit self, term: Term, edit output: Output) {
+  if @role is :leader {
+    output.events.push(:deposed(@term))
+    output.restarts_election_timer = true
+  }
+
+  @term = term
+  @voted_for = none
+  @role = :follower(none)
+}
+
+fn Node.campaign(edit self, edit output: Output) {
+  if @role is :leader { return }
+  @term += 1
+  @voted_for = @id
+  @role = :candidate(Quorum(@cluster_size))
+  output.events.push(:campaigned(@term))
+  for voter in 0..@cluster_size { @send(voter, :vote_request(@replica.last()), edit output) }
+}
+
+// Refusing a candidate whose log is behind is what gives each leader every committed entry.
+fn Node.consider_candidate(edit self, candidate: NodeId, last: Position, edit output: Output) {
+  if @voted_for is some(chosen) and chosen != candidate { return }
+  if last.is_behind(@replica.last()) { return }
+  @voted_for = candidate
+  output.restarts_election_timer = true
+  @send(candidate, :vote, edit output)
+}
+
+fn Node.count_vote(edit self, voter: NodeId, edit output: Output) {
+  :candidate(votes) = edit @role else return
+  votes.add(voter)
+  if not votes.is_majority() { return }
+  @role = :leader
+  @replica.append(Entry { term: @term, change: :no_op })
+  output.events.push(:elected(@term))
+}
