@@ -1,4 +1,5 @@
 // A cluster whose messages are delivered by hand, for tests that need an exact order.
+import ./entries { Registration }
 import ./messages { Message }
 import ./node { Event, Input, Node }
 import ./quorum { NodeId }
@@ -29,13 +30,43 @@ pub fn Bench.deliver(edit self, is_chosen: fn(Message) -> Bool) {
 
 // Lets a group of nodes talk among themselves until they have no more to say.
 pub fn Bench.settle(edit self, group: [NodeId]) {
-  @deliver(message => group.has(message.from) and group.has(message.to))
+  loop {
+    for id in group {
+      @give(id, :apply)
+      @give(id, :flush)
+    }
+
+    if not @in_flight.any(message => is_within(group, message)) { return }
+    @deliver(message => is_within(group, message))
+  }
 }
 
 // Holds an election, and stops before the winner has replicated anything.
 pub fn Bench.elect(edit self, candidate: NodeId, voters: [NodeId]) {
   @give(candidate, :election_timeout)
-  @deliver(message => {
-    message.body is :vote_request(_) | :vote and voters.has(message.from) and voters.has(message.to)
+  @deliver(message => message.body is :vote_request(_) | :vote and is_within(voters, message))
+}
+
+// A cluster in which node 0 leads term 1, and every node has applied api = old as entry 2.
+pub fn Bench.running(size: Size) -> Bench {
+  var bench = Bench(size)
+  everyone = bench.nodes.map(node => node.id)
+  bench.elect(0, everyone)
+  bench.register(0, "old")
+  bench.settle(everyone)
+  bench
+}
+
+pub fn Bench.register(edit self, id: NodeId, address: Str) {
+  @give(id, :register(Registration { service: "api", address }))
+}
+
+pub fn Bench.acknowledged(self) -> List<Text> {
+  @events.filter_map(((_, event)) => {
+    if event is :acknowledged(_, registration) { registration.address } else { none }
   })
+}
+
+fn is_within(group: [NodeId], message: Message) -> Bool {
+  group.has(message.from) and group.has(message.to)
 }

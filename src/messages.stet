@@ -1,8 +1,16 @@
-// What nodes say to each other. A node also votes for itself by message, so that its own voice is
-// counted by the same code as the others'.
-import ./entries { Position, Term }
+// What nodes say to each other. A candidate or a leader also sends its requests to itself, so that
+// its own voice is counted by the same code as the others'.
+import ./entries { Entry, Position, Term }
 import ./quorum { NodeId }
 
 pub data Message { from: NodeId, to: NodeId, term: Term, body: Body }
 
-pub type Body = vote_request(last: Position) | vote
+pub type Body =
+  | vote_request(last: Position)
+  | vote
+  | append(Append)
+  | appended(through: Size)    // the sender's log matches the leader's this far
+  | mismatch(committed: Size)  // an append didn't fit, but one that starts here will
+  | outdated                   // tells an old leader of the sender's term
+
+pub data Append { after: Position, entries: List<Entry>, committed: Size }

@@ -3,6 +3,8 @@
 // A node's place in the cluster, from 0.
 pub type NodeId = Size
 
+pub fn is_majority(count: Int, cluster_size: Size) -> Bool { count > cluster_size / 2 }
+
 pub type Quorum { pub readonly has_agreed: List<Bool> }
 
 pub fn Quorum.new(cluster_size: Size) -> Quorum {
@@ -13,7 +15,7 @@ pub fn Quorum.new(cluster_size: Size) -> Quorum {
 pub fn Quorum.add(edit self, node: NodeId) { @has_agreed[node] = true }
 
 pub fn Quorum.is_majority(self) -> Bool {
-  @has_agreed.count(agreed => agreed) > @has_agreed.size / 2
+  is_majority(@has_agreed.count(agreed => agreed), @has_agreed.size)
 }
 
 pub fn Quorum.members(self) -> List<NodeId> {

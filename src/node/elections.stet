@@ -2,7 +2,7 @@
 part of node
 
 fn Node.enter_term(edit self, term: Term, edit output: Output) {
-  if @role is :leader {
+  if @role is :leader(_) {
     output.events.push(:deposed(@term))
     output.restarts_election_timer = true
   }
@@ -13,7 +13,7 @@ fn Node.enter_term(edit self, term: Term, edit output: Output) {
 }
 
 fn Node.campaign(edit self, edit output: Output) {
-  if @role is :leader { return }
+  if @role is :leader(_) { return }
   @term += 1
   @voted_for = @id
   @role = :candidate(Quorum(@cluster_size))
@@ -34,7 +34,15 @@ fn Node.count_vote(edit self, voter: NodeId, edit output: Output) {
   :candidate(votes) = edit @role else return
   votes.add(voter)
   if not votes.is_majority() { return }
-  @role = :leader
+  progress = List.filled(@cluster_size, Progress { sent: @replica.log.size })
+  @role = :leader(Leadership { progress })
   @replica.append(Entry { term: @term, change: :no_op })
   output.events.push(:elected(@term))
+}
+
+// Notes a message that only the leader of this node's term can have sent.
+fn Node.hear_from(edit self, leader: NodeId, edit output: Output) {
+  if @role is :leader(_) { return }
+  @role = :follower(leader)
+  output.restarts_election_timer = true
 }

@@ -1,0 +1,82 @@
+// How a registration gets into every log, and is committed, applied and acknowledged.
+part of node
+
+fn Node.register(edit self, registration: Registration, edit output: Output) {
+  if @role is not :leader(_) {
+    output.events.push(:refused(registration))
+    return
+  }
+
+  @replica.append(Entry { term: @term, change: :register(registration) })
+  output.events.push(:accepted(@replica.last(), registration))
+}
+
+// Sends each node the entries and the commit position that it hasn't been sent. A heartbeat goes
+// out even with no news, and a node that missed something replies with a mismatch.
+fn Node.replicate(edit self, is_heartbeat: Bool, edit output: Output) {
+  :leader(leadership) = edit @role else return
+  (log, committed) = (@replica.log[..], @replica.committed)
+  for to, edit progress in leadership.progress {
+    has_news = progress.sent < log.size or progress.commit_sent < committed
+    if not has_news and not is_heartbeat { continue }
+    after = position_at(log, progress.sent)
+    append = Append { after, entries: log[after.index..], committed }
+    output.messages.push(Message { from: @id, to, term: @term, body: :append(append) })
+    progress.sent = log.size
+    progress.commit_sent = committed
+  }
+}
+
+fn Node.accept_entries(edit self, leader: NodeId, append: Append, edit output: Output) {
+  @hear_from(leader, edit output)
+  if not @replica.holds(append.after) {
+    @send(leader, :mismatch(@replica.committed), edit output)
+    return
+  }
+
+  // Entries past this message's may be left from an older leader, so they can't be committed yet.
+  through = append.after.index + append.entries.size
+  @replica.merge(append.after.index, append.entries)
+  @replica.commit_through(min(append.committed, through))
+  @send(leader, :appended(through), edit output)
+}
+
+fn Node.rewind(edit self, follower: NodeId, committed: Size) {
+  :leader(leadership) = edit @role else return
+  edit progress = leadership.progress[follower]
+  progress.sent = max(committed, progress.matched)
+}
+
+// An entry of an older term could still be replaced though a majority holds it, so it's only
+// committed along with a later entry of the leader's own.
+fn Node.count_replica(edit self, follower: NodeId, through: Size, edit output: Output) {
+  :leader(leadership) = edit @role else return
+  edit progress = leadership.progress[follower]
+  progress.matched = max(progress.matched, through)
+  position = position_at(@replica.log, held_by_majority(leadership.progress, @replica.committed))
+  if position.term != @term { return }
+  if not @has_committed_in_term() { output.events.push(:established(position)) }
+  @replica.commit_through(position.index)
+}
+
+// Returns the last entry that a majority holds, or `committed` if that's later.
+fn held_by_majority(progress: [Progress], committed: Size) -> Size {
+  var index = committed
+  while is_majority(progress.count(node => node.matched > index), progress.size) { index += 1 }
+  index
+}
+
+fn Node.has_committed_in_term(self) -> Bool {
+  position_at(@replica.log, @replica.committed).term == @term
+}
+
+fn Node.apply(edit self, edit output: Output) {
+  while @replica.applied < @replica.committed {
+    entry = @replica.apply_next()
+    was_accepted_here = @role is :leader(_) and entry.term == @term
+    if was_accepted_here and entry.change is :register(registration) {
+      position = Position { term: entry.term, index: @replica.applied }
+      output.events.push(:acknowledged(position, registration))
+    }
+  }
+}
