@@ -1,0 +1,48 @@
+// The lookups that are waiting at one node, first for a grant and then for the log to be applied.
+import ./checks { CheckId, Grant, Ticket }
+
+pub data Lookup { ticket: Ticket, service: Text }
+
+// The lookups that one grant covers.
+pub data Batch { grant: Grant, lookups: List<Lookup> }
+
+pub type Lookups {
+  pub readonly arrived: Ticket = 0,
+  pub readonly unchecked: List<Lookup> = [],
+  pub readonly granted: List<Batch> = [],
+}
+  claim every lookup in @unchecked { lookup.ticket <= @arrived }
+
+pub fn Lookups.new() -> Lookups { Lookups {} }
+
+pub fn Lookups.add(edit self, service: Str) -> Lookup {
+  @arrived += 1
+  lookup = Lookup { ticket: @arrived, service }
+  @unchecked.push(lookup)
+  lookup
+}
+
+pub fn Lookups.grant(edit self, grant: Grant) {
+  lookups = @unchecked.filter(lookup => lookup.ticket <= grant.through)
+  if lookups.is_empty() { return }
+  @unchecked.retain(lookup => lookup.ticket > grant.through)
+  @granted.push(Batch { grant, lookups })
+}
+
+// Removes and returns the batches that can be answered with the log applied this far.
+pub fn Lookups.release(edit self, applied: Size) -> List<Batch> {
+  ready = @granted.filter(batch => batch.grant.index <= applied)
+  @granted.retain(batch => batch.grant.index > applied)
+  ready
+}
+
+test "a lookup is released once, when it has a grant and its position is applied" {
+  var lookups = Lookups()
+  (first, second) = (lookups.add("api"), lookups.add("db"))
+  expect lookups.release(9).is_empty()
+  grant = Grant { through: first.ticket, check: CheckId { term: 1, number: 1 }, index: 5 }
+  for _ in 0..2 { lookups.grant(grant) }
+  expect lookups.release(4).is_empty()
+  expect lookups.release(5) == [Batch { grant, lookups: [first] }]
+  expect lookups.release(9).is_empty() and lookups.unchecked == [second]
+}
