@@ -67,6 +67,14 @@ pub fn Bench.acknowledged(self) -> List<Text> {
   })
 }
 
+// Each answer so far, as in "2: old by 1.3" for one that node 2 gave on term 1's third check.
+pub fn Bench.answers(self) -> List<Text> {
+  @events.filter_map(((id, event)) => {
+    :answered(answer) = event else return none
+    "{id}: {answer.address else "none"} by {answer.grant.check.term}.{answer.grant.check.number}"
+  })
+}
+
 fn is_within(group: [NodeId], message: Message) -> Bool {
   group.has(message.from) and group.has(message.to)
 }

@@ -1,5 +1,6 @@
 // What nodes say to each other. A candidate or a leader also sends its requests to itself, so that
 // its own voice is counted by the same code as the others'.
+import ./checks { Grant }
 import ./entries { Entry, Position, Term }
 import ./quorum { NodeId }
 
@@ -12,5 +13,8 @@ pub type Body =
   | appended(through: Size)    // the sender's log matches the leader's this far
   | mismatch(committed: Size)  // an append didn't fit, but one that starts here will
   | outdated                   // tells an old leader of the sender's term
+  | probe(check: Size)         // do I still lead?
+  | confirmation(check: Size)
+  | grant(Grant)
 
 pub data Append { after: Position, entries: List<Entry>, committed: Size }

@@ -1,8 +1,10 @@
 // One node of the directory, which follows Raft. It has no clock and no network: its driver gives
 // it one input at a time, and delivers the messages that come out.
-part node/elections, node/replication
+part node/elections, node/replication, node/reads
 
+import ./checks { CheckId, Checks, Grant }
 import ./entries { Entry, Position, Registration, Term, position_at }
+import ./lookups { Lookup, Lookups }
 import ./messages { Append, Body, Message }
 import ./quorum { NodeId, Quorum, is_majority }
 import ./replica { Replica }
@@ -14,11 +16,16 @@ pub type Node {
   pub readonly voted_for: NodeId? = none,
   pub readonly role: Role = :follower(none),
   pub readonly replica: Replica = Replica(),
+  pub readonly lookups: Lookups = Lookups(),
 }
 
 pub type Role = follower(leader: NodeId?) | candidate(votes: Quorum) | leader(Leadership)
 
-pub data Leadership { progress: List<Progress> }
+pub data Leadership {
+  progress: List<Progress>,
+  checks: Checks,
+  check_at_heartbeat: Size = 0,  // the last check that a heartbeat found running
+}
 
 // What a leader has sent to one node, and how much of its log that node is known to hold.
 pub data Progress { sent: Size, commit_sent: Size = 0, matched: Size = 0 }
@@ -28,6 +35,7 @@ pub type Input =
   | election_timeout
   | heartbeat  // a regular tick, for repeating whatever may have been lost
   | register(Registration)
+  | look_up(service: Text)
   | apply  // applies the committed entries to the directory
   | flush  // ends a burst of inputs, so that work which has gathered goes out together
 
@@ -40,6 +48,13 @@ pub type Event =
   | accepted(Position, Registration)
   | acknowledged(Position, Registration)
   | refused(Registration)
+  | asked(Lookup)
+  | check_started(CheckId, index: Size)
+  | check_confirmed(CheckId, majority: List<NodeId>)
+  | answered(Answer)
+
+// `address` is none if the service has never been registered.
+pub data Answer { lookup: Lookup, address: Text?, grant: Grant, applied: Size }
 
 pub data Output {
   messages: List<Message> = [],
@@ -54,18 +69,30 @@ pub fn Node.handle(edit self, input: Input) -> Output {
   match input {
     :receive(message) => @receive(message, edit output)
     :election_timeout => @campaign(edit output)
-    :heartbeat => @replicate(is_heartbeat: true, edit output)
+    :heartbeat => @heartbeat(edit output)
     :register(registration) => @register(registration, edit output)
+    :look_up(service) => output.events.push(:asked(@lookups.add(service)))
     :apply => @apply(edit output)
-    :flush => @replicate(is_heartbeat: false, edit output)
+    :flush => @flush(edit output)
   }
 
   output
 }
 
+fn Node.heartbeat(edit self, edit output: Output) {
+  @replicate(is_heartbeat: true, edit output)
+  @repeat_probes(edit output)
+}
+
+fn Node.flush(edit self, edit output: Output) {
+  @replicate(is_heartbeat: false, edit output)
+  @start_check(edit output)
+  @answer_lookups(edit output)
+}
+
 fn Node.receive(edit self, message: Message, edit output: Output) {
   if message.term < @term {
-    if message.body is :append(_) { @send(message.from, :outdated, edit output) }
+    if message.body is :append(_) | :probe(_) { @send(message.from, :outdated, edit output) }
     return
   }
 
@@ -77,6 +104,9 @@ fn Node.receive(edit self, message: Message, edit output: Output) {
     :appended(through) => @count_replica(message.from, through, edit output)
     :mismatch(committed) => @rewind(message.from, committed)
     :outdated => {}
+    :probe(number) => @confirm(message.from, number, edit output)
+    :confirmation(number) => @count_confirmation(message.from, number, edit output)
+    :grant(grant) => @lookups.grant(grant)
   }
 }
 

@@ -85,3 +85,73 @@ test "a leader commits as far as a majority holds, even if the last reply goes f
   bench.give(0, :receive(Message { from: 2, to: 0, term: 1, body: :appended(4) }))
   expect bench.nodes[0].replica.committed == 3
 }
+
+test "lookups share one check, and add nothing to the log" {
+  var bench = Bench.running(each(1, 2, 3))
+  for service in ["api", "api", "db"] { bench.give(0, :look_up(service)) }
+  bench.settle(bench.nodes.map(node => node.id))
+  expect bench.answers() == ["0: old by 1.1", "0: old by 1.1", "0: none by 1.1"]
+  expect bench.nodes.all(node => node.replica.log.size == 2)
+}
+
+test "a lookup doesn't use a check that started before it, or that check's late confirmations" {
+  var bench = Bench.running(3)
+  bench.give(0, :look_up("api"))
+  bench.give(0, :flush)
+  bench.deliver(message => message.body is :probe(_))
+
+  // While the confirmations are delayed, the others move on and acknowledge a new address.
+  bench.elect(1, [1, 2])
+  bench.register(1, "new")
+  bench.settle([1, 2])
+  expect bench.acknowledged() == ["old", "new"]
+
+  bench.give(0, :look_up("api"))
+  for from in 0..3 {
+    bench.deliver(message => message.from == from and message.body is :confirmation(_))
+    bench.settle([0])
+  }
+
+  expect bench.nodes[0].role is :leader(_)
+  expect bench.answers() == ["0: old by 1.1"]
+}
+
+test "a new leader starts no check until it has committed in its own term" {
+  // Node 1 holds the acknowledged entry, but never hears that it was committed.
+  var bench = Bench.running(3)
+  bench.register(0, "new")
+  bench.give(0, :flush)
+  bench.deliver(_ => true)
+  bench.give(0, :apply)
+  expect bench.acknowledged() == ["old", "new"] and bench.nodes[1].replica.committed == 2
+
+  bench.elect(1, [1, 2])
+  bench.give(1, :look_up("api"))
+  bench.settle([1])
+  expect not bench.events.any(((_, event)) => event is :check_started(_, _))
+  bench.settle([1, 2])
+  expect bench.answers() == ["1: new by 2.1"]
+}
+
+test "a confirmed lookup waits until the noted position is applied" {
+  var bench = Bench.running(3)
+  bench.register(0, "new")
+  for input in [Input.flush, :look_up("api"), :flush, :flush] {
+    bench.give(0, input)
+    bench.deliver(_ => true)
+  }
+
+  expect bench.nodes[0].lookups.granted.size == 1 and bench.answers().is_empty()
+  bench.settle([0])
+  expect bench.answers() == ["0: new by 1.1"]
+}
+
+test "lost probes are repeated" {
+  var bench = Bench.running(3)
+  bench.give(0, :look_up("api"))
+  bench.settle([0])
+  bench.in_flight.clear()
+  for _ in 0..2 { bench.give(0, :heartbeat) }
+  bench.settle([0, 2])
+  expect bench.answers() == ["0: old by 1.1"]
+}

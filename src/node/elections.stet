@@ -35,7 +35,7 @@ fn Node.count_vote(edit self, voter: NodeId, edit output: Output) {
   votes.add(voter)
   if not votes.is_majority() { return }
   progress = List.filled(@cluster_size, Progress { sent: @replica.log.size })
-  @role = :leader(Leadership { progress })
+  @role = :leader(Leadership { progress, checks: Checks(@cluster_size) })
   @replica.append(Entry { term: @term, change: :no_op })
   output.events.push(:elected(@term))
 }

@@ -1,0 +1,55 @@
+// How a lookup is answered without a log entry. The leader notes its commit position, a majority
+// confirms that it still leads, and the lookup is answered once that position is applied.
+part of node
+
+// A new leader has every committed entry, but doesn't know how far they go until it commits one of
+// its own.
+fn Node.is_new_leader(self) -> Bool { @role is :leader(_) and not @has_committed_in_term() }
+
+fn Node.start_check(edit self, edit output: Output) {
+  if @is_new_leader() { return }
+  :leader(leadership) = edit @role else return
+  if leadership.checks.running is not none { return }
+  if not @lookups.unchecked.is_empty() { leadership.checks.request(@id, @lookups.arrived) }
+  number = leadership.checks.start(@replica.committed) else return
+  output.events.push(:check_started(CheckId { term: @term, number }, @replica.committed))
+  for to in 0..@cluster_size { @send(to, :probe(number), edit output) }
+}
+
+// Probes the silent nodes again if a check has lasted from one heartbeat to the next.
+fn Node.repeat_probes(edit self, edit output: Output) {
+  :leader(leadership) = edit @role else return
+  check = leadership.checks.running else return
+  if replace(edit leadership.check_at_heartbeat, check.number) != check.number { return }
+  for to, has_confirmed in check.confirmations.has_agreed {
+    if not has_confirmed { @send(to, :probe(check.number), edit output) }
+  }
+}
+
+fn Node.confirm(edit self, leader: NodeId, number: Size, edit output: Output) {
+  @hear_from(leader, edit output)
+  @send(leader, :confirmation(number), edit output)
+}
+
+fn Node.count_confirmation(edit self, from: NodeId, number: Size, edit output: Output) {
+  :leader(leadership) = edit @role else return
+  check = leadership.checks.confirm(from, number) else return
+  id = CheckId { term: @term, number }
+  output.events.push(:check_confirmed(id, check.confirmations.members()))
+  for to, through in check.covers {
+    grant = Grant { through, check: id, index: check.index }
+    if through > 0 { @send(to, :grant(grant), edit output) }
+  }
+}
+
+fn Node.answer_lookups(edit self, edit output: Output) {
+  // This also holds back lookups that were granted while the node was a follower.
+  if @is_new_leader() { return }
+  applied = @replica.applied
+  for batch in @lookups.release(applied) {
+    for lookup in batch.lookups {
+      address = @replica.address_of(lookup.service)
+      output.events.push(:answered(Answer { lookup, address, grant: batch.grant, applied }))
+    }
+  }
+}
