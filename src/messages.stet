@@ -1,6 +1,6 @@
 // What nodes say to each other. A candidate or a leader also sends its requests to itself, so that
 // its own voice is counted by the same code as the others'.
-import ./checks { Grant }
+import ./checks { Grant, Ticket }
 import ./entries { Entry, Position, Term }
 import ./quorum { NodeId }
 
@@ -10,10 +10,11 @@ pub type Body =
   | vote_request(last: Position)
   | vote
   | append(Append)
-  | appended(through: Size)    // the sender's log matches the leader's this far
-  | mismatch(committed: Size)  // an append didn't fit, but one that starts here will
-  | outdated                   // tells an old leader of the sender's term
-  | probe(check: Size)         // do I still lead?
+  | appended(through: Size)         // the sender's log matches the leader's this far
+  | mismatch(committed: Size)       // an append didn't fit, but one that starts here will
+  | outdated                        // tells an old leader of the sender's term
+  | check_request(through: Ticket)  // a follower wants to borrow the next check
+  | probe(check: Size)              // do I still lead?
   | confirmation(check: Size)
   | grant(Grant)
 

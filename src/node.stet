@@ -2,7 +2,7 @@
 // it one input at a time, and delivers the messages that come out.
 part node/elections, node/replication, node/reads
 
-import ./checks { CheckId, Checks, Grant }
+import ./checks { CheckId, Checks, Grant, Ticket }
 import ./entries { Entry, Position, Registration, Term, position_at }
 import ./lookups { Lookup, Lookups }
 import ./messages { Append, Body, Message }
@@ -19,7 +19,12 @@ pub type Node {
   pub readonly lookups: Lookups = Lookups(),
 }
 
-pub type Role = follower(leader: NodeId?) | candidate(votes: Quorum) | leader(Leadership)
+pub type Role = follower(Following?) | candidate(votes: Quorum) | leader(Leadership)
+
+// A follower has one request for a check out at a time, and later lookups share its next one.
+pub data Following { leader: NodeId, request: Request? = none }
+
+pub data Request { through: Ticket, is_overdue: Bool = false }
 
 pub data Leadership {
   progress: List<Progress>,
@@ -82,10 +87,12 @@ pub fn Node.handle(edit self, input: Input) -> Output {
 fn Node.heartbeat(edit self, edit output: Output) {
   @replicate(is_heartbeat: true, edit output)
   @repeat_probes(edit output)
+  @expire_request()
 }
 
 fn Node.flush(edit self, edit output: Output) {
   @replicate(is_heartbeat: false, edit output)
+  @request_check(edit output)
   @start_check(edit output)
   @answer_lookups(edit output)
 }
@@ -104,9 +111,10 @@ fn Node.receive(edit self, message: Message, edit output: Output) {
     :appended(through) => @count_replica(message.from, through, edit output)
     :mismatch(committed) => @rewind(message.from, committed)
     :outdated => {}
+    :check_request(through) => @note_request(message.from, through)
     :probe(number) => @confirm(message.from, number, edit output)
     :confirmation(number) => @count_confirmation(message.from, number, edit output)
-    :grant(grant) => @lookups.grant(grant)
+    :grant(grant) => @accept_grant(grant)
   }
 }
 

@@ -155,3 +155,80 @@ test "lost probes are repeated" {
   bench.settle([0, 2])
   expect bench.answers() == ["0: old by 1.1"]
 }
+
+test "followers borrow the leader's check, and answer for themselves" {
+  var bench = Bench.running(3)
+  for id in [0, 1, 1, 2] { bench.give(id, :look_up("api")) }
+  for id in [1, 2] { bench.give(id, :flush) }
+  expect bench.in_flight.map(message => message.body) == [:check_request(2), :check_request(1)]
+  bench.deliver(_ => true)
+  bench.settle([0, 1, 2])
+  expect bench.answers() == ["0: old by 1.1", "1: old by 1.1", "1: old by 1.1", "2: old by 1.1"]
+}
+
+test "a delayed grant doesn't cover a lookup that arrived after the request" {
+  var bench = Bench.running(3)
+  bench.give(2, :look_up("api"))
+  for id in [2, 0] {
+    bench.give(id, :flush)
+    bench.deliver(message => message.body is not :grant(_))
+  }
+
+  bench.register(0, "new")
+  bench.settle([0, 1])
+  bench.give(2, :look_up("api"))
+  bench.deliver(message => message.body is :grant(_))
+  bench.settle([2])
+  expect bench.answers() == ["2: old by 1.1"]
+  bench.settle([0, 1, 2])
+  expect bench.answers() == ["2: old by 1.1", "2: new by 1.2"]
+}
+
+test "a follower that's behind answers only when it has caught up" {
+  var bench = Bench.running(3)
+  bench.register(0, "new")
+  bench.settle([0, 1])
+  bench.in_flight.clear()
+  bench.give(2, :look_up("api"))
+  bench.settle([0, 1, 2])
+  expect bench.nodes[2].lookups.granted.size == 1 and bench.answers().is_empty()
+  bench.give(0, :heartbeat)
+  bench.settle([0, 1, 2])
+  expect bench.answers() == ["2: new by 1.1"]
+}
+
+test "a lost request is made again" {
+  var bench = Bench.running(3)
+  bench.give(1, :look_up("api"))
+  bench.give(1, :flush)
+  bench.in_flight.clear()
+  for _ in 0..2 { bench.give(1, :heartbeat) }
+  bench.settle([0, 1, 2])
+  expect bench.answers() == ["1: old by 1.1"]
+}
+
+test "a deposed leader's lookups are answered by its successor's check" {
+  var bench = Bench.running(3)
+  bench.elect(1, [1, 2])
+  bench.register(1, "new")
+  bench.settle([1, 2])
+  bench.give(0, :look_up("api"))
+  bench.settle([0])
+  bench.settle([0, 1, 2])
+  expect bench.answers() == ["0: new by 2.1"]
+}
+
+test "a new leader holds back even a lookup that was granted while it was a follower" {
+  var bench = Bench.running(3)
+  bench.give(1, :look_up("api"))
+  for id in [1, 0] {
+    bench.give(id, :flush)
+    bench.deliver(_ => true)
+  }
+
+  bench.elect(1, [1, 2])
+  bench.settle([1])
+  expect bench.answers().is_empty()
+  bench.settle([1, 2])
+  expect bench.answers() == ["1: old by 1.1"]
+}

@@ -43,6 +43,6 @@ fn Node.count_vote(edit self, voter: NodeId, edit output: Output) {
 // Notes a message that only the leader of this node's term can have sent.
 fn Node.hear_from(edit self, leader: NodeId, edit output: Output) {
   if @role is :leader(_) { return }
-  @role = :follower(leader)
+  if @role is not :follower(some(_)) { @role = :follower(Following { leader }) }
   output.restarts_election_timer = true
 }

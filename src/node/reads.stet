@@ -6,6 +6,25 @@ part of node
 // its own.
 fn Node.is_new_leader(self) -> Bool { @role is :leader(_) and not @has_committed_in_term() }
 
+fn Node.request_check(edit self, edit output: Output) {
+  :follower(some(following)) = edit @role else return
+  if following.request is not none or @lookups.unchecked.is_empty() { return }
+  following.request = Request { through: @lookups.arrived }
+  @send(following.leader, :check_request(@lookups.arrived), edit output)
+}
+
+// Gives up on a request that has lasted from one heartbeat to the next, so that it's made again.
+fn Node.expire_request(edit self) {
+  :follower(some(following)) = edit @role else return
+  edit request = following.request else return
+  if request.is_overdue { following.request = none } else { request.is_overdue = true }
+}
+
+fn Node.note_request(edit self, follower: NodeId, through: Ticket) {
+  :leader(leadership) = edit @role else return
+  leadership.checks.request(follower, through)
+}
+
 fn Node.start_check(edit self, edit output: Output) {
   if @is_new_leader() { return }
   :leader(leadership) = edit @role else return
@@ -39,6 +58,14 @@ fn Node.count_confirmation(edit self, from: NodeId, number: Size, edit output: O
   for to, through in check.covers {
     grant = Grant { through, check: id, index: check.index }
     if through > 0 { @send(to, :grant(grant), edit output) }
+  }
+}
+
+fn Node.accept_grant(edit self, grant: Grant) {
+  @lookups.grant(grant)
+  :follower(some(following)) = edit @role else return
+  if following.request is some(request) and request.through <= grant.through {
+    following.request = none
   }
 }
 
