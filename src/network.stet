@@ -1,0 +1,67 @@
+// A simulated network, which delays, reorders, loses and repeats messages, and can be partitioned.
+import random
+import ./messages { Message }
+import ./quorum { NodeId }
+
+// Simulated time moves in whole milliseconds.
+pub type Millis = Size
+
+pub type Percent = Int where 0 <= it <= 100
+
+pub data Delay { shortest: Millis, longest: Millis } where 1 <= shortest <= longest
+
+pub type Condition =
+  | partition(sides: List<List<NodeId>>)  // the nodes that aren't listed make one more side
+  | heal
+  | delay(Delay)
+  | loss(Percent)
+  | duplication(Percent)
+
+pub type Network {
+  rng: random.Rng,
+  side_of: Map<NodeId, Size> = Map(),
+  delay: Delay = Delay { shortest: 5, longest: 5 },
+  loss: Percent = 0,
+  duplication: Percent = 0,
+  arrivals: Map<Millis, List<Message>> = Map(),
+}
+
+pub fn Network.new(take rng: random.Rng) -> Network { Network { rng } }
+
+pub fn Network.set(edit self, condition: Condition) {
+  match condition {
+    :partition(sides) => {
+      @side_of.clear()
+      for side, nodes in sides {
+        for node in nodes { @side_of[node] = side }
+      }
+    }
+    :heal => @side_of.clear()
+    :delay(delay) => @delay = delay
+    :loss(percent) => @loss = percent
+    :duplication(percent) => @duplication = percent
+  }
+}
+
+pub fn Network.send(edit self, message: Message, now: Millis) {
+  if not @connects(message) or @happens(@loss) { return }
+  copies = if @happens(@duplication) { 2 } else { 1 }
+  for _ in 0..copies {
+    arrival = now + @rng.between(@delay.shortest, @delay.longest)
+    @arrivals.get_or_insert(arrival, []).push(message)
+  }
+}
+
+// Takes the messages that arrive at this time. A partition also cuts off those that were on the
+// way.
+pub fn Network.receive(edit self, now: Millis) -> List<Message> {
+  var messages = @arrivals.swap_remove(now) else return []
+  messages.retain(message => @connects(message))
+  messages
+}
+
+fn Network.connects(self, message: Message) -> Bool {
+  @side_of.get(message.from) == @side_of.get(message.to)
+}
+
+fn Network.happens(edit self, chance: Percent) -> Bool { @rng.below(100) < chance }
