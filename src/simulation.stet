@@ -1,0 +1,145 @@
+// Runs a cluster on the simulated network, a millisecond at a time, and records what happens.
+import random
+import ./checks { CheckId }
+import ./entries { Registration }
+import ./messages { Message }
+import ./network { Condition, Millis, Network }
+import ./node { Event, Input, Node }
+import ./quorum { NodeId }
+
+const heartbeat_interval: Millis = 50
+const shortest_election_timeout: Millis = 150
+const longest_election_timeout: Millis = 300
+
+// With no node, a client goes to the latest leader.
+pub type Command =
+  | register(Registration, at: NodeId?)
+  | look_up(service: Text, at: NodeId?, count: Size)
+  | campaign(NodeId)
+  | pause(NodeId)  // stops the node from applying entries
+  | resume(NodeId)
+  | set(Condition)
+  | wait(Millis)
+
+pub data Record { at: Millis, what: Happening }
+
+pub type Happening = event(NodeId, Event) | paused(NodeId) | resumed(NodeId) | set(Condition)
+
+// Counts the messages that nodes have sent to other nodes, whether or not they arrived.
+pub data Traffic {
+  by_check: Map<CheckId, Int> = Map(),  // probes and confirmations
+  for_followers: Int = 0,               // requests and grants
+  for_log: Int = 0,                     // elections, entries and heartbeats
+}
+
+type Host { node: Node, election_deadline: Millis, is_paused: Bool = false }
+
+pub type Simulation {
+  hosts: List<Host>,
+  network: Network,
+  rng: random.Rng,
+  now: Millis = 0,
+  pub readonly history: List<Record> = [],
+  pub readonly traffic: Traffic = Traffic {},
+}
+
+pub fn Simulation.new(cluster_size: Size, seed: Int) -> Simulation {
+  require cluster_size > 0
+
+  var rng = random.stream(seed, 0), hosts = List<Host>()
+  for id in 0..cluster_size {
+    hosts.push(Host { node: Node(id, cluster_size), election_deadline: election_timeout(edit rng) })
+  }
+
+  Simulation { hosts, network: Network(random.stream(seed, 1)), rng }
+}
+
+fn election_timeout(edit rng: random.Rng) -> Millis {
+  rng.between(shortest_election_timeout, longest_election_timeout)
+}
+
+pub fn Simulation.run(edit self, command: Command) {
+  match command {
+    :register(registration, at) => @give(at else @latest_leader(), :register(registration))
+    :look_up(service, at, count) => {
+      id = at else @latest_leader()
+      for _ in 0..count { @give(id, :look_up(service)) }
+    }
+    :campaign(id) => @time_out(id)
+    :pause(id) => {
+      @hosts[id].is_paused = true
+      @record(:paused(id))
+    }
+    :resume(id) => {
+      @hosts[id].is_paused = false
+      @record(:resumed(id))
+    }
+    :set(condition) => {
+      @network.set(condition)
+      @record(:set(condition))
+    }
+    :wait(duration) => for _ in 0..duration { @tick() }
+  }
+}
+
+// Of the nodes that think they lead, returns the one with the highest term, or else the first node.
+fn Simulation.latest_leader(self) -> NodeId {
+  @hosts.find_max_by(host => if host.node.role is :leader(_) { host.node.term } else { 0 })
+    else panic("a cluster has a node")
+}
+
+fn Simulation.tick(edit self) {
+  for message in @network.receive(@now) { @give(message.to, :receive(message)) }
+  for id in 0..@hosts.size {
+    if @now >= @hosts[id].election_deadline { @time_out(id) }
+    if @now % heartbeat_interval == 0 { @give(id, :heartbeat) }
+    @finish_work(id)
+  }
+
+  @now += 1
+}
+
+fn Simulation.time_out(edit self, id: NodeId) {
+  @restart_election_timer(id)
+  @give(id, :election_timeout)
+}
+
+fn Simulation.restart_election_timer(edit self, id: NodeId) {
+  @hosts[id].election_deadline = @now + election_timeout(edit @rng)
+}
+
+// What a node tells itself during a flush can give it more to apply or to answer.
+fn Simulation.finish_work(edit self, id: NodeId) {
+  loop {
+    if not @hosts[id].is_paused { @give(id, :apply) }
+    if not @give(id, :flush) { return }
+  }
+}
+
+// Returns whether the node sent anything. Its messages to itself skip the network.
+fn Simulation.give(edit self, id: NodeId, input: Input) -> ignorable Bool {
+  output = @hosts[id].node.handle(input)
+  if output.restarts_election_timer { @restart_election_timer(id) }
+  for event in output.events { @record(:event(id, event)) }
+  for message in output.messages {
+    if message.to == id {
+      @give(id, :receive(message))
+    } else {
+      @traffic.count(message)
+      @network.send(message, @now)
+    }
+  }
+
+  not output.messages.is_empty()
+}
+
+fn Simulation.record(edit self, take what: Happening) { @history.push(Record { at: @now, what }) }
+
+fn Traffic.count(edit self, message: Message) {
+  match message.body {
+    :probe(number) | :confirmation(number) =>
+      @by_check.increment(CheckId { term: message.term, number })
+    :check_request(_) | :grant(_) => @for_followers += 1
+    :vote_request(_) | :vote | :append(_) | :appended(_) | :mismatch(_) | :outdated => @for_log += 1
+  }
+}
