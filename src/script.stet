@@ -1,0 +1,152 @@
+// Reads a script, which has one command on each line. README.md lists the commands.
+import ./entries { Registration }
+import ./network { Delay, Millis, Percent }
+import ./quorum { NodeId }
+import ./simulation { Command }
+
+pub data Script { cluster_size: Size = 3, commands: List<Command> = [] }
+
+pub data Mistake { line_number: Int, problem: Problem }
+
+pub table Problem   | message: Str {
+  unknown_command   | "expected nodes, register, lookup, wait, partition, heal, campaign, pause, resume, delay, loss or duplicate"
+  late_nodes        | "`nodes` has to be the first command"
+  nodes_usage       | "expected `nodes COUNT`"
+  register_usage    | "expected `register SERVICE ADDRESS [at NODE]`"
+  lookup_usage      | "expected `lookup SERVICE [at NODE] [times COUNT]`"
+  wait_usage        | "expected `wait TIME`"
+  partition_usage   | "expected `partition NODE... [| NODE...]...`"
+  heal_usage        | "expected nothing after `heal`"
+  delay_usage       | "expected `delay TIME [to TIME]`, from 1ms up and with the shorter first"
+  one_node          | "expected one node, such as n1"
+  unknown_node      | "no such node: they're named n1, n2 and so on, up to the size of the cluster"
+  repeated_node     | "a partition can only name a node once"
+  bad_count         | "a count is a whole number from 1 to 4294967295"
+  bad_time          | "a time is a whole number up to 4294967295 with a unit, such as 50ms or 2s"
+  bad_percent       | "expected one percentage, from 0% to 100%"
+  control_character | "a name or an address can't have a control character in it"
+}
+
+pub fn node_name(id: NodeId) -> Text { "n{id + 1}" }
+
+pub fn parse(text: Str) -> Script {
+  var script = Script {}, is_first = true
+  for index, line in text.lines() {
+    words = line.cut('#').0.words().list()
+    if words.is_empty() { continue }
+    script.add(words[0], words[1..], is_first) catch problem {
+      fail Mistake { line_number: index + 1, problem }
+    }
+
+    is_first = false
+  }
+
+  script
+}
+
+fn Script.add(edit self, verb: Str, words: [Str], is_first: Bool) {
+  if verb == "nodes" {
+    if not is_first { fail Problem.late_nodes }
+    [count] = words else fail Problem.nodes_usage
+    @cluster_size = parse_count(count)
+  } else {
+    @commands.push(@parse_command(verb, words))
+  }
+}
+
+fn Script.parse_command(self, verb: Str, words: [Str]) -> Command {
+  match verb {
+    "register" => {
+      [service, address, ..] = words else fail Problem.register_usage
+      (at, []) = @parse_target(words[2..]) else fail Problem.register_usage
+      :register(Registration { service: parse_name(service), address: parse_name(address) }, at)
+    }
+    "lookup" => {
+      [service, ..] = words else fail Problem.lookup_usage
+      match @parse_target(words[1..]) {
+        (at, []) => :look_up(parse_name(service), at, 1)
+        (at, ["times", count]) => :look_up(parse_name(service), at, parse_count(count))
+        else => fail Problem.lookup_usage
+      }
+    }
+    "wait" => if words is [time] { :wait(parse_time(time)) } else { fail Problem.wait_usage }
+    "partition" => :set(:partition(@parse_sides(words)))
+    "heal" => if words is [] { :set(:heal) } else { fail Problem.heal_usage }
+    "campaign" => :campaign(@parse_one_node(words))
+    "pause" => :pause(@parse_one_node(words))
+    "resume" => :resume(@parse_one_node(words))
+    "delay" => :set(:delay(parse_delay(words)))
+    "loss" => :set(:loss(parse_percent(words)))
+    "duplicate" => :set(:duplication(parse_percent(words)))
+    else => fail Problem.unknown_command
+  }
+}
+
+// Reads `at NODE` if that comes first, and returns the words that are left.
+fn Script.parse_target(self, words: [Str]) -> (NodeId?, [Str]) {
+  if words is ["at", name, ..] { (@parse_node(name), words[2..]) } else { (none, words) }
+}
+
+fn Script.parse_sides(self, words: [Str]) -> List<List<NodeId>> {
+  var sides = List<List<NodeId>>(), seen = Set<NodeId>()
+  for names in words.join(" ").split('|') {
+    side = names.words().map(name => @parse_node(name))
+    if side.is_empty() { fail Problem.partition_usage }
+    for id in side {
+      if not seen.add(id) { fail Problem.repeated_node }
+    }
+
+    sides.push(side)
+  }
+
+  sides
+}
+
+fn Script.parse_one_node(self, words: [Str]) -> NodeId {
+  [name] = words else fail Problem.one_node
+  @parse_node(name)
+}
+
+fn Script.parse_node(self, name: Str) -> NodeId {
+  claim if succeeds { result < @cluster_size }
+
+  number = number_between("n", name, "") else fail Problem.unknown_node
+  if 1 <= number <= @cluster_size { number - 1 } else { fail Problem.unknown_node }
+}
+
+// Names go into the report as they are, so they mustn't be able to control a terminal.
+fn parse_name(word: Str) -> Text {
+  if word.chars.any(char => char.is_unsafe_to_print()) { fail Problem.control_character }
+  word
+}
+
+fn parse_delay(words: [Str]) -> Delay {
+  (shortest, longest) = match words {
+    [time] => (parse_time(time), parse_time(time))
+    [from, "to", to] => (parse_time(from), parse_time(to))
+    else => fail Problem.delay_usage
+  }
+
+  if 1 <= shortest <= longest { Delay { shortest, longest } } else { fail Problem.delay_usage }
+}
+
+fn parse_percent(words: [Str]) -> Percent {
+  [word] = words else fail Problem.bad_percent
+  number = number_between("", word, "%") else fail Problem.bad_percent
+  Percent.of(number) else fail Problem.bad_percent
+}
+
+fn parse_time(word: Str) -> Millis {
+  if number_between("", word, "s") is some(seconds) { return seconds * 1000 }
+  number_between("", word, "ms") else fail Problem.bad_time
+}
+
+fn parse_count(word: Str) -> Size {
+  if number_between("", word, "") is some(count) and count > 0 { return count }
+  fail Problem.bad_count
+}
+
+fn number_between(prefix: Str, word: Str, suffix: Str) -> Size? {
+  digits = try (try word.strip_prefix(prefix)).strip_suffix(suffix)
+  Size(try u32.of(try digits.parse_digits(10)))
+}

@@ -1,0 +1,47 @@
+test "comments and blank lines are skipped, and a cluster has three nodes by default" {
+  expect parse("") == Script { cluster_size: 3, commands: [] }
+  expect parse("# five\r\n\r\n nodes\t5 # nodes\r\ncampaign n5")
+    == Script { cluster_size: 5, commands: [:campaign(4)] }
+}
+
+fn command(line: Str) -> Command { parse(line).commands[0] }
+
+test "each command is read" {
+  registration = Registration { service: "api", address: "10.0.0.1:80" }
+  expect command("register api 10.0.0.1:80") == :register(registration, none)
+  expect command("register api 10.0.0.1:80 at n2") == :register(registration, 1)
+  expect command("lookup at") == :look_up("at", none, 1)
+  expect command("lookup café times 7") == :look_up("café", none, 7)
+  expect command("lookup api at n3 times 7") == :look_up("api", 2, 7)
+  expect command("wait 2s") == :wait(2000)
+  expect command("partition n1 n3|n2") == :set(:partition([[0, 2], [1]]))
+  expect command("heal") == :set(:heal)
+  expect command("pause n1") == :pause(0)
+  expect command("resume n1") == :resume(0)
+  expect command("delay 3ms") == :set(:delay(Delay { shortest: 3, longest: 3 }))
+  expect command("delay 3ms to 1s") == :set(:delay(Delay { shortest: 3, longest: 1000 }))
+  expect command("loss 100%") == :set(:loss(100))
+  expect command("duplicate 0%") == :set(:duplication(0))
+}
+
+fn problem_in(text: Str) -> Problem? {
+  _ = parse(text) catch mistake { return mistake.problem }
+  none
+}
+
+test "a mistake is reported with its line" {
+  expect parse("heal\n\nnodes 3") fails Mistake { line_number: 3, problem: :late_nodes }
+  expect problem_in("find api") == :unknown_command
+  expect problem_in(each("nodes 0", "nodes -1", "lookup a times 4294967296")) == :bad_count
+  expect problem_in(each("register api", "register api a b", "register api a at"))
+    == :register_usage
+  expect problem_in(each("lookup", "lookup a n1", "lookup a times")) == :lookup_usage
+  expect problem_in(each("lookup a at n4", "pause n0", "partition 1")) == :unknown_node
+  expect problem_in(each("partition", "partition n1 |")) == :partition_usage
+  expect problem_in("partition n1 | n1") == :repeated_node
+  expect problem_in(each("wait 5", "wait 1.5s", "wait 99999999999999999999s")) == :bad_time
+  expect problem_in(each("delay 0ms", "delay 9ms to 8ms", "delay")) == :delay_usage
+  expect problem_in(each("loss 101%", "loss 5", "duplicate")) == :bad_percent
+  expect problem_in("campaign n1 n2") == :one_node
+  expect problem_in("lookup a\u{1b}b") == :control_character
+}
