@@ -1,0 +1,123 @@
+// Tells the story of a run: each answer and the check behind it, and what was left waiting.
+import ./checks { CheckId, Ticket }
+import ./entries { Position, Registration }
+import ./network { Condition, Millis }
+import ./node { Answer, Event }
+import ./quorum { NodeId }
+import ./script { node_name }
+import ./simulation { Happening, Record }
+
+// A burst of lookups would fill the screen, so equal lines are printed once, with a count.
+type Line { at: Millis, text: Text, count: Int = 1 }
+
+type Pending { at: Millis, node: NodeId, subject: Text }
+
+type Timeline {
+  lookups: Map<(NodeId, Ticket), Pending> = Map(),
+  registrations: Map<Position, Pending> = Map(),
+}
+
+pub fn render(history: [Record]) -> Text {
+  var timeline = Timeline {}, lines = List<Line>()
+  for record in history {
+    add_line(edit lines, record.at, timeline.tell(record.what, record.at))
+  }
+
+  section("Timeline", lines)
+    + section("Never answered", pending_lines(timeline.lookups.values()))
+    + section("Never acknowledged", pending_lines(timeline.registrations.values()))
+}
+
+fn add_line(edit lines: List<Line>, at: Millis, take text: Text) {
+  if edit lines.last() is some(last) and last.at == at and last.text == text {
+    last.count += 1
+  } else {
+    lines.push(Line { at, text })
+  }
+}
+
+fn pending_lines(take requests: List<Pending>) -> List<Line> {
+  var lines = List<Line>()
+  requests.sort_by(request => (request.at, request.node, request.subject[..]))
+  for request in requests {
+    add_line(edit lines, request.at, "{request.subject} at {node_name(request.node)}")
+  }
+
+  lines
+}
+
+fn section(title: Str, lines: [Line]) -> Text {
+  if lines.is_empty() { return "" }
+  var text = "{title}\n"
+  for line in lines {
+    repeats = if line.count > 1 { " ({line.count.with_noun("time")})" } else { "" }
+    text.add("{"{line.at}ms".pad_start(8)}  {line.text}{repeats}\n")
+  }
+
+  text + "\n"
+}
+
+fn Timeline.tell(edit self, happening: Happening, at: Millis) -> Text {
+  match happening {
+    :event(node, event) => "{node_name(node)} {@tell_event(node, event, at)}"
+    :paused(node) => "-- {node_name(node)} stops applying entries"
+    :resumed(node) => "-- {node_name(node)} applies entries again"
+    :set(condition) => "-- {describe_condition(condition)}"
+  }
+}
+
+fn Timeline.tell_event(edit self, node: NodeId, event: Event, at: Millis) -> Text {
+  match event {
+    :campaigned(term) => "campaigns for term {term}"
+    :elected(term) => "leads term {term}"
+    :established(position) => "commits entry {position.index} in its own term, and may now answer"
+    :deposed(term) => "learns that term {term} is over, and steps down"
+    :accepted(position, registration) => {
+      subject = describe_registration(registration)
+      @registrations[position] = Pending { at, node, subject }
+      "logs {subject} as entry {position.index}"
+    }
+    :acknowledged(position, registration) => {
+      _ = @registrations.swap_remove(position)
+      "acknowledges {describe_registration(registration)}"
+    }
+    :refused(registration) => "refuses {describe_registration(registration)}, as it doesn't lead"
+    :asked(lookup) => {
+      @lookups[(node, lookup.ticket)] = Pending { at, node, subject: lookup.service }
+      "is asked for {lookup.service}"
+    }
+    :check_started(check, index) => "starts check {check_name(check)} at commit position {index}"
+    :check_confirmed(check, majority) =>
+      "has check {check_name(check)} confirmed by {node_names(majority)}"
+    :answered(answer) => {
+      lookup = @lookups.swap_remove((node, answer.lookup.ticket))
+        else panic("a lookup is answered once, after it's asked")
+      describe_answer(answer, lookup.at)
+    }
+  }
+}
+
+fn describe_answer(answer: Answer, asked_at: Millis) -> Text {
+  verdict = if answer.address is some(address) { "= {address}" } else { "isn't registered" }
+  reason = "check {check_name(answer.grant.check)}, entry {answer.applied} applied"
+  "answers {answer.lookup.service} {verdict} [asked at {asked_at}ms, {reason}]"
+}
+
+fn describe_registration(registration: Registration) -> Text {
+  "{registration.service} = {registration.address}"
+}
+
+fn describe_condition(condition: Condition) -> Text {
+  match condition {
+    :partition(sides) => "a partition isolates {sides.map(side => node_names(side)).join(" | ")}"
+    :heal => "the network heals"
+    :delay(delay) if delay.shortest == delay.longest => "messages take {delay.shortest}ms"
+    :delay(delay) => "messages take {delay.shortest}ms to {delay.longest}ms"
+    :loss(percent) => "{percent}% of messages are lost"
+    :duplication(percent) => "{percent}% of messages arrive twice"
+  }
+}
+
+pub fn check_name(check: CheckId) -> Text { "{check.term}.{check.number}" }
+
+pub fn node_names(nodes: [NodeId]) -> Text { nodes.map(node_name).join(" ") }
