@@ -6,6 +6,7 @@ import cli
 import io
 import system
 import ./network { Millis }
+import ./savings
 import ./script { Script }
 import ./simulation { Simulation }
 import ./timeline
@@ -25,7 +26,7 @@ fn run(scenario: Script, seed: Int) -> Text {
   var cluster = Simulation(scenario.cluster_size, seed)
   for command in scenario.commands { cluster.run(command) }
   cluster.run(:wait(closing_time))
-  timeline.render(cluster.history)
+  timeline.render(cluster.history) + savings.render(cluster.history, cluster.traffic)
 }
 
 fn report_error(exit_code: u8, message: Str) -> u8 {

@@ -1,6 +1,7 @@
 // These tests run the real main on a simulated machine.
 import server/scenarios { CommandResult, run_command, start_command }
 
+const batching: Str = embed "../examples/batching.txt"
 const deposed: Str = embed "../examples/deposed.txt"
 const deposed_report: Str = embed "../test/deposed.out"
 const waiting: Str = embed "../examples/waiting.txt"
@@ -24,6 +25,13 @@ test "lookups wait for a new leader's commit, and for a follower to apply" {
   expect report.contains("may now answer\n    20ms  n1 starts check 1.1 at commit position 1\n")
   expect report.contains(" 30ms  n1 answers api isn't registered [asked at 12ms, check 1.1,")
   expect report.contains("160ms  n2 answers api = 10.0.0.1 [asked at 60ms, check 1.2,")
+}
+
+test "a thousand lookups that miss one check share the next" {
+  // 999 lookups are spared a check's 8 messages, and 299 + 199 are spared the 2 that borrow it.
+  report = report_of(batching)
+  expect report.contains("Answered 1,001 lookups with 2 checks.\nLookups took 20 messages")
+  expect report.contains("Batching saved 8,988 of the 9,008 ")
 }
 
 test "what a minority was asked is listed as unfinished" {
