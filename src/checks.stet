@@ -25,6 +25,9 @@ pub type Checks {
   pub readonly started: Size = 0,
   pub readonly running: Check? = none,
 }
+  claim if @running is some(check) {
+    check.number == @started and check.confirmations.has_agreed.size == @requested.size
+  }
 
 pub fn Checks.new(cluster_size: Size) -> Checks { Checks { requested: no_tickets(cluster_size) } }
 

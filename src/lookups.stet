@@ -11,7 +11,9 @@ pub type Lookups {
   pub readonly unchecked: List<Lookup> = [],
   pub readonly granted: List<Batch> = [],
 }
-  claim every lookup in @unchecked { lookup.ticket <= @arrived }
+  claim every batch in @granted {
+    every lookup in batch.lookups { lookup.ticket <= batch.grant.through }
+  }
 
 pub fn Lookups.new() -> Lookups { Lookups {} }
 

@@ -8,6 +8,7 @@ import ./lookups { Lookup, Lookups }
 import ./messages { Append, Body, Message }
 import ./quorum { NodeId, Quorum, is_majority }
 import ./replica { Replica }
+import ./rules { Step, is_allowed }
 
 pub type Node {
   pub readonly id: NodeId,
@@ -18,6 +19,11 @@ pub type Node {
   pub readonly replica: Replica = Replica(),
   pub readonly lookups: Lookups = Lookups(),
 }
+  claim @role is :follower(_) or @term > 0
+  claim if @role is :candidate(votes) { votes.has_agreed.size == @cluster_size }
+  claim if @role is :leader(leadership) {
+    leadership.progress.size == @cluster_size and leadership.checks.requested.size == @cluster_size
+  }
 
 pub type Role = follower(Following?) | candidate(votes: Quorum) | leader(Leadership)
 
@@ -70,40 +76,71 @@ pub data Output {
 pub fn Node.new(id: NodeId, cluster_size: Size) -> Node { Node { id, cluster_size } }
 
 pub fn Node.handle(edit self, input: Input) -> Output {
-  var output = Output {}
-  match input {
-    :receive(message) => @receive(message, edit output)
-    :election_timeout => @campaign(edit output)
-    :heartbeat => @heartbeat(edit output)
-    :register(registration) => @register(registration, edit output)
-    :look_up(service) => output.events.push(:asked(@lookups.add(service)))
-    :apply => @apply(edit output)
-    :flush => @flush(edit output)
+  // Whatever its input, a node does only what src/rules.stet allows.
+  claim is_allowed(Step { before: old self, input, after: self, output: result })
+
+  // Lookups and checks add nothing to the log. Only a registration, a winning vote or an append
+  // can.
+  claim @replica.log == old @replica.log
+    or input is :register(_)
+    or (input is :receive(message) and message.body is :vote | :append(_))
+
+  // A leader answers nothing until it has committed an entry in its own term.
+  claim if @role is :leader(_) and result.events.any(event => event is :answered(_)) {
+    @replica.committed > 0 and @replica.log[@replica.committed - 1].term == @term
   }
 
-  output
+  match input {
+    :receive(message) => @receive(message)
+    :election_timeout => @campaign()
+    :heartbeat => @heartbeat()
+    :register(registration) => @register(registration)
+    :look_up(service) => @look_up(service)
+    :apply => @apply()
+    :flush => @flush()
+  }
 }
 
-fn Node.heartbeat(edit self, edit output: Output) {
+fn Node.heartbeat(edit self) -> Output {
+  claim is_allowed(Step { before: old self, input: :heartbeat, after: self, output: result })
+
+  var output = Output {}
   @replicate(is_heartbeat: true, edit output)
   @repeat_probes(edit output)
   @expire_request()
+  output
 }
 
-fn Node.flush(edit self, edit output: Output) {
+fn Node.flush(edit self) -> Output {
+  claim is_allowed(Step { before: old self, input: :flush, after: self, output: result })
+
+  var output = Output {}
   @replicate(is_heartbeat: false, edit output)
   @request_check(edit output)
   @start_check(edit output)
   @answer_lookups(edit output)
+  output
 }
 
-fn Node.receive(edit self, message: Message, edit output: Output) {
+fn Node.receive(edit self, message: Message) -> Output {
+  claim is_allowed(Step { before: old self, input: :receive(message), after: self, output: result })
+
+  var output = Output {}
   if message.term < @term {
     if message.body is :append(_) | :probe(_) { @send(message.from, :outdated, edit output) }
-    return
+    return output
   }
 
   if message.term > @term { @enter_term(message.term, edit output) }
+  @react(message, edit output)
+  output
+}
+
+fn Node.react(edit self, message: Message, edit output: Output) {
+  proved require message.term == @term, is_quiet(output)
+  claim is_allowed(Step { before: old self, input: :receive(message), after: self, output })
+  claim @term == old @term
+
   match message.body {
     :vote_request(last) => @consider_candidate(message.from, last, edit output)
     :vote => @count_vote(message.from, edit output)
@@ -120,4 +157,23 @@ fn Node.receive(edit self, message: Message, edit output: Output) {
 
 fn Node.send(self, to: NodeId, take body: Body, edit output: Output) {
   output.messages.push(Message { from: @id, to, term: @term, body })
+}
+
+fn Node.broadcast(self, body: Body, edit output: Output) {
+  claim every message in output.messages {
+    (old output.messages).has(message)
+      or (message.from == @id and message.term == @term and message.body == body)
+  }
+
+  for to in 0..@cluster_size { @send(to, body, edit output) }
+}
+
+spec fn is_quiet(output: Output) -> Bool {
+  output.messages.is_empty() and every event in output.events { event is :deposed(_) }
+}
+
+// The step in which a node handles a message of its own term.
+spec fn reaction(before: Node, from: NodeId, body: Body, after: Node, output: Output) -> Step {
+  message = Message { from, to: before.id, term: before.term, body }
+  Step { before, input: :receive(message), after, output }
 }

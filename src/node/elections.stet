@@ -12,13 +12,17 @@ fn Node.enter_term(edit self, term: Term, edit output: Output) {
   @role = :follower(none)
 }
 
-fn Node.campaign(edit self, edit output: Output) {
-  if @role is :leader(_) { return }
+fn Node.campaign(edit self) -> Output {
+  claim is_allowed(Step { before: old self, input: :election_timeout, after: self, output: result })
+
+  var output = Output {}
+  if @role is :leader(_) { return output }
   @term += 1
   @voted_for = @id
   @role = :candidate(Quorum(@cluster_size))
   output.events.push(:campaigned(@term))
-  for voter in 0..@cluster_size { @send(voter, :vote_request(@replica.last()), edit output) }
+  @broadcast(:vote_request(@replica.last()), edit output)
+  output
 }
 
 // Refusing a candidate whose log is behind is what gives each leader every committed entry.
@@ -31,6 +35,9 @@ fn Node.consider_candidate(edit self, candidate: NodeId, last: Position, edit ou
 }
 
 fn Node.count_vote(edit self, voter: NodeId, edit output: Output) {
+  proved require is_quiet(output)
+  claim is_allowed(reaction(old self, voter, :vote, self, output))
+
   :candidate(votes) = edit @role else return
   votes.add(voter)
   if not votes.is_majority() { return }

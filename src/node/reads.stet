@@ -6,6 +6,12 @@ part of node
 // its own.
 fn Node.is_new_leader(self) -> Bool { @role is :leader(_) and not @has_committed_in_term() }
 
+fn Node.look_up(edit self, service: Str) -> Output {
+  claim is_allowed(Step { before: old self, input: :look_up(service), after: self, output: result })
+
+  Output { events: [:asked(@lookups.add(service))] }
+}
+
 fn Node.request_check(edit self, edit output: Output) {
   :follower(some(following)) = edit @role else return
   if following.request is not none or @lookups.unchecked.is_empty() { return }
@@ -25,14 +31,14 @@ fn Node.note_request(edit self, follower: NodeId, through: Ticket) {
   leadership.checks.request(follower, through)
 }
 
-fn Node.start_check(edit self, edit output: Output) {
+inline fn Node.start_check(edit self, edit output: Output) {
   if @is_new_leader() { return }
   :leader(leadership) = edit @role else return
   if leadership.checks.running is not none { return }
   if not @lookups.unchecked.is_empty() { leadership.checks.request(@id, @lookups.arrived) }
   number = leadership.checks.start(@replica.committed) else return
   output.events.push(:check_started(CheckId { term: @term, number }, @replica.committed))
-  for to in 0..@cluster_size { @send(to, :probe(number), edit output) }
+  @broadcast(:probe(number), edit output)
 }
 
 // Probes the silent nodes again if a check has lasted from one heartbeat to the next.
@@ -51,6 +57,9 @@ fn Node.confirm(edit self, leader: NodeId, number: Size, edit output: Output) {
 }
 
 fn Node.count_confirmation(edit self, from: NodeId, number: Size, edit output: Output) {
+  proved require is_quiet(output)
+  claim is_allowed(reaction(old self, from, :confirmation(number), self, output))
+
   :leader(leadership) = edit @role else return
   check = leadership.checks.confirm(from, number) else return
   id = CheckId { term: @term, number }
@@ -70,6 +79,13 @@ fn Node.accept_grant(edit self, grant: Grant) {
 }
 
 fn Node.answer_lookups(edit self, edit output: Output) {
+  claim @lookups.arrived == old @lookups.arrived
+  claim every batch in @lookups.granted { (old @lookups.granted).has(batch) }
+  claim every event in output.events {
+    (old output.events).has(event)
+      or (event is :answered(answer) and rules.may_answer(old self, answer))
+  }
+
   // This also holds back lookups that were granted while the node was a follower.
   if @is_new_leader() { return }
   applied = @replica.applied

@@ -1,0 +1,73 @@
+// What a node may do in one step, whatever its input. `Node.handle` claims to obey these rules.
+// They say only what safety needs, and nothing about making progress.
+part rules/elections, rules/replication, rules/reads
+
+import ./checks { Check, Grant }
+import ./entries { Entry, Position, latest_address, term_at }
+import ./messages { Append, Body, Message }
+import ./node { Answer, Event, Input, Node, Output }
+import ./replica { merged }
+
+pub data Step { before: Node, input: Input, after: Node, output: Output }
+
+pub spec fn is_allowed(step: Step) -> Bool {
+  keeps_identity(step)
+    and obeys_roles(step)
+    and obeys_voting(step)
+    and obeys_logging(step)
+    and obeys_committing(step)
+    and obeys_matching(step)
+    and obeys_requesting(step)
+    and obeys_checking(step)
+    and obeys_granting(step)
+    and (every message in step.output.messages { step.may_send(message) })
+    and (every event in step.output.events { step.may_report(event) })
+}
+
+pub spec fn keeps_identity(step: Step) -> Bool {
+  Step { before, after, .. } = step
+  after.id == before.id and after.cluster_size == before.cluster_size and after.term >= before.term
+}
+
+pub spec fn Step.may_send(self, message: Message) -> Bool {
+  if message.from != @after.id or message.term != @after.term { return false }
+  match message.body {
+    :vote_request(last) => campaigns(@after) and ends_at(@after.replica.log, last)
+    :vote => @after.voted_for == message.to
+      and @heard_from(message.to) is some(:vote_request(last))
+      and is_no_older(last.term, last.index, @before.replica.log)
+    :append(append) => may_offer(@after, append)
+    :appended(through) =>
+      @accepted() is some(append) and through == append.after.index + append.entries.size
+    :mismatch(_) | :outdated => true
+    :check_request(through) => through <= @after.lookups.arrived
+    :probe(number) => leads(@after) and number <= checks_started(@after)
+    :confirmation(number) => @heard_from(message.to) == :probe(number)
+    :grant(grant) => @may_grant(message.to, grant)
+  }
+}
+
+pub spec fn Step.may_report(self, event: Event) -> Bool {
+  match event {
+    :acknowledged(position, registration) => 1 <= position.index <= @before.replica.committed
+      and @before.replica.log[position.index - 1].change == :register(registration)
+    :asked(lookup) => lookup.ticket > @before.lookups.arrived
+    :check_started(check, _) =>
+      leads(@after) and check.term == @after.term and check.number <= checks_started(@after)
+    :answered(answer) => may_answer(@before, answer)
+    else => true
+  }
+}
+
+// The message that the node took in, unless it was from an older term.
+pub spec fn Step.received(self) -> Message? {
+  if @input is :receive(message) and message.term == @after.term { message } else { none }
+}
+
+pub spec fn Step.heard_from(self, sender: Int) -> Body? {
+  if @received() is some(message) and message.from == sender { message.body } else { none }
+}
+
+pub spec fn most_nodes(cluster_size: Int, agrees: fn(Int) -> Bool) -> Bool {
+  2 * range_list(0, cluster_size).count(agrees) > cluster_size
+}

@@ -1,0 +1,97 @@
+part of rules
+
+pub spec fn checks_started(node: Node) -> Int {
+  if node.role is :leader(leadership) { leadership.checks.started } else { 0 }
+}
+
+pub spec fn running_check(node: Node) -> Check? {
+  if node.role is :leader(leadership) { leadership.checks.running } else { none }
+}
+
+// The last of a reader's lookups that this leader's next check will cover.
+pub spec fn requested(node: Node, reader: Int) -> Int {
+  if node.role is :leader(leadership) { leadership.checks.requested.get(reader) else 0 } else { 0 }
+}
+
+pub spec fn covered(check: Check, reader: Int) -> Int { check.covers.get(reader) else 0 }
+
+pub spec fn has_confirmed(check: Check, follower: Int) -> Bool {
+  check.confirmations.has_agreed.get(follower) == true
+}
+
+// Whether the node knows that a reader's lookups have arrived, as far as this ticket.
+pub spec fn Step.knows_arrival(self, reader: Int, ticket: Int) -> Bool {
+  ticket <= requested(@before, reader)
+    or (@heard_from(reader) is some(:check_request(through)) and ticket == through)
+    or (reader == @before.id and ticket <= @before.lookups.arrived)
+}
+
+pub spec fn Step.knows_confirmation(self, check: Check, follower: Int) -> Bool {
+  has_confirmed(check, follower) or @heard_from(follower) == :confirmation(check.number)
+}
+
+pub spec fn obeys_requesting(step: Step) -> Bool {
+  step.after.lookups.arrived >= step.before.lookups.arrived
+    and every reader in 0..step.before.cluster_size {
+      step.knows_arrival(reader, requested(step.after, reader))
+    }
+}
+
+pub spec fn obeys_checking(step: Step) -> Bool {
+  (if leads(step.after) { checks_started(step.after) >= checks_started(step.before) })
+    and if running_check(step.after) is some(check) { step.starts(check) or step.continues(check) }
+}
+
+// A check starts with a new number, at the commit position of a leader that has committed in its
+// own term. It covers only lookups that have already arrived.
+pub spec fn Step.starts(self, check: Check) -> Bool {
+  leads(@before)
+    and is_established(@before)
+    and check.number > checks_started(@before)
+    and check.index == @before.replica.committed
+    and every id in 0..@before.cluster_size {
+      @knows_arrival(id, covered(check, id)) and not has_confirmed(check, id)
+    }
+}
+
+// A running check only gathers confirmations that bear its number.
+pub spec fn Step.continues(self, check: Check) -> Bool {
+  was = running_check(@before) else return false
+  check.number == was.number
+    and check.index == was.index
+    and check.covers == was.covers
+    and every id in 0..@before.cluster_size {
+      if has_confirmed(check, id) { @knows_confirmation(was, id) }
+    }
+}
+
+// A grant passes on what a check noted, once a majority has confirmed it.
+pub spec fn Step.may_grant(self, reader: Int, grant: Grant) -> Bool {
+  check = running_check(@before) else return false
+  grant.check.term == @before.term
+    and grant.check.number == check.number
+    and grant.index == check.index
+    and grant.through == covered(check, reader)
+    and most_nodes(@before.cluster_size, id => @knows_confirmation(check, id))
+}
+
+pub spec fn holds_grant(node: Node, grant: Grant) -> Bool {
+  any batch in node.lookups.granted { batch.grant == grant }
+}
+
+pub spec fn obeys_granting(step: Step) -> Bool {
+  every batch in step.after.lookups.granted {
+    holds_grant(step.before, batch.grant) or step.received()?.body == :grant(batch.grant)
+  }
+}
+
+// An answer needs a grant that covers the lookup, and gives the latest address in a committed part
+// of the log that reaches the grant's position. A leader must first commit in its own term.
+pub spec fn may_answer(node: Node, answer: Answer) -> Bool {
+  holds_grant(node, answer.grant)
+    and answer.lookup.ticket <= answer.grant.through
+    and answer.grant.index <= answer.applied
+    and answer.applied == node.replica.applied
+    and answer.address == latest_address(node.replica.log[..answer.applied], answer.lookup.service)
+    and (if leads(node) { is_established(node) })
+}

@@ -1,0 +1,70 @@
+part of rules
+
+pub spec fn holds(log: [Entry], term: Int, index: Int) -> Bool {
+  0 <= index <= log.size and term_at(log, index) == term
+}
+
+// How much of its log a leader believes that a node holds.
+pub spec fn matched(node: Node, follower: Int) -> Int {
+  :leader(leadership) = node.role else return 0
+  if leadership.progress.get(follower) is some(progress) { progress.matched } else { 0 }
+}
+
+pub spec fn is_established(node: Node) -> Bool {
+  leads(node) and holds(node.replica.log, node.term, node.replica.committed)
+}
+
+// The append that the node took in, if it follows on from an entry in the node's log.
+pub spec fn Step.accepted(self) -> Append? {
+  :append(append) = (try @received()).body else return none
+  if holds(@before.replica.log, append.after.term, append.after.index) { append } else { none }
+}
+
+// A log changes only by merging in an append, or by a leader adding an entry of its own term, which
+// it has to do on its election.
+pub spec fn obeys_logging(step: Step) -> Bool {
+  Step { before, after, .. } = step
+  (was, log) = (before.replica.log, after.replica.log)
+  adds_entry =
+    log.size == was.size + 1 and was.is_prefix_of(log) and holds(log, after.term, log.size)
+  if leads(after) and not leads(before) { return adds_entry and step.accepted() is none }
+  if step.accepted() is some(append) {
+    return log == merged(was, append.after.index, append.entries)
+  }
+
+  log == was or (leads(after) and adds_entry)
+}
+
+// A follower commits what its leader has. A leader commits an entry of its own term once a majority
+// has reported holding it.
+pub spec fn obeys_committing(step: Step) -> Bool {
+  Step { before, after, .. } = step
+  committed = after.replica.committed
+  if committed <= before.replica.committed { return committed == before.replica.committed }
+  if step.accepted() is some(append) {
+    return committed <= append.committed and committed <= append.after.index + append.entries.size
+  }
+
+  leads(before)
+    and is_established(after)
+    and most_nodes(after.cluster_size, follower => matched(after, follower) >= committed)
+}
+
+pub spec fn obeys_matching(step: Step) -> Bool {
+  every follower in 0..step.before.cluster_size {
+    index = matched(step.after, follower)
+    index <= matched(step.before, follower)
+      or (step.heard_from(follower) is some(:appended(through)) and index == through)
+  }
+}
+
+pub spec fn may_offer(node: Node, append: Append) -> Bool {
+  leads(node)
+    and is_cut_from(append, node.replica.log)
+    and append.committed == node.replica.committed
+}
+
+pub spec fn is_cut_from(append: Append, log: [Entry]) -> Bool {
+  holds(log, append.after.term, append.after.index)
+    and (log[..append.after.index] + append.entries).is_prefix_of(log)
+}
