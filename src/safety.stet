@@ -1,0 +1,76 @@
+// What's proved of a whole cluster, of any size, whose nodes obey src/rules.stet.
+//
+// A run is any sequence of steps. The network may lose, repeat, delay and reorder messages, and
+// timers may fire at any time. All that's assumed is that a message is only received by its
+// addressee, after it was sent. The parts prove, layer by layer, what each step preserves.
+part safety/elections
+
+import ./messages { Message }
+import ./node { Node }
+import ./rules { Step, campaigns, has_vote, is_allowed, leads, most_nodes }
+
+pub spec data World {
+  nodes: List<Node>,
+  sent: List<Message> = [],
+  leaders: List<Node> = [],  // each state that a leader has been in, oldest first
+}
+
+pub spec fn World.allows(self, step: Step) -> Bool {
+  id = step.before.id
+  id < @nodes.size
+    and identical(step.before, @nodes[id])
+    and is_allowed(step)
+    and if step.input is :receive(message) { message.to == id and @sent.has(message) }
+}
+
+pub spec fn World.after(self, step: Step) -> World {
+  if step.before.id >= @nodes.size { return self }
+  World {
+    nodes: @nodes.with_item_at(step.before.id, step.after),
+    sent: @sent + step.output.messages,
+    leaders: if leads(step.after) { @leaders + [step.after] } else { @leaders },
+  }
+}
+
+// The cluster as it stands before step number `time`.
+pub spec fn world_at(size: Size, run: [Step], time: Int) -> World {
+  claim result.nodes.size == size
+
+  if 0 < time <= run.size { return world_at(size, run, time - 1).after(run[time - 1]) }
+  World { nodes: new_nodes(size, size) }
+}
+
+spec fn new_nodes(count: Size, size: Size) -> [Node] {
+  claim result.size == count
+  claim every id in 0..count { identical(result[id], Node(id, size)) }
+
+  if count == 0 { [] } else { new_nodes(count - 1, size) + [Node(count - 1, size)] }
+}
+
+pub spec fn is_run(size: Size, run: [Step]) -> Bool {
+  every time in 0..run.size { world_at(size, run, time).allows(run[time]) }
+}
+
+// No term has two leaders.
+pub proof fn one_leader_per_term(size: Size, run: [Step], time: Size, a: Size, b: Size) {
+  spec nodes = world_at(size, run, time).nodes
+
+  require is_run(size, run), time <= run.size, a < size, b < size
+
+  claim if leads(nodes[a]) and leads(nodes[b]) and nodes[a].term == nodes[b].term { a == b }
+
+  always_sound(size, run, time)
+  one_winner(world_at(size, run, time), nodes[a].term, a, b)
+}
+
+spec fn is_sound(world: World) -> Bool { elections_are_sound(world) }
+
+proof fn always_sound(size: Size, run: [Step], time: Int) {
+  require is_run(size, run), 0 <= time <= run.size
+  claim is_sound(world_at(size, run, time))
+
+  if time > 0 {
+    always_sound(size, run, time - 1)
+    elections_stay_sound(world_at(size, run, time - 1), run[time - 1])
+  }
+}
