@@ -3,13 +3,16 @@
 // A run is any sequence of steps. The network may lose, repeat, delay and reorder messages, and
 // timers may fire at any time. All that's assumed is that a message is only received by its
 // addressee, after it was sent. The parts prove, layer by layer, what each step preserves.
-part safety/elections, safety/logs
+part safety/elections, safety/logs, safety/succession
 
-import ./entries { Entry }
+import ./entries { Entry, Position, term_at }
 import ./messages { Append, Message }
 import ./node { Node }
 import ./replica { merged }
-import ./rules { Step, campaigns, ends_at, has_vote, is_allowed, is_cut_from, leads, most_nodes }
+import ./rules {
+  Step, campaigns, ends_at, has_vote, holds, is_allowed, is_cut_from, is_no_older, leads,
+  most_nodes,
+}
 
 pub spec data World {
   nodes: List<Node>,
@@ -65,7 +68,9 @@ pub proof fn one_leader_per_term(size: Size, run: [Step], time: Size, a: Size, b
   one_winner(world_at(size, run, time), nodes[a].term, a, b)
 }
 
-spec fn is_sound(world: World) -> Bool { elections_are_sound(world) and logs_are_sound(world) }
+spec fn is_sound(world: World) -> Bool {
+  elections_are_sound(world) and logs_are_sound(world) and succession_is_sound(world)
+}
 
 proof fn always_sound(size: Size, run: [Step], time: Int) {
   require is_run(size, run), 0 <= time <= run.size
@@ -76,5 +81,6 @@ proof fn always_sound(size: Size, run: [Step], time: Int) {
     (world, step) = (world_at(size, run, time - 1), run[time - 1])
     elections_stay_sound(world, step)
     logs_stay_sound(world, step)
+    succession_stays_sound(world, step)
   }
 }

@@ -1,6 +1,10 @@
 // A term has one leader, because nobody votes twice and any two majorities share a node.
 part of safety
 
+spec fn World.term_of(self, id: Int) -> Int {
+  if @nodes.get(id) is some(node) { node.term } else { 0 }
+}
+
 spec fn World.voted(self, voter: Int, term: Int, candidate: Int) -> Bool {
   any message in @sent {
     message.body is :vote
@@ -31,11 +35,13 @@ spec fn is_well_formed(world: World) -> Bool {
 spec fn votes_are_single(world: World) -> Bool {
   every vote in world.sent {
     if vote.body is :vote and world.nodes.get(vote.from) is some(voter) {
-      (voter.term != vote.term or voter.voted_for == vote.to) and every other in world.sent {
-        if other.body is :vote and other.from == vote.from and other.term == vote.term {
-          other.to == vote.to
+      vote.term <= world.term_of(vote.to)
+        and (voter.term != vote.term or voter.voted_for == vote.to)
+        and every other in world.sent {
+          if other.body is :vote and other.from == vote.from and other.term == vote.term {
+            other.to == vote.to
+          }
         }
-      }
     }
   }
 }
@@ -77,6 +83,11 @@ proof fn one_winner(world: World, term: Int, a: Int, b: Int) {
 
 proof fn wins_last(world: World, step: Step, candidate: Int, term: Int) {
   claim if world.has_won(candidate, term) { world.after(step).has_won(candidate, term) }
+}
+
+proof fn vote_was_requested(world: World, step: Step, voter: Int, term: Int, candidate: Int) {
+  require elections_are_sound(world), world.allows(step)
+  claim if world.after(step).voted(voter, term, candidate) { term <= world.term_of(candidate) }
 }
 
 proof fn leader_has_won(world: World, step: Step) {
