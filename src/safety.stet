@@ -3,14 +3,14 @@
 // A run is any sequence of steps. The network may lose, repeat, delay and reorder messages, and
 // timers may fire at any time. All that's assumed is that a message is only received by its
 // addressee, after it was sent. The parts prove, layer by layer, what each step preserves.
-part safety/elections, safety/logs, safety/succession
+part safety/elections, safety/logs, safety/succession, safety/commits
 
 import ./entries { Entry, Position, term_at }
 import ./messages { Append, Message }
 import ./node { Node }
 import ./replica { merged }
 import ./rules {
-  Step, campaigns, ends_at, has_vote, holds, is_allowed, is_cut_from, is_no_older, leads,
+  Step, campaigns, ends_at, has_vote, holds, is_allowed, is_cut_from, is_no_older, leads, matched,
   most_nodes,
 }
 
@@ -68,8 +68,34 @@ pub proof fn one_leader_per_term(size: Size, run: [Step], time: Size, a: Size, b
   one_winner(world_at(size, run, time), nodes[a].term, a, b)
 }
 
+// Once any node has committed an entry, no node ever commits another at that index.
+pub proof fn commits_are_final(
+  size: Size,
+  run: [Step],
+  earlier: Size,
+  later: Size,
+  a: Size,
+  b: Size,
+) {
+  require is_run(size, run), earlier <= later <= run.size, a < size, b < size
+
+  spec first = world_at(size, run, earlier).nodes[a]
+  spec second = world_at(size, run, later).nodes[b]
+  claim every i in 0..min(first.replica.committed, second.replica.committed) {
+    first.replica.log[i] == second.replica.log[i]
+  }
+
+  always_sound(size, run, earlier)
+  always_sound(size, run, later)
+  run_keeps_choices(size, run, earlier, later)
+  commits_agree(world_at(size, run, earlier), world_at(size, run, later), first, second)
+}
+
 spec fn is_sound(world: World) -> Bool {
-  elections_are_sound(world) and logs_are_sound(world) and succession_is_sound(world)
+  elections_are_sound(world)
+    and logs_are_sound(world)
+    and succession_is_sound(world)
+    and commits_are_sound(world)
 }
 
 proof fn always_sound(size: Size, run: [Step], time: Int) {
@@ -82,5 +108,6 @@ proof fn always_sound(size: Size, run: [Step], time: Int) {
     elections_stay_sound(world, step)
     logs_stay_sound(world, step)
     succession_stays_sound(world, step)
+    commits_stay_sound(world, step)
   }
 }
