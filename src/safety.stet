@@ -3,15 +3,16 @@
 // A run is any sequence of steps. The network may lose, repeat, delay and reorder messages, and
 // timers may fire at any time. All that's assumed is that a message is only received by its
 // addressee, after it was sent. The parts prove, layer by layer, what each step preserves.
-part safety/elections, safety/logs, safety/succession, safety/commits
+part safety/elections, safety/logs, safety/succession, safety/commits, safety/grants
 
+import ./checks { CheckId, Grant }
 import ./entries { Entry, Position, term_at }
 import ./messages { Append, Message }
-import ./node { Node }
+import ./node { Answer, Event, Node }
 import ./replica { merged }
 import ./rules {
   Step, campaigns, ends_at, has_vote, holds, is_allowed, is_cut_from, is_no_older, leads, matched,
-  most_nodes,
+  checks_started, covered, has_confirmed, requested, running_check, most_nodes,
 }
 
 pub spec data World {
@@ -56,6 +57,10 @@ pub spec fn is_run(size: Size, run: [Step]) -> Bool {
   every time in 0..run.size { world_at(size, run, time).allows(run[time]) }
 }
 
+pub spec fn happens(run: [Step], time: Size, event: Event) -> Bool {
+  time < run.size and run[time].output.events.has(event)
+}
+
 // No term has two leaders.
 pub proof fn one_leader_per_term(size: Size, run: [Step], time: Size, a: Size, b: Size) {
   spec nodes = world_at(size, run, time).nodes
@@ -91,11 +96,23 @@ pub proof fn commits_are_final(
   commits_agree(world_at(size, run, earlier), world_at(size, run, later), first, second)
 }
 
+// No lookup is answered until a majority has confirmed its check, and the node has applied the log
+// as far as the grant says.
+pub proof fn answers_are_checked(size: Size, run: [Step], time: Size, answer: Answer) {
+  require is_run(size, run), happens(run, time, :answered(answer))
+  claim world_at(size, run, time).is_confirmed(answer.grant.check)
+  claim run[time].before.replica.applied >= answer.grant.index
+
+  always_sound(size, run, time)
+  prove world_at(size, run, time).granted(run[time].before.id, answer.grant)
+}
+
 spec fn is_sound(world: World) -> Bool {
   elections_are_sound(world)
     and logs_are_sound(world)
     and succession_is_sound(world)
     and commits_are_sound(world)
+    and grants_are_sound(world)
 }
 
 proof fn always_sound(size: Size, run: [Step], time: Int) {
@@ -109,5 +126,6 @@ proof fn always_sound(size: Size, run: [Step], time: Int) {
     logs_stay_sound(world, step)
     succession_stays_sound(world, step)
     commits_stay_sound(world, step)
+    grants_stay_sound(world, step)
   }
 }

@@ -68,7 +68,8 @@ pub spec fn Step.continues(self, check: Check) -> Bool {
 // A grant passes on what a check noted, once a majority has confirmed it.
 pub spec fn Step.may_grant(self, reader: Int, grant: Grant) -> Bool {
   check = running_check(@before) else return false
-  grant.check.term == @before.term
+  @after.term == @before.term
+    and grant.check.term == @before.term
     and grant.check.number == check.number
     and grant.index == check.index
     and grant.through == covered(check, reader)
