@@ -4,15 +4,17 @@
 // timers may fire at any time. All that's assumed is that a message is only received by its
 // addressee, after it was sent. The parts prove, layer by layer, what each step preserves.
 part safety/elections, safety/logs, safety/succession, safety/commits, safety/grants
+part safety/leaders, safety/freshness
 
-import ./checks { CheckId, Grant }
+import ./checks { Check, CheckId, Grant }
 import ./entries { Entry, Position, term_at }
 import ./messages { Append, Message }
 import ./node { Answer, Event, Node }
 import ./replica { merged }
 import ./rules {
   Step, campaigns, ends_at, has_vote, holds, is_allowed, is_cut_from, is_no_older, leads, matched,
-  checks_started, covered, has_confirmed, requested, running_check, most_nodes,
+  checks_started, covered, has_confirmed, requested, running_check, is_established, may_answer,
+  most_nodes,
 }
 
 pub spec data World {
@@ -61,6 +63,14 @@ pub spec fn happens(run: [Step], time: Size, event: Event) -> Bool {
   time < run.size and run[time].output.events.has(event)
 }
 
+// A lookup arrives at a node in step `asked`, and that node gives this answer in step `answered`.
+pub spec fn is_lookup(run: [Step], asked: Size, answered: Size, answer: Answer) -> Bool {
+  asked <= answered
+    and happens(run, asked, :asked(answer.lookup))
+    and happens(run, answered, :answered(answer))
+    and run[asked].before.id == run[answered].before.id
+}
+
 // No term has two leaders.
 pub proof fn one_leader_per_term(size: Size, run: [Step], time: Size, a: Size, b: Size) {
   spec nodes = world_at(size, run, time).nodes
@@ -107,12 +117,35 @@ pub proof fn answers_are_checked(size: Size, run: [Step], time: Size, answer: An
   prove world_at(size, run, time).granted(run[time].before.id, answer.grant)
 }
 
+// A lookup never relies on a check that started before it arrived.
+pub proof fn checks_follow_lookups(
+  size: Size,
+  run: [Step],
+  started: Size,
+  index: Size,
+  asked: Size,
+  answered: Size,
+  answer: Answer,
+) {
+  require is_run(size, run), is_lookup(run, asked, answered, answer)
+  require happens(run, started, :check_started(answer.grant.check, index))
+  claim asked <= started
+
+  answer_is_fresh(size, run, asked, answered, answer)
+  if started < asked {
+    prove world_at(size, run, started + 1)
+      .has_started(answer.grant.check.term, answer.grant.check.number)
+    run_descends(size, run, started + 1, asked)
+  }
+}
+
 spec fn is_sound(world: World) -> Bool {
   elections_are_sound(world)
     and logs_are_sound(world)
     and succession_is_sound(world)
     and commits_are_sound(world)
     and grants_are_sound(world)
+    and leaders_are_sound(world)
 }
 
 proof fn always_sound(size: Size, run: [Step], time: Int) {
@@ -127,5 +160,6 @@ proof fn always_sound(size: Size, run: [Step], time: Int) {
     succession_stays_sound(world, step)
     commits_stay_sound(world, step)
     grants_stay_sound(world, step)
+    leaders_stay_sound(world, step)
   }
 }
