@@ -7,7 +7,7 @@ part safety/elections, safety/logs, safety/succession, safety/commits, safety/gr
 part safety/leaders, safety/freshness
 
 import ./checks { Check, CheckId, Grant }
-import ./entries { Entry, Position, term_at }
+import ./entries { Entry, Position, Registration, latest_address, term_at }
 import ./messages { Append, Message }
 import ./node { Answer, Event, Node }
 import ./replica { merged }
@@ -137,6 +137,48 @@ pub proof fn checks_follow_lookups(
       .has_started(answer.grant.check.term, answer.grant.check.number)
     run_descends(size, run, started + 1, asked)
   }
+}
+
+// A lookup reflects every registration that was acknowledged before it began: its answer is the
+// service's latest address in a committed log that has that registration.
+pub proof fn lookups_reflect_acknowledgements(
+  size: Size,
+  run: [Step],
+  acknowledged: Size,
+  position: Position,
+  registration: Registration,
+  asked: Size,
+  answered: Size,
+  answer: Answer,
+) {
+  require is_run(size, run), is_lookup(run, asked, answered, answer)
+  require acknowledged <= asked, happens(run, acknowledged, :acknowledged(position, registration))
+
+  spec replica = run[answered].before.replica
+  claim 1 <= position.index <= replica.applied
+    and replica.log[position.index - 1].change == :register(registration)
+    and answer.address == latest_address(replica.log[..replica.applied], answer.lookup.service)
+
+  // So nobody is given an old address. It's the acknowledged one, or one that was committed later.
+  claim if answer.lookup.service == registration.service {
+    any i in position.index - 1..replica.committed {
+      registers(replica.log[i], registration.service, answer.address)
+    }
+  }
+
+  answer_is_fresh(size, run, asked, answered, answer)
+  (leader, reader) = (run[acknowledged].before.id, run[answered].before.id)
+  commits_never_fall(size, run, acknowledged, asked, leader)
+  commits_are_final(size, run, acknowledged, answered, leader, reader)
+  prove may_answer(run[answered].before, answer)
+  prove 1 <= position.index <= replica.applied
+  latest_is_no_older(replica.log[..replica.applied], position.index - 1, registration)
+}
+
+pub spec fn registers(entry: Entry, service: Text, address: Text?) -> Bool {
+  entry.change is :register(registration)
+    and registration.service == service
+    and address == registration.address
 }
 
 spec fn is_sound(world: World) -> Bool {

@@ -203,3 +203,14 @@ proof fn run_keeps_choices(size: Size, run: [Step], earlier: Size, later: Int) {
     step_keeps_choices(world_at(size, run, later - 1), run[later - 1])
   }
 }
+
+proof fn commits_never_fall(size: Size, run: [Step], earlier: Size, later: Int, id: Size) {
+  require is_run(size, run), earlier <= later <= run.size, id < size
+  claim world_at(size, run, earlier).nodes[id].replica.committed
+    <= world_at(size, run, later).nodes[id].replica.committed
+
+  if later > earlier {
+    commits_never_fall(size, run, earlier, later - 1, id)
+    prove world_at(size, run, later - 1).allows(run[later - 1])
+  }
+}

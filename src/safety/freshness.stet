@@ -118,3 +118,12 @@ proof fn answer_is_fresh(size: Size, run: [Step], asked: Size, answered: Size, a
   prove answer.lookup.ticket > then.arrived(run[asked].before.id)
   grant_is_fresh(then, world_at(size, run, answered), run[asked].before.id, answer.grant)
 }
+
+proof fn latest_is_no_older(log: [Entry], at: Int, registration: Registration) {
+  require 0 <= at < log.size, log[at].change == :register(registration)
+  claim any i in at..log.size {
+    registers(log[i], registration.service, latest_address(log, registration.service))
+  }
+
+  if at < log.size - 1 { latest_is_no_older(log[..log.size - 1], at, registration) }
+}
