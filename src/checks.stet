@@ -34,8 +34,8 @@ pub fn Checks.new(cluster_size: Size) -> Checks { Checks { requested: no_tickets
 fn no_tickets(cluster_size: Size) -> List<Ticket> { List.filled(cluster_size, 0) }
 
 pub fn Checks.request(edit self, node: NodeId, through: Ticket) {
-  // Nothing joins a check that has started.
-  claim @running == old @running
+  // A request waits for the next check, and never joins one that has started.
+  claim @requested[node] >= through and @running == old @running
 
   @requested[node] = max(@requested[node], through)
 }

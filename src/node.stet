@@ -132,14 +132,42 @@ fn Node.receive(edit self, message: Message) -> Output {
   }
 
   if message.term > @term { @enter_term(message.term, edit output) }
+  spec entered = self
   @react(message, edit output)
+  proof if message.term > old @term {
+    allowed_from_older_term(old self, Step {
+      before: entered,
+      input: :receive(message),
+      after: self,
+      output,
+    })
+  }
+
   output
+}
+
+// What a node may do just after entering a term, it may do in the step that enters it.
+proof fn allowed_from_older_term(older: Node, step: Step) {
+  spec entered = step.before
+
+  require is_allowed(step), older.term < entered.term, entered.role is :follower(_)
+  require older.id == entered.id, older.cluster_size == entered.cluster_size
+  require identical(older.replica, entered.replica), identical(older.lookups, entered.lookups)
+  require every event in step.output.events { event is not :answered(_) }
+
+  claim is_allowed(Step { ..step, before: older })
+
+  whole = Step { ..step, before: older }
+  prove not rules.leads(step.after) and whole.accepted() == step.accepted()
+  prove every message in step.output.messages { whole.may_send(message) }
+  prove every event in step.output.events { whole.may_report(event) }
 }
 
 fn Node.react(edit self, message: Message, edit output: Output) {
   proved require message.term == @term, is_quiet(output)
   claim is_allowed(Step { before: old self, input: :receive(message), after: self, output })
   claim @term == old @term
+  claim every event in output.events { event is not :answered(_) }
 
   match message.body {
     :vote_request(last) => @consider_candidate(message.from, last, edit output)

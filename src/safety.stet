@@ -10,7 +10,6 @@ import ./checks { Check, CheckId, Grant }
 import ./entries { Entry, Position, Registration, latest_address, term_at }
 import ./messages { Append, Message }
 import ./node { Answer, Event, Node }
-import ./replica { merged }
 import ./rules {
   Step, campaigns, ends_at, has_vote, holds, is_allowed, is_cut_from, is_no_older, leads, matched,
   checks_started, covered, has_confirmed, requested, running_check, is_established, may_answer,
@@ -101,7 +100,6 @@ pub proof fn commits_are_final(
   }
 
   always_sound(size, run, earlier)
-  always_sound(size, run, later)
   run_keeps_choices(size, run, earlier, later)
   commits_agree(world_at(size, run, earlier), world_at(size, run, later), first, second)
 }

@@ -48,7 +48,6 @@ proof fn later_leaders_agree(world: World, position: Position, term: Size) {
   require position.term <= term, world.log_of(term).size > 0
   claim agree(world.log_of(position.term), world.log_of(term), position.index)
 
-  prove world.is_viable(position)
   prove holds(world.log_of(term), position.term, position.index)
 }
 
@@ -141,7 +140,6 @@ proof fn commit_report_stays_true(world: World, step: Step, message: Message) {
     new_commit_is_settled(world, step)
     prove world.is_settled(log, append.committed, message.term)
     step_keeps_choices(world, step)
-    stays_settled(world, world.after(step), log, append.committed, message.term)
   }
 }
 
@@ -168,6 +166,7 @@ proof fn chosen_logs_agree(world: World, a: Position, b: Position) {
   require logs_are_sound(world), succession_is_sound(world), world.is_chosen(a), world.is_chosen(b)
   claim agree(world.log_of(a.term), world.log_of(b.term), min(a.index, b.index))
 
+  // The later term's leader has the earlier position.
   if a.term <= b.term {
     later_leaders_agree(world, a, b.term)
   } else {
@@ -181,7 +180,6 @@ proof fn commits_agree(earlier: World, later: World, a: Node, b: Node) {
   require later.is_settled(b.replica.log, b.replica.committed, b.term)
   claim agree(a.replica.log, b.replica.log, min(a.replica.committed, b.replica.committed))
 
-  stays_settled(earlier, later, a.replica.log, a.replica.committed, a.term)
   prove every p: Position {
     every q: Position {
       if later.is_chosen(p) and later.is_chosen(q) {
@@ -209,8 +207,5 @@ proof fn commits_never_fall(size: Size, run: [Step], earlier: Size, later: Int, 
   claim world_at(size, run, earlier).nodes[id].replica.committed
     <= world_at(size, run, later).nodes[id].replica.committed
 
-  if later > earlier {
-    commits_never_fall(size, run, earlier, later - 1, id)
-    prove world_at(size, run, later - 1).allows(run[later - 1])
-  }
+  if later > earlier { commits_never_fall(size, run, earlier, later - 1, id) }
 }

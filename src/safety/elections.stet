@@ -66,14 +66,13 @@ proof fn majorities_overlap(size: Int, first: fn(Int) -> Bool, second: fn(Int) -
   claim if most_nodes(size, first) and most_nodes(size, second) and size >= 0 {
     any id in 0..size { first(id) and second(id) }
   }
-
-  counts_overlap(range_list(0, size), first, second)
 }
 
 proof fn one_winner(world: World, term: Int, a: Int, b: Int) {
   require votes_are_single(world)
   claim if world.has_won(a, term) and world.has_won(b, term) { a == b }
 
+  // Some node voted for both.
   majorities_overlap(
     world.nodes.size,
     id => world.voted(id, term, a),

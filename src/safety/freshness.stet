@@ -57,10 +57,6 @@ proof fn step_descends(then: World, world: World, step: Step) {
   if running_check(step.after) is some(check) and step.starts(check) {
     new_check_is_fresh(world, step, check)
   }
-
-  prove then.expects_of_node(step.before)
-  prove then.expects_of_node(step.after)
-  prove every message in step.output.messages { then.expects_of_message(message) }
 }
 
 proof fn run_descends(size: Size, run: [Step], earlier: Size, later: Int) {
@@ -71,7 +67,6 @@ proof fn run_descends(size: Size, run: [Step], earlier: Size, later: Int) {
     always_sound(size, run, earlier)
   } else {
     run_descends(size, run, earlier, later - 1)
-    always_sound(size, run, later - 1)
     step_descends(world_at(size, run, earlier), world_at(size, run, later - 1), run[later - 1])
   }
 }
@@ -95,7 +90,6 @@ proof fn grant_is_fresh(then: World, now: World, reader: Size, grant: Grant) {
   claim not then.has_started(grant.check.term, grant.check.number)
   claim every node in then.nodes { node.replica.committed <= grant.index }
 
-  prove then.precedes_check(grant.check.term, grant.check.number, grant.index)
   prove every leader in then.leaders {
     if is_established(leader) { leader.term <= grant.check.term }
   } by {
@@ -112,7 +106,6 @@ proof fn answer_is_fresh(size: Size, run: [Step], asked: Size, answered: Size, a
   claim every node in then.nodes { node.replica.committed <= answer.applied }
 
   always_sound(size, run, asked)
-  always_sound(size, run, answered)
   run_descends(size, run, asked, answered)
   prove may_answer(run[answered].before, answer)
   prove answer.lookup.ticket > then.arrived(run[asked].before.id)

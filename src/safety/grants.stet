@@ -83,5 +83,4 @@ proof fn grants_stay_sound(world: World, step: Step) {
   }
 
   prove next.backs_checks_of(step.after)
-  prove every node in next.nodes { next.backs_checks_of(node) }
 }

@@ -41,15 +41,6 @@ proof fn commit_position_is_chosen(world: World, node: Node) {
   require leaders_logs_are_sound(world), is_established(node)
   require world.is_settled(node.replica.log, node.replica.committed, node.term)
   claim world.is_chosen(commit_position(node))
-
-  prove every position: Position {
-    if position.term <= node.term
-        and world.settles(position, node.replica.log, node.replica.committed) {
-      world.is_chosen(commit_position(node))
-    }
-  } by {
-    prove position.term == node.term
-  }
 }
 
 proof fn leaders_advance(world: World, step: Step) {
@@ -85,5 +76,4 @@ proof fn established_leader_is_current(world: World, was: Node, now: Node) {
   claim was.replica.committed <= now.replica.committed
 
   later_leaders_agree(world, commit_position(was), now.term)
-  prove is_in_order(now.replica.log, now.term)
 }

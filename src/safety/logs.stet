@@ -79,12 +79,10 @@ proof fn append_copies_leader(world: World, step: Step, append: Append) {
     step.after.replica.log.size == through
   }
 
-  (was, start) = (step.before.replica.log, append.after.index)
   prove source.size > 0 and is_cut_from(append, source)
-  prove world.explains(was) and world.explains(source)
-  prove agree(was, source, start)
-  prove was[..start] + append.entries == source[..through]
-  prove step.after.replica.log == merged(was, start, append.entries)
+
+  // The two logs share the position that the append follows, so they agree up to there.
+  prove agree(step.before.replica.log, source, append.after.index)
 }
 
 proof fn leader_extends_its_log(world: World, step: Step) {
@@ -146,11 +144,7 @@ proof fn new_log_is_sound(world: World, step: Step) {
   logs_grow(world, step)
   prove world.explains(step.before.replica.log)
     and is_in_order(step.before.replica.log, step.before.term)
-  still_explains(world, world.after(step), step.before.replica.log)
-  if step.accepted() is some(append) {
-    append_copies_leader(world, step, append)
-    still_explains(world, world.after(step), world.log_of(step.after.term))
-  }
+  if step.accepted() is some(append) { append_copies_leader(world, step, append) }
 }
 
 proof fn report_stays_true(world: World, step: Step, message: Message) {
@@ -174,12 +168,6 @@ proof fn logs_stay_sound(world: World, step: Step) {
     still_explains(world, next, node.replica.log)
   }
 
-  prove nodes_logs_are_sound(next)
-  prove every term: Size { next.explains(next.log_of(term)) } by {
-    still_explains(world, next, world.log_of(term))
-  }
-
-  prove leaders_logs_are_sound(next)
   prove every message in next.sent { next.is_true_of_logs(message) } by {
     report_stays_true(world, step, message)
   }

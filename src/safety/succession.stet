@@ -87,8 +87,6 @@ proof fn holders_still_carry(world: World, step: Step, position: Position) {
       prove position.term <= step.after.term
       prove world.carries(source, position)
       prove world.explains(step.before.replica.log) and world.explains(source)
-    } else {
-      prove world.stored(id, position)
     }
   }
 }
@@ -105,8 +103,6 @@ proof fn newer_log_carries(
   require world.explains(older), world.explains(newer), is_in_order(older, term)
   require is_no_older(term_at(newer, newer.size), newer.size, older)
   claim if world.carries(older, position) { world.carries(newer, position) }
-
-  if newer.last() is some(last) { prove is_in_order(world.log_of(last.term), last.term) }
 }
 
 proof fn candidate_still_carries(
@@ -154,7 +150,6 @@ proof fn leaders_still_carry(world: World, step: Step, position: Position) {
   logs_grow(world, step)
   if leads(step.after) {
     leader_has_won(world, step)
-    leader_extends_its_log(world, step)
     if not leads(step.before) { winner_carries(world, step.before, position) }
     prove if step.after.term > position.term { world.carries(step.before.replica.log, position) }
   }
