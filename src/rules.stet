@@ -51,7 +51,7 @@ pub spec fn Step.may_report(self, event: Event) -> Bool {
   match event {
     :acknowledged(position, registration) => 1 <= position.index <= @before.replica.committed
       and @before.replica.log[position.index - 1].change == :register(registration)
-    :asked(lookup) => lookup.ticket > @before.lookups.arrived
+    :asked(lookup) => @input == :look_up(lookup.service) and lookup.ticket > @before.lookups.arrived
     :check_started(check, _) =>
       leads(@after) and check.term == @after.term and check.number <= checks_started(@after)
     :answered(answer) => may_answer(@before, answer)

@@ -126,13 +126,14 @@ pub proof fn checks_follow_lookups(
   answer: Answer,
 ) {
   require is_run(size, run), is_lookup(run, asked, answered, answer)
-  require happens(run, started, :check_started(answer.grant.check, index))
-  claim asked <= started
+
+  spec check = answer.grant.check
+  claim not world_at(size, run, asked).has_started(check.term, check.number)
+  claim if happens(run, started, :check_started(check, index)) { asked <= started }
 
   answer_is_fresh(size, run, asked, answered, answer)
-  if started < asked {
-    prove world_at(size, run, started + 1)
-      .has_started(answer.grant.check.term, answer.grant.check.number)
+  if started < asked and happens(run, started, :check_started(check, index)) {
+    prove world_at(size, run, started + 1).has_started(check.term, check.number)
     run_descends(size, run, started + 1, asked)
   }
 }
