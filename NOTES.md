@@ -17,3 +17,21 @@
 5. An acknowledged registration is never lost, and no two nodes commit different entries at one
    position.
 6. A lookup adds nothing to the log.
+
+## Other rules that a user would notice
+- A cluster starts with no leader. A node campaigns after 150 to 300 ms without hearing from one, so
+  a delay of over 150 ms prevents any election. Leaders send heartbeats every 50 ms.
+- A leader that's cut off steps down only when it hears of a later term. A follower that's cut off
+  keeps campaigning, so its return forces an election. `campaign` does nothing to a leader.
+- A lookup never times out. One that's still waiting at the end is listed as never answered, and the
+  exit code is still 0.
+- "Isn't registered" is an answer like any other, and needs a check.
+- Rule 3 also holds back a lookup that was granted before its node became the leader.
+- A node that doesn't lead refuses a registration, and doesn't forward it.
+- A registration is acknowledged when the leader that took it applies it. If that leader is deposed
+  first, it's listed as never acknowledged, and may or may not have taken effect.
+- With no `at` and no leader, a command goes to n1.
+- A partition replaces the one before it, and also drops messages that were already on their way.
+- A probe or a request that's unanswered for a whole heartbeat interval is sent again. Messages are
+  counted when they're sent, even if they're lost, and a node's messages to itself are free.
+- A number in a script has to fit in 32 bits. A run is kept in memory, at about 400 bytes a lookup.
