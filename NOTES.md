@@ -20,7 +20,7 @@
 
 ## Other rules that a user would notice
 - A cluster starts with no leader. A node campaigns after 150 to 300 ms without hearing from one, so
-  a delay of over 150 ms prevents any election. Leaders send heartbeats every 50 ms.
+  votes come too late if the delay is over 150 ms. Leaders send heartbeats every 50 ms.
 - A leader that's cut off steps down only when it hears of a later term. A follower that's cut off
   keeps campaigning, so its return forces an election. `campaign` does nothing to a leader.
 - A lookup never times out. One that's still waiting at the end is listed as never answered, and the

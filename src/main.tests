@@ -72,3 +72,9 @@ test "a reader that goes away ends the tool with 141" with scenarios {
     expect process.wait_for_exit(1m) == 141
   })
 }
+
+// This is the slowest script that damage to one byte can make.
+test "a partition that lasts a quarter of an hour still ends in the new address" {
+  report = report_of(deposed.replace("wait 100ms", "wait 1009s"))
+  expect report.contains("n1 answers api = 10.0.0.2 [asked at 80ms")
+}
