@@ -17,6 +17,15 @@ pub type Lookups {
 
 pub fn Lookups.new() -> Lookups { Lookups {} }
 
+// How many times this lookup is waiting, with or without a grant.
+pub spec fn Lookups.copies_of(self, lookup: Lookup) -> Int {
+  @unchecked.count(each => each == lookup) + copies_in(@granted, lookup)
+}
+
+pub spec fn copies_in(batches: [Batch], lookup: Lookup) -> Int {
+  batches.sum(batch => batch.lookups.count(each => each == lookup))
+}
+
 pub fn Lookups.add(edit self, service: Str) -> Lookup {
   @arrived += 1
   lookup = Lookup { ticket: @arrived, service }
@@ -25,6 +34,8 @@ pub fn Lookups.add(edit self, service: Str) -> Lookup {
 }
 
 pub fn Lookups.grant(edit self, grant: Grant) {
+  claim every lookup: Lookup { @copies_of(lookup) == (old self).copies_of(lookup) }
+
   lookups = @unchecked.filter(lookup => lookup.ticket <= grant.through)
   if lookups.is_empty() { return }
   @unchecked.retain(lookup => lookup.ticket > grant.through)
@@ -33,6 +44,10 @@ pub fn Lookups.grant(edit self, grant: Grant) {
 
 // Removes and returns the batches that can be answered with the log applied this far.
 pub fn Lookups.release(edit self, applied: Size) -> List<Batch> {
+  claim every lookup: Lookup {
+    @copies_of(lookup) + copies_in(result, lookup) == (old self).copies_of(lookup)
+  }
+
   ready = @granted.filter(batch => batch.grant.index <= applied)
   @granted.retain(batch => batch.grant.index > applied)
   ready

@@ -4,11 +4,11 @@ part node/elections, node/replication, node/reads
 
 import ./checks { CheckId, Checks, Grant, Ticket }
 import ./entries { Entry, Position, Registration, Term, position_at }
-import ./lookups { Lookup, Lookups }
+import ./lookups { Batch, Lookup, Lookups, copies_in }
 import ./messages { Append, Body, Message }
 import ./quorum { NodeId, Quorum, is_majority }
 import ./replica { Replica }
-import ./rules { Step, is_allowed }
+import ./rules { Step, answers_to, is_allowed }
 
 pub type Node {
   pub readonly id: NodeId,

@@ -4,6 +4,7 @@ part rules/elections, rules/replication, rules/reads
 
 import ./checks { Check, Grant }
 import ./entries { Entry, Position, latest_address, term_at }
+import ./lookups { Lookup }
 import ./messages { Append, Body, Message }
 import ./node { Answer, Event, Input, Node, Output }
 import ./replica { merged }
@@ -20,6 +21,8 @@ pub spec fn is_allowed(step: Step) -> Bool {
     and obeys_requesting(step)
     and obeys_checking(step)
     and obeys_granting(step)
+    and obeys_asking(step)
+    and obeys_waiting(step)
     and (every message in step.output.messages { step.may_send(message) })
     and (every event in step.output.events { step.may_report(event) })
 }
@@ -51,7 +54,7 @@ pub spec fn Step.may_report(self, event: Event) -> Bool {
   match event {
     :acknowledged(position, registration) => 1 <= position.index <= @before.replica.committed
       and @before.replica.log[position.index - 1].change == :register(registration)
-    :asked(lookup) => @input == :look_up(lookup.service) and lookup.ticket > @before.lookups.arrived
+    :asked(lookup) => @brings(lookup)
     :check_started(check, _) =>
       leads(@after) and check.term == @after.term and check.number <= checks_started(@after)
     :answered(answer) => may_answer(@before, answer)

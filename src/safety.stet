@@ -4,16 +4,17 @@
 // timers may fire at any time. All that's assumed is that a message is only received by its
 // addressee, after it was sent. The parts prove, layer by layer, what each step preserves.
 part safety/elections, safety/logs, safety/succession, safety/commits, safety/grants
-part safety/leaders, safety/freshness
+part safety/leaders, safety/freshness, safety/tickets
 
 import ./checks { Check, CheckId, Grant }
 import ./entries { Entry, Position, Registration, latest_address, term_at }
+import ./lookups { Lookup }
 import ./messages { Append, Message }
 import ./node { Answer, Event, Node }
 import ./rules {
   Step, campaigns, ends_at, has_vote, holds, is_allowed, is_cut_from, is_no_older, leads, matched,
   checks_started, covered, has_confirmed, requested, running_check, is_established, may_answer,
-  most_nodes,
+  most_nodes, answers_to,
 }
 
 pub spec data World {
@@ -102,6 +103,48 @@ pub proof fn commits_are_final(
   always_sound(size, run, earlier)
   run_keeps_choices(size, run, earlier, later)
   commits_agree(world_at(size, run, earlier), world_at(size, run, later), first, second)
+}
+
+// Every answer is to a lookup that a client asked of that node, for that service. So the theorems
+// that require `is_lookup` cover every answer.
+pub proof fn answers_were_asked(size: Size, run: [Step], answered: Size, answer: Answer) {
+  require is_run(size, run), happens(run, answered, :answered(answer))
+  claim any asked in 0..answered {
+    is_lookup(run, asked, answered, answer) and run[asked].input == :look_up(answer.lookup.service)
+  }
+
+  id = run[answered].before.id
+  lookups_balance(size, run, answered + 1, id, answer.lookup)
+  prove answers_to(answer.lookup, run[answered].output.events) > 0
+  prove was_asked(run, answered + 1, id, answer.lookup)
+}
+
+// A lookup that was asked has either had exactly one answer, or has had none and is still waiting.
+pub proof fn lookups_are_answered_once(
+  size: Size,
+  run: [Step],
+  asked: Size,
+  time: Size,
+  lookup: Lookup,
+) {
+  require is_run(size, run), happens(run, asked, :asked(lookup)), asked < time <= run.size
+
+  spec id = run[asked].before.id
+  claim times_answered(run, time, id, lookup)
+      + world_at(size, run, time).nodes[id].lookups.copies_of(lookup)
+    == 1
+
+  lookups_balance(size, run, time, id, lookup)
+}
+
+// How many answers a node gives to a lookup before step number `time`.
+pub spec fn times_answered(run: [Step], time: Int, id: Int, lookup: Lookup) -> Int {
+  claim result >= 0
+
+  if not 0 < time <= run.size { return 0 }
+  step = run[time - 1]
+  times_answered(run, time - 1, id, lookup)
+    + if step.before.id == id { answers_to(lookup, step.output.events) } else { 0 }
 }
 
 // No lookup is answered until a majority has confirmed its check, and the node has applied the log

@@ -86,13 +86,37 @@ fn Node.answer_lookups(edit self, edit output: Output) {
       or (event is :answered(answer) and rules.may_answer(old self, answer))
   }
 
+  claim every lookup: Lookup {
+    @lookups.copies_of(lookup) + answers_to(lookup, output.events)
+      == (old @lookups).copies_of(lookup) + answers_to(lookup, old output.events)
+  }
+
   // This also holds back lookups that were granted while the node was a follower.
   if @is_new_leader() { return }
-  applied = @replica.applied
-  for batch in @lookups.release(applied) {
-    for lookup in batch.lookups {
-      address = @replica.address_of(lookup.service)
-      output.events.push(:answered(Answer { lookup, address, grant: batch.grant, applied }))
+  ready = @lookups.release(@replica.applied)
+  for done, batch in ready {
+    invariant every event in output.events {
+      (old output.events).has(event)
+        or (event is :answered(answer) and rules.may_answer(old self, answer))
     }
+
+    invariant every lookup: Lookup {
+      answers_to(lookup, output.events)
+        == answers_to(lookup, old output.events) + copies_in(ready[..done], lookup)
+    }
+
+    @answer_batch(batch, edit output)
   }
+}
+
+fn Node.answer_batch(self, batch: Batch, edit output: Output) {
+  claim output.events
+    == old output.events + batch.lookups.map(lookup => @answer(lookup, batch.grant))
+
+  for lookup in batch.lookups { output.events.push(@answer(lookup, batch.grant)) }
+}
+
+fn Node.answer(self, lookup: Lookup, grant: Grant) -> Event {
+  address = @replica.address_of(lookup.service)
+  :answered(Answer { lookup, address, grant, applied: @replica.applied })
 }

@@ -31,10 +31,9 @@ pub spec fn Step.knows_confirmation(self, check: Check, follower: Int) -> Bool {
 }
 
 pub spec fn obeys_requesting(step: Step) -> Bool {
-  step.after.lookups.arrived >= step.before.lookups.arrived
-    and every reader in 0..step.before.cluster_size {
-      step.knows_arrival(reader, requested(step.after, reader))
-    }
+  every reader in 0..step.before.cluster_size {
+    step.knows_arrival(reader, requested(step.after, reader))
+  }
 }
 
 pub spec fn obeys_checking(step: Step) -> Bool {
@@ -95,4 +94,29 @@ pub spec fn may_answer(node: Node, answer: Answer) -> Bool {
     and answer.applied == node.replica.applied
     and answer.address == latest_address(node.replica.log[..answer.applied], answer.lookup.service)
     and (if leads(node) { is_established(node) })
+}
+
+// Whether a client asks for this lookup in this step.
+pub spec fn Step.brings(self, lookup: Lookup) -> Bool {
+  @input == :look_up(lookup.service) and lookup.ticket == @before.lookups.arrived + 1
+}
+
+// Each lookup that a client asks for gets the next ticket, and is reported.
+pub spec fn obeys_asking(step: Step) -> Bool {
+  (was, arrived) = (step.before.lookups.arrived, step.after.lookups.arrived)
+  :look_up(service) = step.input else return arrived == was
+  arrived == was + 1 and step.output.events == [:asked(Lookup { ticket: arrived, service })]
+}
+
+pub spec fn answers_to(lookup: Lookup, events: [Event]) -> Int {
+  events.count(event => event is :answered(answer) and answer.lookup == lookup)
+}
+
+// A lookup waits from when it's asked until it's answered. None is made up, changed, repeated or
+// dropped.
+pub spec fn obeys_waiting(step: Step) -> Bool {
+  every lookup: Lookup {
+    step.after.lookups.copies_of(lookup) + answers_to(lookup, step.output.events)
+      == step.before.lookups.copies_of(lookup) + Int(step.brings(lookup))
+  }
 }
