@@ -19,8 +19,18 @@ pub fn Quorum.is_majority(self) -> Bool {
 }
 
 pub fn Quorum.members(self) -> List<NodeId> {
+  claim result.size == @has_agreed.count(agreed => agreed)
+  claim every i, node in result {
+    @has_agreed.get(node) == true and every j in 0..i { result[j] < node }
+  }
+
   var members = List<NodeId>()
   for node, agreed in @has_agreed {
+    invariant members.size == @has_agreed[..node].count(each => each)
+    invariant every i, member in members {
+      member < node and @has_agreed[member] and every j in 0..i { members[j] < member }
+    }
+
     if agreed { members.push(node) }
   }
 

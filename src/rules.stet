@@ -2,11 +2,12 @@
 // They say only what src/safety.stet needs, and nothing about making progress.
 part rules/elections, rules/replication, rules/reads
 
-import ./checks { Check, Grant }
+import ./checks { Check, CheckId, Grant }
 import ./entries { Entry, Position, latest_address, term_at }
 import ./lookups { Lookup }
 import ./messages { Append, Body, Message }
 import ./node { Answer, Event, Input, Node, Output }
+import ./quorum { NodeId }
 import ./replica { merged }
 
 pub data Step { before: Node, input: Input, after: Node, output: Output }
@@ -55,8 +56,8 @@ pub spec fn Step.may_report(self, event: Event) -> Bool {
     :acknowledged(position, registration) => 1 <= position.index <= @before.replica.committed
       and @before.replica.log[position.index - 1].change == :register(registration)
     :asked(lookup) => @brings(lookup)
-    :check_started(check, _) =>
-      leads(@after) and check.term == @after.term and check.number <= checks_started(@after)
+    :check_started(id, index) => @may_announce(id, index)
+    :check_confirmed(id, majority) => @may_conclude(id, majority)
     :answered(answer) => may_answer(@before, answer)
     else => true
   }

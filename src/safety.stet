@@ -4,17 +4,18 @@
 // timers may fire at any time. All that's assumed is that a message is only received by its
 // addressee, after it was sent. The parts prove, layer by layer, what each step preserves.
 part safety/elections, safety/logs, safety/succession, safety/commits, safety/grants
-part safety/leaders, safety/freshness, safety/tickets
+part safety/leaders, safety/freshness, safety/tickets, safety/reports
 
 import ./checks { Check, CheckId, Grant }
 import ./entries { Entry, Position, Registration, latest_address, term_at }
 import ./lookups { Lookup }
 import ./messages { Append, Message }
 import ./node { Answer, Event, Node }
+import ./quorum { NodeId }
 import ./rules {
   Step, campaigns, ends_at, has_vote, holds, is_allowed, is_cut_from, is_no_older, leads, matched,
   checks_started, covered, has_confirmed, requested, running_check, is_established, may_answer,
-  most_nodes, answers_to,
+  most_nodes, answers_to, id_of, names_most_nodes,
 }
 
 pub spec data World {
@@ -147,18 +148,76 @@ pub spec fn times_answered(run: [Step], time: Int, id: Int, lookup: Lookup) -> I
     + if step.before.id == id { answers_to(lookup, step.output.events) } else { 0 }
 }
 
+// A check starts once, at a leader that has committed in its own term, and the position that's
+// reported is that leader's commit position. So a grant has the only position that its check noted.
+pub proof fn checks_start_once(
+  size: Size,
+  run: [Step],
+  check: CheckId,
+  started: Size,
+  index: Size,
+  again: Size,
+  other_index: Size,
+) {
+  require is_run(size, run), happens(run, started, :check_started(check, index))
+
+  spec leader = run[started].before
+  claim is_established(leader) and check.term == leader.term and index == leader.replica.committed
+  claim if happens(run, again, :check_started(check, other_index)) {
+    again == started and other_index == index
+  }
+
+  prove run[started].may_announce(check, index)
+  if happens(run, again, :check_started(check, other_index)) {
+    prove run[again].may_announce(check, other_index)
+    never_restarts(size, run, check, started, again)
+    never_restarts(size, run, check, again, started)
+  }
+}
+
+// The nodes that are reported to have confirmed a check are a majority, and each has sent its
+// confirmation of that check.
+pub proof fn majorities_are_real(
+  size: Size,
+  run: [Step],
+  time: Size,
+  check: CheckId,
+  majority: List<NodeId>,
+) {
+  require is_run(size, run), happens(run, time, :check_confirmed(check, majority))
+  claim names_most_nodes(majority, size)
+  claim every id in majority {
+    world_at(size, run, time).confirmed(id, check.term, check.number)
+  }
+
+  always_sound(size, run, time)
+  named_nodes_confirmed(world_at(size, run, time), run[time], check, majority)
+}
+
 // No lookup is answered until a majority has confirmed its check, and the node has applied the log
-// as far as the grant says.
+// as far as that check noted. Both the start and the majority have been reported by then.
 pub proof fn answers_are_checked(size: Size, run: [Step], time: Size, answer: Answer) {
   require is_run(size, run), happens(run, time, :answered(answer))
   claim world_at(size, run, time).is_confirmed(answer.grant.check)
-  claim run[time].before.replica.applied >= answer.grant.index
+  claim was_started(run, time, answer.grant.check, answer.grant.index)
+  claim was_concluded(run, time, answer.grant.check)
+  claim run[time].before.replica.applied == answer.applied >= answer.grant.index
 
   always_sound(size, run, time)
+  checks_stay_reported(size, run, time)
   prove world_at(size, run, time).granted(run[time].before.id, answer.grant)
 }
 
-// A lookup never relies on a check that started before it arrived.
+pub spec fn was_started(run: [Step], time: Int, check: CheckId, index: Size) -> Bool {
+  any started in 0..min(time, run.size) { happens(run, started, :check_started(check, index)) }
+}
+
+pub spec fn was_concluded(run: [Step], time: Int, check: CheckId) -> Bool {
+  any concluded in 0..min(time, run.size) { run[concluded].concludes(check) }
+}
+
+// A lookup never relies on a check that started before it arrived, or on a confirmation that was
+// sent before then.
 pub proof fn checks_follow_lookups(
   size: Size,
   run: [Step],
@@ -172,8 +231,12 @@ pub proof fn checks_follow_lookups(
 
   spec check = answer.grant.check
   claim not world_at(size, run, asked).has_started(check.term, check.number)
-  claim if happens(run, started, :check_started(check, index)) { asked <= started }
+  claim if happens(run, started, :check_started(check, index)) { asked < started }
+  claim every id in 0..size {
+    not world_at(size, run, asked).confirmed(id, check.term, check.number)
+  }
 
+  always_sound(size, run, asked)
   answer_is_fresh(size, run, asked, answered, answer)
   if started < asked and happens(run, started, :check_started(check, index)) {
     prove world_at(size, run, started + 1).has_started(check.term, check.number)

@@ -68,6 +68,11 @@ fn Node.count_confirmation(edit self, from: NodeId, number: Size, edit output: O
     grant = Grant { through, check: id, index: check.index }
     if through > 0 { @send(to, :grant(grant), edit output) }
   }
+
+  spec step = reaction(old self, from, :confirmation(number), self, output)
+  prove step.concludes(id)
+  prove every event in output.events { step.may_report(event) }
+  prove every message in output.messages { step.may_send(message) }
 }
 
 fn Node.accept_grant(edit self, grant: Grant) {

@@ -13,6 +13,10 @@ pub spec fn requested(node: Node, reader: Int) -> Int {
   if node.role is :leader(leadership) { leadership.checks.requested.get(reader) else 0 } else { 0 }
 }
 
+pub spec fn id_of(check: Check, leader: Node) -> CheckId {
+  CheckId { term: leader.term, number: check.number }
+}
+
 pub spec fn covered(check: Check, reader: Int) -> Int { check.covers.get(reader) else 0 }
 
 pub spec fn has_confirmed(check: Check, follower: Int) -> Bool {
@@ -38,7 +42,11 @@ pub spec fn obeys_requesting(step: Step) -> Bool {
 
 pub spec fn obeys_checking(step: Step) -> Bool {
   (if leads(step.after) { checks_started(step.after) >= checks_started(step.before) })
-    and if running_check(step.after) is some(check) { step.starts(check) or step.continues(check) }
+    and if running_check(step.after) is some(check) {
+      step.continues(check)
+        or (step.starts(check)
+          and step.output.events.has(:check_started(id_of(check, step.after), check.index)))
+    }
 }
 
 // A check starts with a new number, at the commit position of a leader that has committed in its
@@ -53,6 +61,12 @@ pub spec fn Step.starts(self, check: Check) -> Bool {
     }
 }
 
+// A check is reported as it starts, with the position that it notes.
+pub spec fn Step.may_announce(self, id: CheckId, index: Int) -> Bool {
+  check = running_check(@after) else return false
+  @starts(check) and id == id_of(check, @after) and index == check.index
+}
+
 // A running check only gathers confirmations that bear its number.
 pub spec fn Step.continues(self, check: Check) -> Bool {
   was = running_check(@before) else return false
@@ -64,7 +78,27 @@ pub spec fn Step.continues(self, check: Check) -> Bool {
     }
 }
 
-// A grant passes on what a check noted, once a majority has confirmed it.
+// The nodes that are reported to have confirmed a check did so, and are a majority.
+pub spec fn Step.may_conclude(self, id: CheckId, majority: [NodeId]) -> Bool {
+  check = running_check(@before) else return false
+  @after.term == @before.term
+    and id == id_of(check, @before)
+    and names_most_nodes(majority, @before.cluster_size)
+    and every follower in majority { @knows_confirmation(check, follower) }
+}
+
+// The list is in order, so it names no node twice.
+pub spec fn names_most_nodes(ids: [NodeId], cluster_size: Int) -> Bool {
+  2 * ids.size > cluster_size and every i, id in ids {
+    id < cluster_size and every j in 0..i { ids[j] < id }
+  }
+}
+
+pub spec fn Step.concludes(self, id: CheckId) -> Bool {
+  any event in @output.events { event is :check_confirmed(check, _) and check == id }
+}
+
+// A grant passes on what a check noted, once a majority has confirmed it and that's been reported.
 pub spec fn Step.may_grant(self, reader: Int, grant: Grant) -> Bool {
   check = running_check(@before) else return false
   @after.term == @before.term
@@ -73,6 +107,7 @@ pub spec fn Step.may_grant(self, reader: Int, grant: Grant) -> Bool {
     and grant.index == check.index
     and grant.through == covered(check, reader)
     and most_nodes(@before.cluster_size, id => @knows_confirmation(check, id))
+    and @concludes(grant.check)
 }
 
 pub spec fn holds_grant(node: Node, grant: Grant) -> Bool {
