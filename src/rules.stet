@@ -18,6 +18,7 @@ pub spec fn is_allowed(step: Step) -> Bool {
     and obeys_voting(step)
     and obeys_logging(step)
     and obeys_committing(step)
+    and obeys_establishing(step)
     and obeys_matching(step)
     and obeys_requesting(step)
     and obeys_checking(step)
@@ -53,6 +54,7 @@ pub spec fn Step.may_send(self, message: Message) -> Bool {
 
 pub spec fn Step.may_report(self, event: Event) -> Bool {
   match event {
+    :established(position) => @establishes() and position == commit_position(@after)
     :acknowledged(position, registration) => 1 <= position.index <= @before.replica.committed
       and @before.replica.log[position.index - 1].change == :register(registration)
     :asked(lookup) => @brings(lookup)

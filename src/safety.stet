@@ -4,7 +4,7 @@
 // timers may fire at any time. All that's assumed is that a message is only received by its
 // addressee, after it was sent. The parts prove, layer by layer, what each step preserves.
 part safety/elections, safety/logs, safety/succession, safety/commits, safety/grants
-part safety/leaders, safety/freshness, safety/tickets, safety/reports
+part safety/leaders, safety/freshness, safety/tickets, safety/reports, safety/terms
 
 import ./checks { Check, CheckId, Grant }
 import ./entries { Entry, Position, Registration, latest_address, term_at }
@@ -15,7 +15,7 @@ import ./quorum { NodeId }
 import ./rules {
   Step, campaigns, ends_at, has_vote, holds, is_allowed, is_cut_from, is_no_older, leads, matched,
   checks_started, covered, has_confirmed, requested, running_check, is_established, may_answer,
-  most_nodes, answers_to, id_of, names_most_nodes,
+  most_nodes, answers_to, id_of, names_most_nodes, commit_position,
 }
 
 pub spec data World {
@@ -242,6 +242,42 @@ pub proof fn checks_follow_lookups(
     prove world_at(size, run, started + 1).has_started(check.term, check.number)
     run_descends(size, run, started + 1, asked)
   }
+}
+
+// A leader starts no check and answers no lookup until it has reported a commit in its own term.
+pub proof fn new_leaders_wait(size: Size, run: [Step], time: Size, event: Event) {
+  require is_run(size, run), happens(run, time, event)
+
+  spec node = run[time].before
+  claim if leads(node) and event is :check_started(_, _) | :answered(_) {
+    was_established(run, time, node.id, node.term)
+  }
+
+  leaders_stay_announced(size, run, time)
+  prove run[time].may_report(event)
+}
+
+pub spec fn was_established(run: [Step], time: Int, id: Int, term: Int) -> Bool {
+  any earlier in 0..min(time, run.size) {
+    run[earlier].before.id == id and any event in run[earlier].output.events {
+      event is :established(position) and position.term == term
+    }
+  }
+}
+
+// When a leader reports that commit, it's of an entry of its own term, which a majority has stored.
+pub proof fn first_commits_are_real(size: Size, run: [Step], time: Size, position: Position) {
+  require is_run(size, run), happens(run, time, :established(position))
+
+  spec leader = run[time].after
+  claim leads(leader) and position == commit_position(leader)
+  claim position.index > 0 and holds(leader.replica.log, position.term, position.index)
+  claim most_nodes(size, id => world_at(size, run, time + 1).stored(id, position))
+
+  always_sound(size, run, time + 1)
+  prove run[time].may_report(:established(position))
+  prove world_at(size, run, time + 1).leaders.has(leader)
+  prove world_at(size, run, time + 1).is_chosen(position)
 }
 
 // A lookup reflects every registration that was acknowledged before it began: its answer is the

@@ -14,6 +14,10 @@ pub spec fn is_established(node: Node) -> Bool {
   leads(node) and holds(node.replica.log, node.term, node.replica.committed)
 }
 
+pub spec fn commit_position(node: Node) -> Position {
+  Position { term: node.term, index: node.replica.committed }
+}
+
 // The append that the node took in, if it follows on from an entry in the node's log.
 pub spec fn Step.accepted(self) -> Append? {
   :append(append) = (try @received()).body else return none
@@ -48,6 +52,17 @@ pub spec fn obeys_committing(step: Step) -> Bool {
   leads(before)
     and is_established(after)
     and most_nodes(after.cluster_size, follower => matched(after, follower) >= committed)
+}
+
+// Whether a leader makes the first commit of its own term in this step.
+pub spec fn Step.establishes(self) -> Bool {
+  leads(@before) and @accepted() is none and not is_established(@before) and is_established(@after)
+}
+
+pub spec fn obeys_establishing(step: Step) -> Bool {
+  if step.establishes() {
+    step.output.events.has(:established(commit_position(step.after)))
+  }
 }
 
 pub spec fn obeys_matching(step: Step) -> Bool {

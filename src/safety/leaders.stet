@@ -7,10 +7,6 @@ spec fn World.was_committed(self, count: Int) -> Bool {
     or any leader in @leaders { is_established(leader) and count <= leader.replica.committed }
 }
 
-spec fn commit_position(node: Node) -> Position {
-  Position { term: node.term, index: node.replica.committed }
-}
-
 spec fn leaders_are_sound(world: World) -> Bool {
   leaders_only_advance(world)
     and commits_come_from_leaders(world)
