@@ -3,7 +3,7 @@
 part rules/elections, rules/replication, rules/reads
 
 import ./checks { Check, CheckId, Grant }
-import ./entries { Entry, Position, latest_address, term_at }
+import ./entries { Entry, Position, Registration, latest_address, term_at }
 import ./lookups { Lookup }
 import ./messages { Append, Body, Message }
 import ./node { Answer, Event, Input, Node, Output }
@@ -55,8 +55,10 @@ pub spec fn Step.may_send(self, message: Message) -> Bool {
 pub spec fn Step.may_report(self, event: Event) -> Bool {
   match event {
     :established(position) => @establishes() and position == commit_position(@after)
-    :acknowledged(position, registration) => 1 <= position.index <= @before.replica.committed
-      and @before.replica.log[position.index - 1].change == :register(registration)
+    :acknowledged(position, registration) => leads(@before)
+      and position.term == @before.term
+      and position.index <= @before.replica.committed
+      and has_registration(@before.replica.log, position, registration)
     :asked(lookup) => @brings(lookup)
     :check_started(id, index) => @may_announce(id, index)
     :check_confirmed(id, majority) => @may_conclude(id, majority)

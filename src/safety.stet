@@ -4,7 +4,12 @@
 // timers may fire at any time. All that's assumed is that a message is only received by its
 // addressee, after it was sent. The parts prove, layer by layer, what each step preserves.
 part safety/elections, safety/logs, safety/succession, safety/commits, safety/grants
-part safety/leaders, safety/freshness, safety/tickets, safety/reports, safety/terms
+part safety/leaders
+part safety/freshness
+part safety/tickets
+part safety/reports
+part safety/terms
+part safety/durability
 
 import ./checks { Check, CheckId, Grant }
 import ./entries { Entry, Position, Registration, latest_address, term_at }
@@ -15,7 +20,7 @@ import ./quorum { NodeId }
 import ./rules {
   Step, campaigns, ends_at, has_vote, holds, is_allowed, is_cut_from, is_no_older, leads, matched,
   checks_started, covered, has_confirmed, requested, running_check, is_established, may_answer,
-  most_nodes, answers_to, id_of, names_most_nodes, commit_position,
+  most_nodes, answers_to, id_of, names_most_nodes, commit_position, has_registration,
 }
 
 pub spec data World {
@@ -104,6 +109,53 @@ pub proof fn commits_are_final(
   always_sound(size, run, earlier)
   run_keeps_choices(size, run, earlier, later)
   commits_agree(world_at(size, run, earlier), world_at(size, run, later), first, second)
+}
+
+// An acknowledged registration is never lost. From then on it's in the logs of a majority, of every
+// leader of that term or a later one, and of every node that has committed that far.
+pub proof fn acknowledgements_are_kept(
+  size: Size,
+  run: [Step],
+  acknowledged: Size,
+  position: Position,
+  registration: Registration,
+  later: Size,
+) {
+  require is_run(size, run), acknowledged <= later <= run.size
+  require happens(run, acknowledged, :acknowledged(position, registration))
+
+  spec world = world_at(size, run, later)
+  claim most_nodes(size, id => world.keeps(id, position, registration))
+  claim every id, node in world.nodes {
+    if (leads(node) and node.term >= position.term) or node.replica.committed >= position.index {
+      world.keeps(id, position, registration)
+    }
+  }
+
+  step = run[acknowledged]
+  always_sound(size, run, acknowledged)
+  always_sound(size, run, later)
+  prove step.may_report(:acknowledged(position, registration))
+  acknowledged_is_chosen(world_at(size, run, acknowledged), step.before, position, registration)
+  run_keeps_choices(size, run, acknowledged, later)
+  prove world.is_chosen(position)
+  prove has_registration(world.log_of(position.term), position, registration)
+  majority_keeps(world, position, registration)
+  prove every id, node in world.nodes {
+    if leads(node) and node.term >= position.term { world.keeps(id, position, registration) }
+  } by {
+    later_leaders_agree(world, position, node.term)
+  }
+
+  prove every id, node in world.nodes {
+    if node.replica.committed >= position.index { world.keeps(id, position, registration) }
+  } by {
+    commits_are_final(size, run, acknowledged, later, step.before.id, id)
+  }
+}
+
+pub spec fn World.keeps(self, id: Int, position: Position, registration: Registration) -> Bool {
+  @nodes.get(id) is some(node) and has_registration(node.replica.log, position, registration)
 }
 
 // Every answer is to a lookup that a client asked of that node, for that service. So the theorems

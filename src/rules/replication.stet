@@ -4,6 +4,10 @@ pub spec fn holds(log: [Entry], term: Int, index: Int) -> Bool {
   0 <= index <= log.size and term_at(log, index) == term
 }
 
+pub spec fn has_registration(log: [Entry], position: Position, registration: Registration) -> Bool {
+  log.get(position.index - 1) == Entry { term: position.term, change: :register(registration) }
+}
+
 // How much of its log a leader believes that a node holds.
 pub spec fn matched(node: Node, follower: Int) -> Int {
   :leader(leadership) = node.role else return 0
