@@ -28,6 +28,11 @@ pub type Network {
 
 pub fn Network.new(take rng: random.Rng) -> Network { Network { rng } }
 
+// Whether the message is on its way.
+pub spec fn Network.carries(self, message: Message) -> Bool {
+  any _, messages in @arrivals { messages.has(message) }
+}
+
 pub fn Network.set(edit self, condition: Condition) {
   match condition {
     :partition(sides) => {
@@ -44,6 +49,10 @@ pub fn Network.set(edit self, condition: Condition) {
 }
 
 pub fn Network.send(edit self, message: Message, now: Millis) {
+  claim every other: Message {
+    if @carries(other) { other == message or (old self).carries(other) }
+  }
+
   if not @connects(message) or @happens(@loss) { return }
   copies = if @happens(@duplication) { 2 } else { 1 }
   for _ in 0..copies {
@@ -55,6 +64,11 @@ pub fn Network.send(edit self, message: Message, now: Millis) {
 // Takes the messages that arrive at this time. A partition also cuts off those that were on the
 // way.
 pub fn Network.receive(edit self, now: Millis) -> List<Message> {
+  // The network makes up no message, and alters none.
+  claim every message: Message {
+    if result.has(message) or @carries(message) { (old self).carries(message) }
+  }
+
   var messages = @arrivals.swap_remove(now) else return []
   messages.retain(message => @connects(message))
   messages

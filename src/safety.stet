@@ -65,6 +65,29 @@ pub spec fn is_run(size: Size, run: [Step]) -> Bool {
   every time in 0..run.size { world_at(size, run, time).allows(run[time]) }
 }
 
+// The cluster as it stands after the last step.
+pub spec fn world_after(size: Size, run: [Step]) -> World { world_at(size, run, run.size) }
+
+// This is how a driver shows that it makes a run, a step at a time.
+pub proof fn run_goes_on(size: Size, run: [Step], step: Step) {
+  require is_run(size, run), world_after(size, run).allows(step)
+  claim is_run(size, run + [step])
+  claim identical(world_after(size, run + [step]), world_after(size, run).after(step))
+
+  prove every time in 0..=run.size {
+    identical(world_at(size, run + [step], time), world_at(size, run, time))
+  } by {
+    past_is_fixed(size, run, step, time)
+  }
+}
+
+proof fn past_is_fixed(size: Size, run: [Step], step: Step, time: Int) {
+  require 0 <= time <= run.size
+  claim identical(world_at(size, run + [step], time), world_at(size, run, time))
+
+  if time > 0 { past_is_fixed(size, run, step, time - 1) }
+}
+
 pub spec fn happens(run: [Step], time: Size, event: Event) -> Bool {
   time < run.size and run[time].output.events.has(event)
 }

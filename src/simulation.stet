@@ -4,8 +4,10 @@ import ./checks { CheckId }
 import ./entries { Registration }
 import ./messages { Message }
 import ./network { Condition, Millis, Network }
-import ./node { Event, Input, Node }
+import ./node { Event, Input, Node, Output }
 import ./quorum { NodeId }
+import ./rules { Step }
+import ./safety { is_run, run_goes_on, world_after }
 
 const heartbeat_interval: Millis = 50
 const shortest_election_timeout: Millis = 150
@@ -41,6 +43,22 @@ pub type Simulation {
   now: Millis = 0,
   pub readonly history: List<Record> = [],
   pub readonly traffic: Traffic = Traffic {},
+  pub readonly steps: ProofOnly<List<Step>> = proof_only([]),
+}
+  // Whatever the commands and the seed, the nodes' steps make a run. So the theorems in
+  // src/safety.stet are true of every simulation.
+  claim is_run(@hosts.size, @steps)
+  claim every id, host in @hosts {
+    host.node.id == id and identical(host.node, world_after(@hosts.size, @steps).nodes[id])
+  }
+  claim every message: Message {
+    if @network.carries(message) { world_after(@hosts.size, @steps).sent.has(message) }
+  }
+
+spec fn Simulation.sent(self) -> [Message] { world_after(@hosts.size, @steps).sent }
+
+spec fn Simulation.may_give(self, id: NodeId, input: Input) -> Bool {
+  if input is :receive(message) { message.to == id and @sent().has(message) }
 }
 
 pub fn Simulation.new(cluster_size: Size, seed: Int) -> Simulation {
@@ -48,6 +66,9 @@ pub fn Simulation.new(cluster_size: Size, seed: Int) -> Simulation {
 
   var rng = random.stream(seed, 0), hosts = List<Host>()
   for id in 0..cluster_size {
+    invariant hosts.size == id
+      and every i, host in hosts { identical(host.node, Node(i, cluster_size)) }
+
     hosts.push(Host { node: Node(id, cluster_size), election_deadline: election_timeout(edit rng) })
   }
 
@@ -118,10 +139,16 @@ fn Simulation.finish_work(edit self, id: NodeId) {
 
 // Returns whether the node sent anything. Its messages to itself skip the network.
 fn Simulation.give(edit self, id: NodeId, input: Input) -> ignorable Bool {
-  output = @hosts[id].node.handle(input)
+  proved require @may_give(id, input)
+  claim @hosts.size == old @hosts.size and (old self).sent().is_prefix_of(@sent())
+
+  output = @take_step(id, input)
   if output.restarts_election_timer { @restart_election_timer(id) }
-  for event in output.events { @record(:event(id, event)) }
+  spec sent = @sent()
   for message in output.messages {
+    invariant @hosts.size == old @hosts.size and sent.is_prefix_of(@sent())
+
+    prove @sent().has(message)
     if message.to == id {
       @give(id, :receive(message))
     } else {
@@ -131,6 +158,21 @@ fn Simulation.give(edit self, id: NodeId, input: Input) -> ignorable Bool {
   }
 
   not output.messages.is_empty()
+}
+
+fn Simulation.take_step(edit self, id: NodeId, input: Input) -> Output {
+  require id < @hosts.size
+  proved require @may_give(id, input)
+  claim @hosts.size == old @hosts.size and @sent() == (old self).sent() + result.messages
+
+  spec before = @hosts[id].node
+  output = @hosts[id].node.handle(input)
+  spec step = Step { before, input, after: @hosts[id].node, output }
+  prove world_after(@hosts.size, @steps).allows(step)
+  proof run_goes_on(@hosts.size, @steps, step)
+  @steps = proof_only(@steps + [step])
+  for event in output.events { @history.push(Record { at: @now, what: :event(id, event) }) }
+  output
 }
 
 fn Simulation.record(edit self, take what: Happening) { @history.push(Record { at: @now, what }) }
