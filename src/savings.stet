@@ -3,8 +3,9 @@ import unicode
 import ./checks { CheckId }
 import ./quorum { NodeId }
 import ./script { node_name }
-import ./simulation { Record, Traffic }
+import ./simulation { Record }
 import ./timeline { check_name, node_names }
+import ./traffic { Traffic }
 
 // A request to the leader, and the grant that comes back.
 const messages_to_borrow = 2

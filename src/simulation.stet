@@ -1,6 +1,5 @@
 // Runs a cluster on the simulated network, a millisecond at a time, and records what happens.
 import random
-import ./checks { CheckId }
 import ./entries { Registration }
 import ./messages { Message }
 import ./network { Condition, Millis, Network }
@@ -8,6 +7,7 @@ import ./node { Event, Input, Node, Output }
 import ./quorum { NodeId }
 import ./rules { Step }
 import ./safety { is_run, run_goes_on, world_after }
+import ./traffic { Traffic }
 
 const heartbeat_interval: Millis = 50
 const shortest_election_timeout: Millis = 150
@@ -26,13 +26,6 @@ pub type Command =
 pub data Record { at: Millis, what: Happening }
 
 pub type Happening = event(NodeId, Event) | paused(NodeId) | resumed(NodeId) | set(Condition)
-
-// Counts the messages that nodes have sent to other nodes, whether or not they arrived.
-pub data Traffic {
-  by_check: Map<CheckId, Int> = Map(),  // probes and confirmations
-  for_followers: Int = 0,               // requests and grants
-  for_log: Int = 0,                     // elections, entries and heartbeats
-}
 
 type Host { node: Node, election_deadline: Millis, is_paused: Bool = false }
 
@@ -54,6 +47,23 @@ pub type Simulation {
   claim every message: Message {
     if @network.carries(message) { world_after(@hosts.size, @steps).sent.has(message) }
   }
+
+  // The report is made from the history and the traffic. The first has each of the run's events,
+  // in order, and the second counts each message that went from one node to another.
+  claim events_in(@history) == events_of(@steps)
+  claim @traffic.counts(world_after(@hosts.size, @steps).sent)
+
+spec fn events_in(history: [Record]) -> [Happening] {
+  history.map(record => record.what).filter(what => what is :event(_, _))
+}
+
+spec fn events_of(steps: [Step]) -> [Happening] {
+  steps.flat_map(step => happenings(step.before.id, step.output.events))
+}
+
+spec fn happenings(id: NodeId, events: [Event]) -> List<Happening> {
+  events.map(event => Happening.event(id, event))
+}
 
 spec fn Simulation.sent(self) -> [Message] { world_after(@hosts.size, @steps).sent }
 
@@ -142,28 +152,23 @@ fn Simulation.give(edit self, id: NodeId, input: Input) -> ignorable Bool {
   proved require @may_give(id, input)
   claim @hosts.size == old @hosts.size and (old self).sent().is_prefix_of(@sent())
 
-  output = @take_step(id, input)
-  if output.restarts_election_timer { @restart_election_timer(id) }
+  messages = @take_step(id, input)
   spec sent = @sent()
-  for message in output.messages {
+  for message in messages {
     invariant @hosts.size == old @hosts.size and sent.is_prefix_of(@sent())
 
     prove @sent().has(message)
-    if message.to == id {
-      @give(id, :receive(message))
-    } else {
-      @traffic.count(message)
-      @network.send(message, @now)
-    }
+    if message.to == id { @give(id, :receive(message)) } else { @network.send(message, @now) }
   }
 
-  not output.messages.is_empty()
+  not messages.is_empty()
 }
 
-fn Simulation.take_step(edit self, id: NodeId, input: Input) -> Output {
+// Has a node handle one input, records what it did, and returns the messages that it sends.
+fn Simulation.take_step(edit self, id: NodeId, input: Input) -> List<Message> {
   require id < @hosts.size
   proved require @may_give(id, input)
-  claim @hosts.size == old @hosts.size and @sent() == (old self).sent() + result.messages
+  claim @hosts.size == old @hosts.size and @sent() == (old self).sent() + result
 
   spec before = @hosts[id].node
   output = @hosts[id].node.handle(input)
@@ -171,17 +176,22 @@ fn Simulation.take_step(edit self, id: NodeId, input: Input) -> Output {
   prove world_after(@hosts.size, @steps).allows(step)
   proof run_goes_on(@hosts.size, @steps, step)
   @steps = proof_only(@steps + [step])
-  for event in output.events { @history.push(Record { at: @now, what: :event(id, event) }) }
-  output
+
+  Output { messages, events, restarts_election_timer } = take output
+  for done, event in take events {
+    invariant events_in(@history)
+      == events_in(old @history) + happenings(id, step.output.events[..done])
+
+    @history.push(Record { at: @now, what: :event(id, event) })
+  }
+
+  @traffic.add(messages)
+  if restarts_election_timer { @restart_election_timer(id) }
+  messages
 }
 
-fn Simulation.record(edit self, take what: Happening) { @history.push(Record { at: @now, what }) }
+fn Simulation.record(edit self, take what: Happening) {
+  proved require what is not :event(_, _)
 
-fn Traffic.count(edit self, message: Message) {
-  match message.body {
-    :probe(number) | :confirmation(number) =>
-      @by_check.increment(CheckId { term: message.term, number })
-    :check_request(_) | :grant(_) => @for_followers += 1
-    :vote_request(_) | :vote | :append(_) | :appended(_) | :mismatch(_) | :outdated => @for_log += 1
-  }
+  @history.push(Record { at: @now, what })
 }
