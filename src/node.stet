@@ -8,7 +8,7 @@ import ./lookups { Batch, Lookup, Lookups, copies_in }
 import ./messages { Append, Body, Message }
 import ./quorum { NodeId, Quorum, is_majority }
 import ./replica { Replica }
-import ./rules { Step, answers_to, is_allowed }
+import ./rules { Step, answers_to, is_allowed, spares_commits }
 
 pub type Node {
   pub readonly id: NodeId,
@@ -76,7 +76,10 @@ pub data Output {
 pub fn Node.new(id: NodeId, cluster_size: Size) -> Node { Node { id, cluster_size } }
 
 pub fn Node.handle(edit self, input: Input) -> Output {
-  // Whatever its input, a node does only what src/rules.stet allows.
+  // No correct leader asks a node to overwrite a committed entry, and its driver has to show that.
+  proved require if input is :receive(message) { spares_commits(self, message) }
+
+  // Whatever else it's given, a node does only what src/rules.stet allows.
   claim is_allowed(Step { before: old self, input, after: self, output: result })
 
   // Lookups and checks add nothing to the log. Only a registration, a winning vote or an append
@@ -123,6 +126,7 @@ fn Node.flush(edit self) -> Output {
 }
 
 fn Node.receive(edit self, message: Message) -> Output {
+  proved require spares_commits(self, message)
   claim is_allowed(Step { before: old self, input: :receive(message), after: self, output: result })
 
   var output = Output {}
@@ -164,7 +168,7 @@ proof fn allowed_from_older_term(older: Node, step: Step) {
 }
 
 fn Node.react(edit self, message: Message, edit output: Output) {
-  proved require message.term == @term, is_quiet(output)
+  proved require message.term == @term, is_quiet(output), spares_commits(self, message)
   claim is_allowed(Step { before: old self, input: :receive(message), after: self, output })
   claim @term == old @term
   claim every event in output.events { event is not :answered(_) }

@@ -35,6 +35,8 @@ pub fn Replica.append(edit self, take entry: Entry) { @log.push(entry) }
 // so entries are only dropped from the first one that differs.
 pub fn Replica.merge(edit self, after: Size, entries: [Entry]) {
   require after <= @log.size
+  proved require @log[..@committed].is_prefix_of(merged(@log, after, entries))
+  claim never panics
   claim @log == merged(old @log, after, entries)
   claim @committed == old @committed and @applied == old @applied
   claim @log[..@committed] == (old @log)[..@committed]

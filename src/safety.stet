@@ -21,6 +21,7 @@ import ./rules {
   Step, campaigns, ends_at, has_vote, holds, is_allowed, is_cut_from, is_no_older, leads, matched,
   checks_started, covered, has_confirmed, requested, running_check, is_established, may_answer,
   most_nodes, answers_to, id_of, names_most_nodes, commit_position, has_registration,
+  spares_commits,
 }
 
 pub spec data World {
@@ -179,6 +180,20 @@ pub proof fn acknowledgements_are_kept(
 
 pub spec fn World.keeps(self, id: Int, position: Position, registration: Registration) -> Bool {
   @nodes.get(id) is some(node) and has_registration(node.replica.log, position, registration)
+}
+
+// No message that has been sent, however late it arrives, asks a node to overwrite a committed
+// entry. A run has only steps that finished, so this is about the step that could come next. It's
+// why the panic in `Replica.merge` can't happen.
+pub proof fn messages_spare_commits(size: Size, run: [Step], message: Message) {
+  spec world = world_after(size, run)
+
+  require is_run(size, run), world.sent.has(message), message.to < size
+
+  claim spares_commits(world.nodes[message.to], message)
+
+  always_sound(size, run, run.size)
+  append_spares_commits(world, world.nodes[message.to], message)
 }
 
 // Every answer is to a lookup that a client asked of that node, for that service. So the theorems

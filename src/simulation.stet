@@ -6,7 +6,7 @@ import ./network { Condition, Millis, Network }
 import ./node { Event, Input, Node, Output }
 import ./quorum { NodeId }
 import ./rules { Step }
-import ./safety { is_run, run_goes_on, world_after }
+import ./safety { is_run, messages_spare_commits, run_goes_on, world_after }
 import ./traffic { Traffic }
 
 const heartbeat_interval: Millis = 50
@@ -170,6 +170,7 @@ fn Simulation.take_step(edit self, id: NodeId, input: Input) -> List<Message> {
   proved require @may_give(id, input)
   claim @hosts.size == old @hosts.size and @sent() == (old self).sent() + result
 
+  proof if input is :receive(message) { messages_spare_commits(@hosts.size, @steps, message) }
   spec before = @hosts[id].node
   output = @hosts[id].node.handle(input)
   spec step = Step { before, input, after: @hosts[id].node, output }

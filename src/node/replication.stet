@@ -50,6 +50,13 @@ spec fn is_own_append(node: Node, message: Message) -> Bool {
 }
 
 fn Node.accept_entries(edit self, leader: NodeId, append: Append, edit output: Output) {
+  proved require spares_commits(self, Message {
+    from: leader,
+    to: @id,
+    term: @term,
+    body: :append(append),
+  })
+
   @hear_from(leader, edit output)
   if not @replica.holds(append.after) {
     @send(leader, :mismatch(@replica.committed), edit output)

@@ -43,6 +43,17 @@ pub spec fn obeys_logging(step: Step) -> Bool {
   log == was or (leads(after) and adds_entry)
 }
 
+// Whether a node can take this message in without overwriting an entry that it has committed. It's
+// all that a node asks of its input, and src/safety.stet shows that every message in a run meets
+// it.
+pub spec fn spares_commits(node: Node, message: Message) -> Bool {
+  :append(append) = message.body else return true
+  (log, after) = (node.replica.log, append.after)
+  if message.term >= node.term and holds(log, after.term, after.index) {
+    log[..node.replica.committed].is_prefix_of(merged(log, after.index, append.entries))
+  }
+}
+
 // A follower commits what its leader has. A leader commits an entry of its own term once a majority
 // has reported holding it.
 pub spec fn obeys_committing(step: Step) -> Bool {

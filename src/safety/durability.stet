@@ -36,3 +36,21 @@ proof fn majority_keeps(world: World, position: Position, registration: Registra
     prove world.explains(world.nodes[id].replica.log)
   }
 }
+
+// The sender's log has all that the node has committed, and the append is a piece of that log.
+proof fn append_spares_commits(world: World, node: Node, message: Message) {
+  require is_sound(world), world.nodes.has(node), world.sent.has(message)
+  claim spares_commits(node, message)
+
+  (log, committed) = (node.replica.log, node.replica.committed)
+  :append(append) = message.body else return
+  if message.term < node.term or not holds(log, append.after.term, append.after.index) { return }
+  source = world.log_of(message.term)
+  prove source.size > 0 and is_cut_from(append, source)
+  prove agree(log, source, append.after.index)
+  leader_has_settled(world, log, committed, node.term, message.term)
+  offered = log[..append.after.index] + append.entries
+  prove agree(offered, source, offered.size)
+  prove if offered.size <= committed { offered.is_prefix_of(log) }
+  prove if offered.size > committed { log[..committed].is_prefix_of(offered) }
+}
