@@ -54,7 +54,14 @@ pub spec fn Step.may_send(self, message: Message) -> Bool {
 
 pub spec fn Step.may_report(self, event: Event) -> Bool {
   match event {
+    :campaigned(term) => campaigns(@after) and term == @after.term and term > @before.term
+    :elected(term) => leads(@after) and not leads(@before) and term == @after.term
+    :deposed(_) => true  // No theorem needs this one, so it's left to the tests.
     :established(position) => @establishes() and position == commit_position(@after)
+    :accepted(position, registration) => @input == :register(registration)
+      and position.index == @before.replica.log.size + 1
+      and has_registration(@after.replica.log, position, registration)
+    :refused(registration) => @input == :register(registration) and not leads(@after)
     :acknowledged(position, registration) => leads(@before)
       and position.term == @before.term
       and position.index <= @before.replica.committed
@@ -63,7 +70,6 @@ pub spec fn Step.may_report(self, event: Event) -> Bool {
     :check_started(id, index) => @may_announce(id, index)
     :check_confirmed(id, majority) => @may_conclude(id, majority)
     :answered(answer) => may_answer(@before, answer)
-    else => true
   }
 }
 

@@ -9,7 +9,7 @@ part safety/freshness
 part safety/tickets
 part safety/reports
 part safety/terms
-part safety/durability
+part safety/durability, safety/origins
 
 import ./checks { Check, CheckId, Grant }
 import ./entries { Entry, Position, Registration, latest_address, term_at }
@@ -329,8 +329,8 @@ pub proof fn checks_follow_lookups(
   always_sound(size, run, asked)
   answer_is_fresh(size, run, asked, answered, answer)
   if started < asked and happens(run, started, :check_started(check, index)) {
-    prove world_at(size, run, started + 1).has_started(check.term, check.number)
-    run_descends(size, run, started + 1, asked)
+    prove run[started].may_announce(check, index)
+    stays_started(size, run, check, started, asked)
   }
 }
 
@@ -404,6 +404,24 @@ pub proof fn lookups_reflect_acknowledgements(
   prove may_answer(run[answered].before, answer)
   prove 1 <= position.index <= replica.applied
   latest_is_no_older(replica.log[..replica.applied], position.index - 1, registration)
+}
+
+// Nobody is given an address that no client registered for that service.
+pub proof fn addresses_were_registered(size: Size, run: [Step], time: Size, answer: Answer) {
+  require is_run(size, run), happens(run, time, :answered(answer))
+  claim if answer.address is some(address) {
+    was_registered(run, time, Registration { service: answer.lookup.service, address })
+  }
+
+  replica = run[time].before.replica
+  entries_stay_genuine(size, run, time)
+  prove may_answer(run[time].before, answer)
+  prove is_genuine(replica.log, run, time)
+  latest_is_logged(replica.log[..replica.applied], answer.lookup.service)
+}
+
+pub spec fn was_registered(run: [Step], time: Int, registration: Registration) -> Bool {
+  any earlier in 0..min(time, run.size) { run[earlier].input == :register(registration) }
 }
 
 pub spec fn registers(entry: Entry, service: Text, address: Text?) -> Bool {

@@ -28,19 +28,27 @@ pub spec fn Step.accepted(self) -> Append? {
   if holds(@before.replica.log, append.after.term, append.after.index) { append } else { none }
 }
 
-// A log changes only by merging in an append, or by a leader adding an entry of its own term, which
-// it has to do on its election.
+// A log changes only by merging in an append, or by a leader adding an entry of its own term.
+// That's the no-op which it has to add on its election, or else a client's registration.
 pub spec fn obeys_logging(step: Step) -> Bool {
   Step { before, after, .. } = step
   (was, log) = (before.replica.log, after.replica.log)
   adds_entry =
     log.size == was.size + 1 and was.is_prefix_of(log) and holds(log, after.term, log.size)
-  if leads(after) and not leads(before) { return adds_entry and step.accepted() is none }
+  if leads(after) and not leads(before) {
+    return adds_entry and log[was.size].change is :no_op and step.accepted() is none
+  }
+
   if step.accepted() is some(append) {
     return log == merged(was, append.after.index, append.entries)
   }
 
-  log == was or (leads(after) and adds_entry)
+  :register(registration) = step.input else return log == was
+  if leads(after) {
+    adds_entry and log[was.size].change == :register(registration)
+  } else {
+    log == was
+  }
 }
 
 // Whether a node can take this message in without overwriting an entry that it has committed. It's

@@ -41,14 +41,28 @@ spec fn announces(step: Step, id: CheckId) -> Bool {
   running_check(step.after) is some(check) and step.may_announce(id, check.index)
 }
 
+proof fn start_is_remembered(world: World, step: Step, check: CheckId) {
+  require world.allows(step), announces(step, check)
+  claim world.after(step).has_started(check.term, check.number)
+
+  prove world.after(step).leaders.has(step.after)
+}
+
+proof fn stays_started(size: Size, run: [Step], check: CheckId, started: Size, later: Size) {
+  require is_run(size, run), started < later <= run.size, announces(run[started], check)
+  claim world_at(size, run, later).has_started(check.term, check.number)
+
+  start_is_remembered(world_at(size, run, started), run[started], check)
+  run_descends(size, run, started + 1, later)
+}
+
 proof fn never_restarts(size: Size, run: [Step], check: CheckId, first: Size, second: Size) {
   require is_run(size, run), first < run.size, second < run.size
   require announces(run[first], check), announces(run[second], check)
   claim second <= first
 
   if first < second {
-    prove world_at(size, run, first + 1).has_started(check.term, check.number)
-    run_descends(size, run, first + 1, second)
+    stays_started(size, run, check, first, second)
     always_sound(size, run, second)
   }
 }
