@@ -1,5 +1,8 @@
 // These tests run the real main on a simulated machine.
 import server/scenarios { CommandResult, run_command, start_command }
+import ./drawn { random_script }
+import ./printout { read_report }
+import ./timeline_audit { audit_timeline }
 
 const batching: Str = embed "../examples/batching.txt"
 const deposed: Str = embed "../examples/deposed.txt"
@@ -38,6 +41,19 @@ test "what a minority was asked is listed as unfinished" {
   report = report_of("campaign n1\nwait 30ms\npartition n1\nlookup api times 2\nregister api a")
   expect report.contains("Never answered\n    30ms  api at n1 (2 times)\n\n")
   expect report.contains("Never acknowledged\n    30ms  api = a at n1\n\n")
+}
+
+test "through any faults, the printed report agrees with the script and the rules" (seed: Int) {
+  scenario = random_script(seed)
+  _ = audit_timeline(read_report(run(scenario, seed)), scenario)
+}
+
+test "drawn scripts leave work unfinished, and have checks that fail or are shared" {
+  printouts = List.filled_by(10, seed => read_report(run(random_script(seed), seed)))
+  expect printouts.any(printout => not printout.unanswered.is_empty())
+  expect printouts.any(printout => not printout.unacknowledged.is_empty())
+  rows = printouts.flat_map(printout => printout.table)
+  expect rows.any(row => row.has("no majority")) and rows.any(row => row.last() != "0")
 }
 
 test "a seed repeats a run, and another seed changes it" with scenarios {

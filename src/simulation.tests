@@ -1,28 +1,10 @@
 import ./audit { audit }
+import ./drawn { random_command }
 import ./entries { Entry }
 import ./network { Delay }
 
 fn Simulation.events(self) -> List<(NodeId, Event)> {
   @history.filter_map(record => if record.what is :event(id, event) { (id, event) } else { none })
-}
-
-fn random_command(edit rng: random.Rng, cluster_size: Size, step: Int) -> Command {
-  (id, service) = (rng.below(cluster_size), "service{rng.below(2)}")
-  at: NodeId? = if rng.chance(0.7) { id } else { none }
-  match rng.below(40) {
-    0..=7 => :register(Registration { service, address: "address{step}" }, at)
-    8..=18 => :look_up(service, at, rng.between(1, 3))
-    19 => :campaign(id)
-    20 => :pause(id)
-    21..=22 => :resume(id)
-    23..=24 => :set(:partition([[id, (id + rng.below(2)) % cluster_size]]))
-    25 => :set(:heal)
-    26 => :set(:delay(Delay { shortest: 1, longest: rng.between(1, 80) }))
-    27 => :set(:loss(rng.below(30)))
-    28 => :set(:duplication(rng.below(50)))
-    29 => :wait(rng.below(400))
-    else => :wait(rng.below(25))
-  }
 }
 
 test "the rules hold through faults, and every lookup is answered once they end" (seed: Int) {

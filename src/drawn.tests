@@ -1,0 +1,37 @@
+// Draws commands and scripts with every kind of fault. Each registration has an address of its own.
+import random
+import ./entries { Registration }
+import ./network { Delay }
+import ./quorum { NodeId }
+import ./script { Script }
+import ./simulation { Command }
+
+pub fn random_command(edit rng: random.Rng, cluster_size: Size, step: Int) -> Command {
+  (id, service) = (rng.below(cluster_size), "service{rng.below(2)}")
+  at: NodeId? = if rng.chance(0.7) { id } else { none }
+  match rng.below(40) {
+    0..=7 => :register(Registration { service, address: "address{step}" }, at)
+    8..=18 => :look_up(service, at, rng.between(1, 3))
+    19 => :campaign(id)
+    20 => :pause(id)
+    21..=22 => :resume(id)
+    23..=24 => :set(:partition([[id, (id + rng.below(2)) % cluster_size]]))
+    25 => :set(:heal)
+    26 => :set(:delay(Delay { shortest: 1, longest: rng.between(1, 80) }))
+    27 => :set(:loss(rng.below(30)))
+    28 => :set(:duplication(rng.below(50)))
+    29 => :wait(rng.below(400))
+    else => :wait(rng.below(25))
+  }
+}
+
+// The last faults are left in place, so that some work is never finished.
+pub fn random_script(seed: Int) -> Script {
+  var rng = random.new(seed)
+  var script = Script { cluster_size: rng.between(1, 6) }
+  for step in 0..120 {
+    script.commands.push(random_command(edit rng, script.cluster_size, step))
+  }
+
+  script
+}
