@@ -22,10 +22,16 @@ data Options {
 
 Options is cli.Cli { file as "SCRIPT" }
 
-fn run(scenario: Script, seed: Int) -> Text {
+fn run(scenario: Script, seed: Int) -> Text { render(play(scenario, seed)) }
+
+fn play(scenario: Script, seed: Int) -> Simulation {
   var cluster = Simulation(scenario.cluster_size, seed)
   for command in scenario.commands { cluster.run(command) }
   cluster.run(:wait(closing_time))
+  cluster
+}
+
+fn render(cluster: Simulation) -> Text {
   timeline.render(cluster.history) + savings.render(cluster.history, cluster.traffic)
 }
 

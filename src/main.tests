@@ -2,6 +2,7 @@
 import server/scenarios { CommandResult, run_command, start_command }
 import ./drawn { random_script }
 import ./printout { read_report }
+import ./table_audit { audit_table }
 import ./timeline_audit { audit_timeline }
 
 const batching: Str = embed "../examples/batching.txt"
@@ -45,7 +46,9 @@ test "what a minority was asked is listed as unfinished" {
 
 test "through any faults, the printed report agrees with the script and the rules" (seed: Int) {
   scenario = random_script(seed)
-  _ = audit_timeline(read_report(run(scenario, seed)), scenario)
+  cluster = play(scenario, seed)
+  printout = read_report(render(cluster))
+  audit_table(printout, audit_timeline(printout, scenario), cluster.traffic)
 }
 
 test "drawn scripts leave work unfinished, and have checks that fail or are shared" {
