@@ -1,8 +1,12 @@
-import ./simulation { Simulation }
+import random
+import ./drawn { random_command }
+import ./simulation { Command, Simulation }
 
-fn run(commands: Str) -> Simulation {
-  var cluster = Simulation(5, seed: 1)
-  for command in script.parse("nodes 5\ncampaign n1\nwait 30ms\n{commands}wait 40ms").commands {
+fn run(commands: Str, size: Size = 5, seed: Int = 1) -> Simulation {
+  var cluster = Simulation(size, seed)
+  for command in script.parse(
+    "nodes {size}\ncampaign n1\nwait 30ms\n{commands}wait 40ms"
+  ).commands {
     cluster.run(command)
   }
 
@@ -15,6 +19,10 @@ fn sent(cluster: Simulation) -> Int {
 
 fn saved(cluster: Simulation) -> Int {
   tally(cluster.history, cluster.traffic).values().sum(Tally.saved)
+}
+
+fn answered(cluster: Simulation) -> Int {
+  tally(cluster.history, cluster.traffic).values().sum(Tally.lookups)
 }
 
 type NodeNumber = Int where 1 <= it <= 5
@@ -31,6 +39,69 @@ test "the saving is what the same lookups really cost when they come one by one"
   (batched, unbatched) = (run(together + "wait 100ms\n"), run(apart))
   expect saved(unbatched) == 0
   expect sent(batched) + saved(batched) == sent(unbatched)
+}
+
+// Nothing has to be sent again on these networks, so each check costs the same, whenever it runs.
+test "the saving is also exact with other sizes and delays, a partition or duplicates" (seed: Int) {
+  var rng = random.new(seed)
+  size = rng.between(1, 7)
+  reachable = rng.between(size / 2 + 1, size)
+  var together = "partition {node_names(List.filled_by(reachable, id => id))}\n"
+  longest = rng.between(1, 8)
+  if rng.chance(0.5) {
+    together.add("delay 1ms to {longest}ms\n")
+  } else {
+    together.add("delay {longest}ms\nduplicate 100%\n")
+  }
+
+  var apart = copy together
+  count = rng.between(2, 20)
+  for _ in 0..count {
+    lookup = "lookup api at {node_name(rng.below(reachable))}\n"
+    together.add("{lookup}wait {rng.below(4)}ms\n")
+    apart.add("{lookup}wait 40ms\n")
+  }
+
+  (batched, unbatched) = (run(together + "wait 100ms\n", size, seed), run(apart, size, seed))
+  expect answered(batched) == count and answered(unbatched) == count and saved(unbatched) == 0
+  expect sent(batched) + saved(batched) == sent(unbatched)
+}
+
+// Asks for a burst of lookups in the middle of drawn faults, and for no others.
+fn burst_amid_faults(seed: Int, count: Size) -> Simulation {
+  var rng = random.new(seed)
+  size = rng.between(2, 6)
+  var cluster = Simulation(size, seed)
+  for step in 0..80 {
+    if step == 60 { cluster.run(:look_up("api", rng.below(size), count)) }
+    command = random_command(edit rng, size, step)
+    if command is not :look_up(_, _, _) { cluster.run(command) }
+  }
+
+  for id in 0..size { cluster.run(:resume(id)) }
+  for command in [Command.set(:heal), :wait(1000)] { cluster.run(command) }
+  cluster
+}
+
+// With the same seed, a lone lookup meets just the faults that the burst met. So its messages are
+// what each of the burst's lookups would really have cost.
+test "through any faults, a burst's saving is never overstated" (seed: Int) {
+  (burst, alone) = (burst_amid_faults(seed, 10), burst_amid_faults(seed, 1))
+  really_saved = 10 * sent(alone) - sent(burst)
+  expect saved(alone) == 0 and saved(burst) <= really_saved
+
+  // It leaves out only the checks that answered nothing, and any requests and grants beyond a pair.
+  checks = tally(alone.history, alone.traffic).values()
+  idle = checks.filter(check => check.answers.is_empty()).sum(check => check.messages)
+  borrowed = checks.count(check => check.answers.any((node, _) => node != check.leader))
+  wasted = idle + alone.traffic.for_followers - 2 * borrowed
+  expect saved(burst) == really_saved - 9 * wasted
+}
+
+test "probes that a slow network has repeated count as saved, as they would be for each lookup" {
+  (burst, alone) =
+    (run("delay 60ms\nlookup api times 10\nwait 1s\n"), run("delay 60ms\nlookup api\nwait 1s\n"))
+  expect sent(alone) > 8 and sent(burst) + saved(burst) == 10 * sent(alone)
 }
 
 test "messages that a partition prevents don't count as saved" {
