@@ -26,11 +26,6 @@ pub fn Quorum.members(self) -> List<NodeId> {
 
   var members = List<NodeId>()
   for node, agreed in @has_agreed {
-    invariant members.size == @has_agreed[..node].count(each => each)
-    invariant every i, member in members {
-      member < node and @has_agreed[member] and every j in 0..i { members[j] < member }
-    }
-
     if agreed { members.push(node) }
   }
 

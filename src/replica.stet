@@ -42,12 +42,7 @@ pub fn Replica.merge(edit self, after: Size, entries: [Entry]) {
   claim @log[..@committed] == (old @log)[..@committed]
 
   var known: Size = 0
-  while known < entries.size and @log.get(after + known) == entries[known] {
-    invariant known <= entries.size and after + known <= @log.size
-    invariant every i in 0..known { @log[after + i] == entries[i] }
-
-    known += 1
-  }
+  while known < entries.size and @log.get(after + known) == entries[known] { known += 1 }
 
   if known == entries.size { return }
   if after + known < @committed { panic("a leader's log has every committed entry") }

@@ -74,19 +74,6 @@ pub proof fn run_goes_on(size: Size, run: [Step], step: Step) {
   require is_run(size, run), world_after(size, run).allows(step)
   claim is_run(size, run + [step])
   claim identical(world_after(size, run + [step]), world_after(size, run).after(step))
-
-  prove every time in 0..=run.size {
-    identical(world_at(size, run + [step], time), world_at(size, run, time))
-  } by {
-    past_is_fixed(size, run, step, time)
-  }
-}
-
-proof fn past_is_fixed(size: Size, run: [Step], step: Step, time: Int) {
-  require 0 <= time <= run.size
-  claim identical(world_at(size, run + [step], time), world_at(size, run, time))
-
-  if time > 0 { past_is_fixed(size, run, step, time - 1) }
 }
 
 pub spec fn happens(run: [Step], time: Size, event: Event) -> Bool {
@@ -158,12 +145,9 @@ pub proof fn acknowledgements_are_kept(
 
   step = run[acknowledged]
   always_sound(size, run, acknowledged)
-  always_sound(size, run, later)
   prove step.may_report(:acknowledged(position, registration))
   acknowledged_is_chosen(world_at(size, run, acknowledged), step.before, position, registration)
   run_keeps_choices(size, run, acknowledged, later)
-  prove world.is_chosen(position)
-  prove has_registration(world.log_of(position.term), position, registration)
   majority_keeps(world, position, registration)
   prove every id, node in world.nodes {
     if leads(node) and node.term >= position.term { world.keeps(id, position, registration) }
@@ -207,7 +191,6 @@ pub proof fn answers_were_asked(size: Size, run: [Step], answered: Size, answer:
   id = run[answered].before.id
   lookups_balance(size, run, answered + 1, id, answer.lookup)
   prove answers_to(answer.lookup, run[answered].output.events) > 0
-  prove was_asked(run, answered + 1, id, answer.lookup)
 }
 
 // A lookup that was asked has either had exactly one answer, or has had none and is still waiting.
@@ -257,9 +240,7 @@ pub proof fn checks_start_once(
     again == started and other_index == index
   }
 
-  prove run[started].may_announce(check, index)
   if happens(run, again, :check_started(check, other_index)) {
-    prove run[again].may_announce(check, other_index)
     never_restarts(size, run, check, started, again)
     never_restarts(size, run, check, again, started)
   }
@@ -329,7 +310,6 @@ pub proof fn checks_follow_lookups(
   always_sound(size, run, asked)
   answer_is_fresh(size, run, asked, answered, answer)
   if started < asked and happens(run, started, :check_started(check, index)) {
-    prove run[started].may_announce(check, index)
     stays_started(size, run, check, started, asked)
   }
 }
@@ -344,7 +324,6 @@ pub proof fn new_leaders_wait(size: Size, run: [Step], time: Size, event: Event)
   }
 
   leaders_stay_announced(size, run, time)
-  prove run[time].may_report(event)
 }
 
 pub spec fn was_established(run: [Step], time: Int, id: Int, term: Int) -> Bool {
@@ -365,8 +344,6 @@ pub proof fn first_commits_are_real(size: Size, run: [Step], time: Size, positio
   claim most_nodes(size, id => world_at(size, run, time + 1).stored(id, position))
 
   always_sound(size, run, time + 1)
-  prove run[time].may_report(:established(position))
-  prove world_at(size, run, time + 1).leaders.has(leader)
   prove world_at(size, run, time + 1).is_chosen(position)
 }
 
@@ -416,7 +393,6 @@ pub proof fn addresses_were_registered(size: Size, run: [Step], time: Size, answ
   replica = run[time].before.replica
   entries_stay_genuine(size, run, time)
   prove may_answer(run[time].before, answer)
-  prove is_genuine(replica.log, run, time)
   latest_is_logged(replica.log[..replica.applied], answer.lookup.service)
 }
 

@@ -157,7 +157,6 @@ fn Simulation.give(edit self, id: NodeId, input: Input) -> ignorable Bool {
   for message in messages {
     invariant @hosts.size == old @hosts.size and sent.is_prefix_of(@sent())
 
-    prove @sent().has(message)
     if message.to == id { @give(id, :receive(message)) } else { @network.send(message, @now) }
   }
 

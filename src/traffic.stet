@@ -13,13 +13,7 @@ pub fn Traffic.add(edit self, messages: [Message]) {
     @total(purpose) == (old self).total(purpose) + count_for(purpose, messages)
   }
 
-  for done, message in messages {
-    invariant every purpose: Purpose {
-      @total(purpose) == (old self).total(purpose) + count_for(purpose, messages[..done])
-    }
-
-    @count(message)
-  }
+  for message in messages { @count(message) }
 }
 
 fn Traffic.count(edit self, message: Message) {

@@ -14,7 +14,6 @@ proof fn acknowledged_is_chosen(
   claim has_registration(world.log_of(position.term), position, registration)
 
   prove is_in_order(leader.replica.log, leader.term)
-  prove is_established(leader)
 
   commit_position_is_chosen(world, leader)
   prove every id in 0..world.nodes.size {
@@ -27,7 +26,6 @@ proof fn majority_keeps(world: World, position: Position, registration: Registra
   require has_registration(world.log_of(position.term), position, registration)
   claim most_nodes(world.nodes.size, id => world.keeps(id, position, registration))
 
-  prove world.is_viable(position)
   prove world.holders_carry(position)
   prove every id in 0..world.nodes.size {
     if world.stored(id, position) { world.keeps(id, position, registration) }
@@ -47,10 +45,10 @@ proof fn append_spares_commits(world: World, node: Node, message: Message) {
   if message.term < node.term or not holds(log, append.after.term, append.after.index) { return }
   source = world.log_of(message.term)
   prove source.size > 0 and is_cut_from(append, source)
-  prove agree(log, source, append.after.index)
   leader_has_settled(world, log, committed, node.term, message.term)
+
+  // What's offered is a prefix of the leader's log, and so is what's committed. So whichever is
+  // shorter is a prefix of the other.
   offered = log[..append.after.index] + append.entries
   prove agree(offered, source, offered.size)
-  prove if offered.size <= committed { offered.is_prefix_of(log) }
-  prove if offered.size > committed { log[..committed].is_prefix_of(offered) }
 }

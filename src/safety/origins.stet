@@ -20,10 +20,6 @@ proof fn step_adds_genuine_entries(world: World, run: [Step], time: Size) {
 
   step = run[time]
   prove is_genuine(step.before.replica.log, run, time + 1)
-  prove is_genuine(step.after.replica.log, run, time + 1)
-  prove every message in step.output.messages {
-    if message.body is :append(append) { is_genuine(append.entries, run, time + 1) }
-  }
 }
 
 proof fn entries_stay_genuine(size: Size, run: [Step], time: Int) {

@@ -33,26 +33,19 @@ proof fn named_nodes_confirmed(world: World, step: Step, check: CheckId, majorit
   require is_well_formed(world), grants_are_sound(world), world.allows(step)
   require step.may_conclude(check, majority)
   claim every id in majority { world.confirmed(id, check.term, check.number) }
-
-  prove world.backs_checks_of(step.before)
 }
 
 spec fn announces(step: Step, id: CheckId) -> Bool {
   running_check(step.after) is some(check) and step.may_announce(id, check.index)
 }
 
-proof fn start_is_remembered(world: World, step: Step, check: CheckId) {
-  require world.allows(step), announces(step, check)
-  claim world.after(step).has_started(check.term, check.number)
-
-  prove world.after(step).leaders.has(step.after)
-}
-
 proof fn stays_started(size: Size, run: [Step], check: CheckId, started: Size, later: Size) {
   require is_run(size, run), started < later <= run.size, announces(run[started], check)
   claim world_at(size, run, later).has_started(check.term, check.number)
 
-  start_is_remembered(world_at(size, run, started), run[started], check)
+  // The world remembers the leader's state after that step, and never forgets one.
+  prove world_at(size, run, started + 1).leaders.has(run[started].after)
+
   run_descends(size, run, started + 1, later)
 }
 

@@ -151,7 +151,6 @@ proof fn leaders_still_carry(world: World, step: Step, position: Position) {
   if leads(step.after) {
     leader_has_won(world, step)
     if not leads(step.before) { winner_carries(world, step.before, position) }
-    prove if step.after.term > position.term { world.carries(step.before.replica.log, position) }
   }
 }
 

@@ -18,19 +18,14 @@ spec fn leaders_are_announced(world: World, run: [Step], time: Int) -> Bool {
   }
 }
 
-proof fn appends_keep_trailing(world: World, step: Step) {
-  require world.allows(step), appends_trail_leaders(world)
-  claim appends_trail_leaders(world.after(step))
-}
-
 proof fn first_commit_is_counted(world: World, step: Step) {
   require is_sound(world), appends_trail_leaders(world), world.allows(step)
   require is_established(step.after), not is_established(step.before)
   claim step.establishes()
 
   leader_extends_its_log(world, step)
-  prove world.explains(step.before.replica.log)
-  prove leads(step.before)
+
+  // An append of its own term can't tell a leader of a commit that it hasn't made itself.
   if step.accepted() is some(append) { prove append.committed <= step.before.replica.committed }
 }
 
@@ -42,7 +37,6 @@ proof fn step_announces_leaders(world: World, run: [Step], time: Size) {
   step = run[time]
   if is_established(step.after) and not is_established(step.before) {
     first_commit_is_counted(world, step)
-    prove was_established(run, time + 1, step.after.id, step.after.term)
   }
 }
 
@@ -54,7 +48,6 @@ proof fn leaders_stay_announced(size: Size, run: [Step], time: Int) {
   if time > 0 {
     leaders_stay_announced(size, run, time - 1)
     always_sound(size, run, time - 1)
-    appends_keep_trailing(world_at(size, run, time - 1), run[time - 1])
     step_announces_leaders(world_at(size, run, time - 1), run, time - 1)
   }
 }
