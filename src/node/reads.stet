@@ -99,7 +99,8 @@ fn Node.answer_lookups(edit self, edit output: Output) {
   // This also holds back lookups that were granted while the node was a follower.
   if @is_new_leader() { return }
   ready = @lookups.release(@replica.applied)
-  for done, batch in ready {
+  spec batches = ready
+  for done, batch in take ready {
     invariant every event in output.events {
       (old output.events).has(event)
         or (event is :answered(answer) and rules.may_answer(old self, answer))
@@ -107,21 +108,21 @@ fn Node.answer_lookups(edit self, edit output: Output) {
 
     invariant every lookup: Lookup {
       answers_to(lookup, output.events)
-        == answers_to(lookup, old output.events) + copies_in(ready[..done], lookup)
+        == answers_to(lookup, old output.events) + copies_in(batches[..done], lookup)
     }
 
     @answer_batch(batch, edit output)
   }
 }
 
-fn Node.answer_batch(self, batch: Batch, edit output: Output) {
+fn Node.answer_batch(self, take batch: Batch, edit output: Output) {
   claim output.events
     == old output.events + batch.lookups.map(lookup => @answer(lookup, batch.grant))
 
-  for lookup in batch.lookups { output.events.push(@answer(lookup, batch.grant)) }
+  for lookup in take batch.lookups { output.events.push(@answer(lookup, batch.grant)) }
 }
 
-fn Node.answer(self, lookup: Lookup, grant: Grant) -> Event {
+fn Node.answer(self, take lookup: Lookup, grant: Grant) -> Event {
   address = @replica.address_of(lookup.service)
   :answered(Answer { lookup, address, grant, applied: @replica.applied })
 }
