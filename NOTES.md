@@ -2,7 +2,8 @@
 
 ## Open questions about the spec
 - **What is a saving measured against?** SPEC.md asks for "the messages saved by batching" and gives
-  no baseline. Here it's a separate check for each lookup, and not a log entry for each.
+  no baseline. Here it's a separate check for each lookup, and not a log entry for each. Should a
+  check that failed count as shared by the lookups that waited for it? Here it saves nothing.
 - **Can nodes crash?** SPEC.md names only partitions, so nodes never lose their memory and the
   membership is fixed. A restart would have to keep the term, the vote, the log and the count of
   lookups, or an old grant could be taken to cover a new lookup.
@@ -17,6 +18,9 @@
 5. An acknowledged registration is never lost, and no two nodes commit different entries at one
    position.
 6. A lookup adds nothing to the log.
+7. A lookup waits until the node that was asked answers it, once. Nothing else is answered, and any
+   address that's given is one that a client registered for that service.
+8. The position and the majority that are shown for a check are the ones that it really had.
 
 ## Other rules that a user would notice
 - A cluster starts with no leader. A node campaigns after 150 to 300 ms without hearing from one, so

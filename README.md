@@ -30,7 +30,8 @@ The second prints this, among other lines. Check 2.1 is the first check of term 
     2.2    n3             4  n1 n2 n3             8       10     90
 
 "Saved" is how many more messages it would take for each lookup to repeat its check alone, counting
-a request and a grant for each lookup at a follower.
+a request and a grant for each lookup at a follower. With faults it's an estimate, since it leaves
+out checks that answered nothing, and requests and grants that had to be sent again.
 
 The same script and seed always give the same run. The exit code is 1 for a mistake in the script, 2
 for a wrong option or a file that can't be read, and 3 if output was lost.
@@ -55,29 +56,65 @@ and for one more second after the last line.
 
 ## What's proved
 
-src/node.stet is proved to obey the rules in src/rules.stet, whatever its input. From those,
-src/safety.stet proves the following for a cluster of any size, with any timing, and any loss,
-repetition or reordering of messages. It assumes that messages aren't forged or misdelivered, and
-that nodes keep their memory.
+src/node.stet is proved to obey the rules in src/rules.stet. From those, src/safety.stet proves the
+following for a cluster of any size, with any timing, and any loss, repetition or reordering of
+messages.
 
+- Every answer is to a lookup that was asked at that node, for that service. A lookup has had exactly
+  one answer, or has had none and is still waiting.
 - A lookup reflects every registration that was acknowledged before it began. It gets that address
-  or one that was committed later, whichever node answers.
-- A lookup never relies on a check that started before it arrived.
-- No lookup is answered until a majority has confirmed its check, and the granted position is applied.
-- No term has two leaders, and no two nodes ever commit different entries at one position.
+  or one that was committed later, whichever node answers. It never gets an address that no client
+  registered for that service.
+- A lookup never relies on a check that started, or a confirmation that was sent, before it arrived.
+- No lookup is answered until a majority has confirmed its check, and the node has applied the log
+  as far as that check noted.
+- A check starts once, and the position that it reports is its leader's commit position. The nodes
+  that it reports are a majority, and each of them did confirm it.
+- A leader starts no check and answers no lookup until it has reported a commit in its own term,
+  of an entry that a majority has stored.
+- An acknowledged registration stays in the logs of a majority, of every leader of that term or a
+  later one, and of every node that has committed that far.
+- No term has two leaders, and no two nodes ever commit different entries at one position. No message
+  asks a node to overwrite a committed entry, so the panic in `Replica.merge` can't happen.
 
-Two more are proved of each node alone:
+It's also proved of each node that lookups and checks add nothing to its log.
 
-- A new leader answers no lookup until it has committed an entry in its own term.
-- Lookups and checks add nothing to the log.
+These are true of every run of the command, whatever its script and seed. src/simulation.stet proves
+that a node gets only messages that were sent to it, and changes only by handling its inputs. It also
+proves that the history, from which the report is made, has exactly the nodes' events in order, and
+that the counts of messages behind the report are exact.
 
-The rest is only tested: that each lookup does get one answer once the faults end, that the simulator
-delivers only what was sent, the reading of scripts, and the report with its counts of messages.
-Overflow and indexes that the compiler can't rule out are checked at run time.
+### Where the proofs stop
+
+- They say what never happens, and not that anything does. A cluster that never answered would meet
+  them.
+- They start at a node's inputs, and end at the history and the counts. They cover neither the
+  reading of a script, nor the times in the history, nor the printed text and its arithmetic.
+- No theorem covers the event behind "steps down".
+- Nodes never lose their memory, and the membership is fixed. Another driver would have to deliver
+  only what was sent, as the simulator does.
+- They cover the steps that finish. Overflow, and indexes that the compiler can't rule out, are
+  checked at run time. So is the report's finding of each answer's lookup and check in the history.
+
+### What's only tested
+
+- Once the faults end, every lookup is answered. This is tested on drawn runs.
+- The report is true. On drawn runs with faults, the printed text is read back. Its timeline,
+  "asked at" times and two lists of unfinished work are checked against the script and the rules, and
+  its table and totals against the timeline and the counts.
+- "Saved" is compared with real unbatched runs. It's exact on steady networks of 1 to 7 nodes, also
+  with a minority cut off or every message repeated. Through drawn faults, the saving of one burst of
+  lookups is never overstated.
+- Scripts are read and carried out as described above, the network has the faults that they ask for,
+  and the exit codes are right.
 
 ## Where things are
 
 - src/node.stet and src/node/ are a node, with no clock or network. Start at src/node/reads.stet.
 - src/checks.stet batches a leader's checks, and src/lookups.stet holds a node's waiting lookups.
-- src/network.stet and src/simulation.stet run the cluster.
+- src/network.stet and src/simulation.stet run the cluster, and src/traffic.stet counts its messages.
 - src/script.stet reads the input, and src/timeline.stet and src/savings.stet write the report.
+- src/rules.stet and src/rules/ say what a node may do. src/safety.stet has the theorems, and
+  src/safety/ has their lemmas.
+- src/drawn.tests draws runs with faults. src/audit.tests checks their events, and
+  src/timeline_audit.tests and src/table_audit.tests check what's printed.

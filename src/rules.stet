@@ -1,5 +1,5 @@
-// What a node may do in one step, whatever its input. `Node.handle` claims to obey these rules.
-// They say only what src/safety.stet needs, and nothing about making progress.
+// What a node may do in one step. `Node.handle` claims to obey these rules. They say only what
+// src/safety.stet needs, and nothing about making progress.
 part rules/elections, rules/replication, rules/reads
 
 import ./checks { Check, CheckId, Grant }
