@@ -38,6 +38,14 @@ test "a thousand lookups that miss one check share the next" {
   expect report.contains("Batching saved 8,988 of the 9,008 ")
 }
 
+test "the replies that turn down a deposed leader's probes count as its check's" {
+  // Check 1.1 sends 4 + 3 + 3 probes. One is confirmed, and the last three are turned down.
+  printout = read_report(report_of(deposed))
+  expect printout.table[0] == ["1.1", "n1", "2", "no majority", "14", "0", "0"]
+  without_lookups = read_report(report_of(deposed.replace("\nlookup", "\n# lookup")))
+  expect printout.summary.last() == without_lookups.summary.last()
+}
+
 test "what a minority was asked is listed as unfinished" {
   report = report_of("campaign n1\nwait 30ms\npartition n1\nlookup api times 2\nregister api a")
   expect report.contains("Never answered\n    30ms  api at n1 (2 times)\n\n")
