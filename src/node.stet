@@ -9,6 +9,7 @@ import ./messages { Append, Body, Message }
 import ./quorum { NodeId, Quorum, is_majority }
 import ./replica { Replica }
 import ./rules { Step, answers_to, is_allowed, spares_commits }
+import ./traffic { are_counted_with }
 
 pub type Node {
   pub readonly id: NodeId,
@@ -92,6 +93,9 @@ pub fn Node.handle(edit self, input: Input) -> Output {
   claim if @role is :leader(_) and result.events.any(event => event is :answered(_)) {
     @replica.committed > 0 and @replica.log[@replica.committed - 1].term == @term
   }
+
+  // No reply's cost moves from the lookups to the log, or back, or from one check to another.
+  claim if input is :receive(message) { are_counted_with(message, result.messages) }
 
   match input {
     :receive(message) => @receive(message)

@@ -51,10 +51,21 @@ pub spec fn count_for(purpose: Purpose, messages: [Message]) -> Int {
 
 // A node's messages to itself are free.
 spec fn serves(message: Message, purpose: Purpose) -> Bool {
-  message.from != message.to and match message.body {
-    :probe(number) | :confirmation(number) =>
-      purpose == :checking(CheckId { term: message.term, number })
-    :check_request(_) | :grant(_) => purpose is :borrowing
-    else => purpose is :logging
+  message.from != message.to and purpose_of(message) == purpose
+}
+
+spec fn purpose_of(message: Message) -> Purpose {
+  match message.body {
+    :probe(number) | :confirmation(number) => :checking(CheckId { term: message.term, number })
+    :check_request(_) | :grant(_) => :borrowing
+    else => :logging
+  }
+}
+
+// A reply is counted with the message that caused it, except that a check may end in grants.
+pub spec fn are_counted_with(cause: Message, replies: [Message]) -> Bool {
+  every reply in replies {
+    purpose_of(reply) == purpose_of(cause)
+      or (purpose_of(cause) is :checking(_) and reply.body is :grant(_))
   }
 }
