@@ -25,7 +25,7 @@ The second prints this, among other lines. Check 2.1 is the first check of term 
        225ms  n1 answers api = 10.0.0.2 [asked at 80ms, check 2.2, entry 4 applied] (10 times)
 
     Check  Leader  Position  Confirmed by  Messages  Lookups  Saved
-    1.1    n1             2  no majority         11        0      0
+    1.1    n1             2  no majority         14        0      0
     2.1    n3             4  n3 n4 n5             6      100    792
     2.2    n3             4  n1 n2 n3             8       10     90
 

@@ -1,6 +1,6 @@
 // What nodes say to each other. A candidate or a leader also sends its requests to itself, so that
 // its own voice is counted by the same code as the others'.
-import ./checks { Grant, Ticket }
+import ./checks { CheckId, Grant, Ticket }
 import ./entries { Entry, Position, Term }
 import ./quorum { NodeId }
 
@@ -12,10 +12,11 @@ pub type Body =
   | append(Append)
   | appended(through: Size)         // the sender's log matches the leader's this far
   | mismatch(committed: Size)       // an append didn't fit, but one that starts here will
-  | outdated                        // tells an old leader of the sender's term
+  | outdated                        // an append came from a term that's over
   | check_request(through: Ticket)  // a follower wants to borrow the next check
   | probe(check: Size)              // do I still lead?
   | confirmation(check: Size)
+  | rejection(CheckId)  // a probe came from a term that's over
   | grant(Grant)
 
 pub data Append { after: Position, entries: List<Entry>, committed: Size }

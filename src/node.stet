@@ -132,10 +132,11 @@ fn Node.flush(edit self) -> Output {
 fn Node.receive(edit self, message: Message) -> Output {
   proved require spares_commits(self, message)
   claim is_allowed(Step { before: old self, input: :receive(message), after: self, output: result })
+  claim are_counted_with(message, result.messages)
 
   var output = Output {}
   if message.term < @term {
-    if message.body is :append(_) | :probe(_) { @send(message.from, :outdated, edit output) }
+    @turn_down(message, edit output)
     return output
   }
 
@@ -152,6 +153,16 @@ fn Node.receive(edit self, message: Message) -> Output {
   }
 
   output
+}
+
+// The reply bears this node's term, which tells an old leader to step down.
+fn Node.turn_down(self, message: Message, edit output: Output) {
+  match message.body {
+    :append(_) => @send(message.from, :outdated, edit output)
+    :probe(number) =>
+      @send(message.from, :rejection(CheckId { term: message.term, number }), edit output)
+    else => {}
+  }
 }
 
 // What a node may do just after entering a term, it may do in the step that enters it.
@@ -175,6 +186,7 @@ fn Node.react(edit self, message: Message, edit output: Output) {
   proved require message.term == @term, is_quiet(output), spares_commits(self, message)
   claim is_allowed(Step { before: old self, input: :receive(message), after: self, output })
   claim @term == old @term
+  claim are_counted_with(message, output.messages)
   claim every event in output.events { event is not :answered(_) }
 
   match message.body {
@@ -183,7 +195,7 @@ fn Node.react(edit self, message: Message, edit output: Output) {
     :append(append) => @accept_entries(message.from, append, edit output)
     :appended(through) => @count_replica(message.from, through, edit output)
     :mismatch(committed) => @rewind(message.from, committed)
-    :outdated => {}
+    :outdated | :rejection(_) => {}
     :check_request(through) => @note_request(message.from, through)
     :probe(number) => @confirm(message.from, number, edit output)
     :confirmation(number) => @count_confirmation(message.from, number, edit output)

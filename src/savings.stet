@@ -13,7 +13,7 @@ const messages_to_borrow = 2
 type Tally {
   leader: NodeId,
   index: Size,
-  messages: Int,  // probes and confirmations
+  messages: Int,  // probes and their replies
   majority: List<NodeId>? = none,
   answers: Map<NodeId, Int> = Map(),
 }

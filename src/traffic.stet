@@ -3,7 +3,7 @@ import ./checks { CheckId }
 import ./messages { Message }
 
 pub data Traffic {
-  by_check: Map<CheckId, Int> = Map(),  // probes and confirmations
+  by_check: Map<CheckId, Int> = Map(),  // probes and their replies
   for_followers: Int = 0,               // requests and grants
   for_log: Int = 0,                     // elections, entries and heartbeats
 }
@@ -25,6 +25,7 @@ fn Traffic.count(edit self, message: Message) {
   match message.body {
     :probe(number) | :confirmation(number) =>
       @by_check.get_or_insert(CheckId { term: message.term, number }, 0) += 1
+    :rejection(check) => @by_check.get_or_insert(check, 0) += 1
     :check_request(_) | :grant(_) => @for_followers += 1
     :vote_request(_) | :vote | :append(_) | :appended(_) | :mismatch(_) | :outdated => @for_log += 1
   }
@@ -57,6 +58,7 @@ spec fn serves(message: Message, purpose: Purpose) -> Bool {
 spec fn purpose_of(message: Message) -> Purpose {
   match message.body {
     :probe(number) | :confirmation(number) => :checking(CheckId { term: message.term, number })
+    :rejection(check) => :checking(check)
     :check_request(_) | :grant(_) => :borrowing
     else => :logging
   }

@@ -23,11 +23,11 @@ Timeline
    225ms  n1 answers api = 10.0.0.2 [asked at 80ms, check 2.2, entry 4 applied] (10 times)
 
 Check  Leader  Position  Confirmed by  Messages  Lookups  Saved
-1.1    n1             2  no majority         11        0      0
+1.1    n1             2  no majority         14        0      0
 2.1    n3             4  n3 n4 n5             6      100    792
 2.2    n3             4  n1 n2 n3             8       10     90
 
 Answered 110 lookups with 2 checks.
-Lookups took 29 messages (25 for checks, 4 to borrow them).
-Batching saved 882 of the 911 that they'd have taken.
-Elections, entries and heartbeats took 258 messages.
+Lookups took 32 messages (28 for checks, 4 to borrow them).
+Batching saved 882 of the 914 that they'd have taken.
+Elections, entries and heartbeats took 255 messages.
