@@ -37,6 +37,43 @@ test "a partition cuts off a message that's on its way" {
   expect network.drain().is_empty()
 }
 
+type Member = Int where 0 <= it <= 3
+
+type Action = send(from: Member, to: Member) | isolate(Member) | heal | tick
+
+test "a message arrives unless its ends were apart at some time on its way" (
+  actions: List<Action>,
+) {
+  var network = network_with([]), now: Millis = 0, isolated: Member? = none
+  var expected = List<Message>(), received = List<Message>()
+  for number, action in actions + List.filled(6, Action.tick) {
+    match action {
+      :send(from, to) => {
+        network.send(probe(from, to, number), now)
+        expected.push(probe(from, to, number))
+      }
+      :isolate(node) => {
+        network.set(:partition([[node]]))
+        isolated = node
+      }
+      :heal => {
+        network.set(:heal)
+        isolated = none
+      }
+      :tick => {
+        received.append(network.receive(now))
+        now += 1
+      }
+    }
+
+    expected.retain(message => {
+      received.has(message) or (isolated == message.from) == (isolated == message.to)
+    })
+  }
+
+  expect received == expected
+}
+
 test "messages can be lost or repeated" {
   (condition, copies) = each((Condition.loss(100), 0), (Condition.duplication(100), 2))
   var network = network_with([condition])
