@@ -40,6 +40,9 @@ pub fn Network.set(edit self, condition: Condition) {
       for side, nodes in sides {
         for node in nodes { @side_of[node] = side }
       }
+
+      // The messages that it cuts off on their way are lost, however soon it ends.
+      for _, edit messages in @arrivals { messages.retain(message => connects(@side_of, message)) }
     }
     :heal => @side_of.clear()
     :delay(delay) => @delay = delay
@@ -53,7 +56,7 @@ pub fn Network.send(edit self, message: Message, now: Millis) {
     if @carries(other) { other == message or (old self).carries(other) }
   }
 
-  if not @connects(message) or @happens(@loss) { return }
+  if not connects(@side_of, message) or @happens(@loss) { return }
   copies = if @happens(@duplication) { 2 } else { 1 }
   for _ in 0..copies {
     arrival = now + @rng.between(@delay.shortest, @delay.longest)
@@ -61,21 +64,18 @@ pub fn Network.send(edit self, message: Message, now: Millis) {
   }
 }
 
-// Takes the messages that arrive at this time. A partition also cuts off those that were on the
-// way.
+// Takes the messages that arrive at this time.
 pub fn Network.receive(edit self, now: Millis) -> List<Message> {
   // The network makes up no message, and alters none.
   claim every message: Message {
     if result.has(message) or @carries(message) { (old self).carries(message) }
   }
 
-  var messages = @arrivals.swap_remove(now) else return []
-  messages.retain(message => @connects(message))
-  messages
+  @arrivals.swap_remove(now) else []
 }
 
-fn Network.connects(self, message: Message) -> Bool {
-  @side_of.get(message.from) == @side_of.get(message.to)
+fn connects(side_of: Map<NodeId, Size>, message: Message) -> Bool {
+  side_of.get(message.from) == side_of.get(message.to)
 }
 
 fn Network.happens(edit self, chance: Percent) -> Bool { @rng.below(100) < chance }
