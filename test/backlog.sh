@@ -1,0 +1,18 @@
+#!/bin/sh
+# Work that can't go on yet mustn't slow down the rest of a run. Each run here takes a second or so,
+# but would take minutes if the waiting work were looked at in every simulated millisecond.
+set -eu
+
+# Causes a fault, repeats some work 100,000 times, ends the fault and expects every answer.
+run_with_backlog() {
+  awk -v fault="$1" -v work="$2" -v cure="$3" 'BEGIN {
+    print "nodes 5\ncampaign n1\nwait 30ms\n" fault
+    for (i = 0; i < 100000; i++) print work "\nwait 10ms"
+    print cure "\nwait 2s"
+  }' > script
+
+  timeout 30 "$PROGRAM" script > out || { echo "failed or took too long after: $1"; exit 1; }
+  grep -q '^Answered 100,000 lookups' out
+}
+
+run_with_backlog 'pause n2\nregister api a\nwait 20ms' 'lookup api at n2' 'resume n2'
