@@ -1,4 +1,5 @@
 // The lookups that are waiting at one node, first for a grant and then for the log to be applied.
+import cost
 import ./checks { CheckId, Grant, Ticket }
 
 pub data Lookup { ticket: Ticket, service: Text }
@@ -47,6 +48,9 @@ pub fn Lookups.release(edit self, applied: Size) -> List<Batch> {
   claim every lookup: Lookup {
     @copies_of(lookup) + copies_in(result, lookup) == (old self).copies_of(lookup)
   }
+
+  // A node asks at every flush, so finding nothing mustn't take longer when more are waiting.
+  claim if result.is_empty() { cost.steps() <= 10 }
 
   ready = @granted.filter(batch => batch.grant.index <= applied)
   @granted.retain(batch => batch.grant.index > applied)

@@ -16,3 +16,7 @@ run_with_backlog() {
 }
 
 run_with_backlog 'pause n2\nregister api a\nwait 20ms' 'lookup api at n2' 'resume n2'
+run_with_backlog 'pause n1' 'register api a\nlookup api' 'resume n1'
+run_with_backlog 'partition n2' 'register api a\nlookup api at n2' 'heal'
+run_with_backlog 'partition n1 n2' 'register api a at n1\nlookup api at n1' 'heal'
+run_with_backlog 'campaign n2\nwait 11ms\nloss 100%' 'lookup api at n2' 'loss 0%'
