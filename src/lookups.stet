@@ -11,7 +11,13 @@ pub type Lookups {
   pub readonly arrived: Ticket = 0,
   pub readonly unchecked: List<Lookup> = [],
   pub readonly granted: List<Batch> = [],
+  soonest: Size? = none,  // the lowest position that a batch is waiting for
 }
+  claim (@soonest is none) == @granted.is_empty()
+  claim if @soonest is some(index) {
+    (every batch in @granted { index <= batch.grant.index })
+      and any batch in @granted { index == batch.grant.index }
+  }
   claim every batch in @granted {
     every lookup in batch.lookups { lookup.ticket <= batch.grant.through }
   }
@@ -41,6 +47,7 @@ pub fn Lookups.grant(edit self, grant: Grant) {
   if lookups.is_empty() { return }
   @unchecked.retain(lookup => lookup.ticket > grant.through)
   @granted.push(Batch { grant, lookups })
+  @soonest = min(@soonest else grant.index, grant.index)
 }
 
 // Removes and returns the batches that can be answered with the log applied this far.
@@ -49,11 +56,17 @@ pub fn Lookups.release(edit self, applied: Size) -> List<Batch> {
     @copies_of(lookup) + copies_in(result, lookup) == (old self).copies_of(lookup)
   }
 
+  // No batch that's ready is held back.
+  claim every batch in @granted { batch.grant.index > applied }
+
   // A node asks at every flush, so finding nothing mustn't take longer when more are waiting.
   claim if result.is_empty() { cost.steps() <= 10 }
 
+  soonest = @soonest else return []
+  if applied < soonest { return [] }
   ready = @granted.filter(batch => batch.grant.index <= applied)
   @granted.retain(batch => batch.grant.index > applied)
+  @soonest = @granted.map(batch => batch.grant.index).min()
   ready
 }
 
