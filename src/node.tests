@@ -64,6 +64,35 @@ test "a heartbeat catches up a follower that missed entries" {
   expect bench.nodes[2].replica.address_of("api") == "new"
 }
 
+// Node 0 leads, and the append that had its last 100 entries never reached node 2.
+fn with_lagging_follower() -> Bench {
+  var bench = Bench.running(3)
+  for _ in 0..100 { bench.register(0, "missed") }
+  bench.settle([0, 1])
+  bench.in_flight.clear()
+  bench
+}
+
+fn is_catch_up(message: Message) -> Bool {
+  message.to == 2 and message.body is :append(append) and append.after.index == 2
+}
+
+test "a follower that turns down many appends is sent its missing entries once" {
+  var bench = with_lagging_follower()
+  for _ in 0..20 {
+    bench.register(0, "new")
+    bench.give(0, :flush)
+  }
+
+  bench.deliver(message => message.body is not :mismatch(_))
+  for mismatch in replace(edit bench.in_flight, []) {
+    bench.give(0, :receive(mismatch))
+    bench.give(0, :flush)
+  }
+
+  expect bench.in_flight.count(is_catch_up) == 1
+}
+
 test "a majority's copies of an older term's entry don't commit it" {
   var bench = Bench.running(3)
   bench.register(0, "new")
