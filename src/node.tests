@@ -93,6 +93,41 @@ test "a follower that turns down many appends is sent its missing entries once" 
   expect bench.in_flight.count(is_catch_up) == 1
 }
 
+type Move = register | heartbeat | deliver | deliver_twice
+
+test "if nothing more is lost or reordered, one copy catches a follower up" (moves: List<Move>) {
+  var bench = with_lagging_follower(), copies = 0
+  var queue = Deque.of(moves + [Move.heartbeat])
+  while not queue.is_empty() or not bench.in_flight.is_empty() {
+    move = queue.pop_front() else Move.deliver
+    match move {
+      :register => bench.register(0, "new")
+      :heartbeat => bench.give(0, :heartbeat)
+      :deliver | :deliver_twice => if not bench.in_flight.is_empty() {
+        message = bench.in_flight.remove(0)
+        copies += Int(is_catch_up(message))
+        bench.give(message.to, :receive(message))
+        if move is :deliver_twice { bench.give(message.to, :receive(message)) }
+      }
+    }
+
+    bench.give(0, :flush)
+  }
+
+  expect copies == 1 and bench.nodes[2].replica.log == bench.nodes[0].replica.log
+}
+
+test "a catch-up that's lost is sent again" {
+  var bench = with_lagging_follower()
+  for _ in 0..3 {
+    bench.in_flight.clear()
+    bench.give(0, :heartbeat)
+    bench.deliver(_ => true)
+    bench.give(0, :flush)
+    expect bench.in_flight.count(is_catch_up) == 1
+  }
+}
+
 test "a majority's copies of an older term's entry don't commit it" {
   var bench = Bench.running(3)
   bench.register(0, "new")
