@@ -40,7 +40,12 @@ pub data Leadership {
 }
 
 // What a leader has sent to one node, and how much of its log that node is known to hold.
-pub data Progress { sent: Size, commit_sent: Size = 0, matched: Size = 0 }
+pub data Progress {
+  sent: Size,
+  commit_sent: Size = 0,
+  matched: Size = 0,
+  attempt: Size = 0,  // how often the leader has gone back to send entries again
+}
 
 pub type Input =
   | receive(Message)
@@ -194,7 +199,7 @@ fn Node.react(edit self, message: Message, edit output: Output) {
     :vote => @count_vote(message.from, edit output)
     :append(append) => @accept_entries(message.from, append, edit output)
     :appended(through) => @count_replica(message.from, through, edit output)
-    :mismatch(committed) => @rewind(message.from, committed)
+    :mismatch(attempt, committed) => @rewind(message.from, attempt, committed)
     :outdated | :rejection(_) => {}
     :check_request(through) => @note_request(message.from, through)
     :probe(number) => @confirm(message.from, number, edit output)

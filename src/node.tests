@@ -84,7 +84,7 @@ test "a follower that turns down many appends is sent its missing entries once" 
     bench.give(0, :flush)
   }
 
-  bench.deliver(message => message.body is not :mismatch(_))
+  bench.deliver(message => message.body is not :mismatch(_, _))
   for mismatch in replace(edit bench.in_flight, []) {
     bench.give(0, :receive(mismatch))
     bench.give(0, :flush)

@@ -44,7 +44,7 @@ pub spec fn Step.may_send(self, message: Message) -> Bool {
     :append(append) => may_offer(@after, append)
     :appended(through) =>
       @accepted() is some(append) and through == append.after.index + append.entries.size
-    :mismatch(_) | :outdated | :rejection(_) => true
+    :mismatch(_, _) | :outdated | :rejection(_) => true
     :check_request(through) => through <= @after.lookups.arrived
     :probe(number) => leads(@after) and number <= checks_started(@after)
     :confirmation(number) => @heard_from(message.to) == :probe(number)

@@ -27,7 +27,8 @@ fn Traffic.count(edit self, message: Message) {
       @by_check.get_or_insert(CheckId { term: message.term, number }, 0) += 1
     :rejection(check) => @by_check.get_or_insert(check, 0) += 1
     :check_request(_) | :grant(_) => @for_followers += 1
-    :vote_request(_) | :vote | :append(_) | :appended(_) | :mismatch(_) | :outdated => @for_log += 1
+    :vote_request(_) | :vote | :append(_) | :appended(_) | :mismatch(_, _) | :outdated =>
+      @for_log += 1
   }
 }
 

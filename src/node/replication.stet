@@ -28,7 +28,7 @@ fn Node.replicate(edit self, is_heartbeat: Bool, edit output: Output) {
     has_news = progress.sent < log.size or progress.commit_sent < committed
     if not has_news and not is_heartbeat { continue }
     after = position_at(log, progress.sent)
-    append = Append { after, entries: log[after.index..], committed }
+    append = Append { after, entries: log[after.index..], committed, attempt: progress.attempt }
     output.messages.push(Message { from: @id, to, term: @term, body: :append(append) })
     progress.sent = log.size
     progress.commit_sent = committed
@@ -59,7 +59,7 @@ fn Node.accept_entries(edit self, leader: NodeId, append: Append, edit output: O
 
   @hear_from(leader, edit output)
   if not @replica.holds(append.after) {
-    @send(leader, :mismatch(@replica.committed), edit output)
+    @send(leader, :mismatch(append.attempt, @replica.committed), edit output)
     return
   }
 
@@ -70,9 +70,12 @@ fn Node.accept_entries(edit self, leader: NodeId, append: Append, edit output: O
   @send(leader, :appended(through), edit output)
 }
 
-fn Node.rewind(edit self, follower: NodeId, committed: Size) {
+// Each append after a gap draws a mismatch, but only the first has the missing entries sent again.
+fn Node.rewind(edit self, follower: NodeId, attempt: Size, committed: Size) {
   :leader(leadership) = edit @role else return
   edit progress = leadership.progress[follower]
+  if attempt != progress.attempt { return }
+  progress.attempt += 1
   progress.sent = max(committed, progress.matched)
 }
 
