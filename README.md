@@ -65,6 +65,8 @@ messages.
 - A lookup reflects every registration that was acknowledged before it began. It gets that address
   or one that was committed later, whichever node answers. It never gets an address that no client
   registered for that service.
+- An answer comes from committed entries alone, and from at least as many as any answer that was
+  given before the lookup began. So an address that has been seen never goes back.
 - A lookup never relies on a check that started, or a confirmation that was sent, before it arrived.
 - No lookup is answered until a majority has confirmed its check, and the node has applied the log
   as far as that check noted.

@@ -88,16 +88,25 @@ pub spec fn is_lookup(run: [Step], asked: Size, answered: Size, answer: Answer) 
     and run[asked].before.id == run[answered].before.id
 }
 
-// No term has two leaders.
-pub proof fn one_leader_per_term(size: Size, run: [Step], time: Size, a: Size, b: Size) {
-  spec nodes = world_at(size, run, time).nodes
+// No term has two leaders, even one after the other.
+pub proof fn one_leader_per_term(
+  size: Size,
+  run: [Step],
+  earlier: Size,
+  later: Size,
+  a: Size,
+  b: Size,
+) {
+  require is_run(size, run), earlier <= later <= run.size, a < size, b < size
 
-  require is_run(size, run), time <= run.size, a < size, b < size
+  spec first = world_at(size, run, earlier).nodes[a]
+  spec second = world_at(size, run, later).nodes[b]
+  claim if leads(first) and leads(second) and first.term == second.term { a == b }
 
-  claim if leads(nodes[a]) and leads(nodes[b]) and nodes[a].term == nodes[b].term { a == b }
-
-  always_sound(size, run, time)
-  one_winner(world_at(size, run, time), nodes[a].term, a, b)
+  always_sound(size, run, earlier)
+  always_sound(size, run, later)
+  run_keeps_wins(size, run, earlier, later, a, first.term)
+  one_winner(world_at(size, run, later), first.term, a, b)
 }
 
 // Once any node has committed an entry, no node ever commits another at that index.
@@ -381,6 +390,38 @@ pub proof fn lookups_reflect_acknowledgements(
   prove may_answer(run[answered].before, answer)
   prove 1 <= position.index <= replica.applied
   latest_is_no_older(replica.log[..replica.applied], position.index - 1, registration)
+}
+
+// Whether or not anything has been acknowledged, an answer comes from committed entries alone. So
+// nobody is given an address that a later leader could undo.
+pub proof fn answers_are_committed(size: Size, run: [Step], time: Size, answer: Answer) {
+  require is_run(size, run), happens(run, time, :answered(answer))
+
+  spec replica = run[time].before.replica
+  claim answer.applied <= replica.committed
+    and answer.address == latest_address(replica.log[..answer.applied], answer.lookup.service)
+
+  prove may_answer(run[time].before, answer)
+}
+
+// Nor does an address go back once it has been seen, even if it's never acknowledged. A lookup is
+// answered from at least as much of the log as any answer that was given before it began.
+pub proof fn answers_never_go_back(
+  size: Size,
+  run: [Step],
+  seen: Size,
+  first: Answer,
+  asked: Size,
+  answered: Size,
+  second: Answer,
+) {
+  require is_run(size, run), is_lookup(run, asked, answered, second)
+  require seen <= asked, happens(run, seen, :answered(first))
+  claim first.applied <= second.applied
+
+  answers_are_committed(size, run, seen, first)
+  commits_never_fall(size, run, seen, asked, run[seen].before.id)
+  answer_is_fresh(size, run, asked, answered, second)
 }
 
 // Nobody is given an address that no client registered for that service.

@@ -84,6 +84,18 @@ proof fn wins_last(world: World, step: Step, candidate: Int, term: Int) {
   claim if world.has_won(candidate, term) { world.after(step).has_won(candidate, term) }
 }
 
+proof fn run_keeps_wins(size: Size, run: [Step], earlier: Size, later: Int, id: Int, term: Int) {
+  require earlier <= later <= run.size
+  claim if world_at(size, run, earlier).has_won(id, term) {
+    world_at(size, run, later).has_won(id, term)
+  }
+
+  if later > earlier {
+    run_keeps_wins(size, run, earlier, later - 1, id, term)
+    wins_last(world_at(size, run, later - 1), run[later - 1], id, term)
+  }
+}
+
 proof fn vote_was_requested(world: World, step: Step, voter: Int, term: Int, candidate: Int) {
   require elections_are_sound(world), world.allows(step)
   claim if world.after(step).voted(voter, term, candidate) { term <= world.term_of(candidate) }
