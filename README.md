@@ -79,7 +79,9 @@ messages.
 - No term has two leaders, and no two nodes ever commit different entries at one position. No message
   asks a node to overwrite a committed entry, so the panic in `Replica.merge` can't happen.
 
-It's also proved of each node that lookups and checks add nothing to its log.
+It's also proved of each node that lookups and checks add nothing to its log, that it reports stepping
+down just when it does, and that a reply is counted with the message that caused it, apart from the
+grants that end a check.
 
 These are true of every run of the command, whatever its script and seed. src/simulation.stet proves
 that a node gets only messages that were sent to it, and changes only by handling its inputs. It also
@@ -92,7 +94,6 @@ that the counts of messages behind the report are exact.
   them.
 - They start at a node's inputs, and end at the history and the counts. They cover neither the
   reading of a script, nor the times in the history, nor the printed text and its arithmetic.
-- No theorem covers the event behind "steps down".
 - Nodes never lose their memory, and the membership is fixed. Another driver would have to deliver
   only what was sent, as the simulator does.
 - They cover the steps that finish. Overflow, and indexes that the compiler can't rule out, are

@@ -99,6 +99,9 @@ pub fn Node.handle(edit self, input: Input) -> Output {
     @replica.committed > 0 and @replica.log[@replica.committed - 1].term == @term
   }
 
+  // A leader says that it steps down just when it does.
+  claim reports_stepping_down(old self, self, result)
+
   // No reply's cost moves from the lookups to the log, or back, or from one check to another.
   claim if input is :receive(message) { are_counted_with(message, result.messages) }
 
@@ -138,6 +141,7 @@ fn Node.receive(edit self, message: Message) -> Output {
   proved require spares_commits(self, message)
   claim is_allowed(Step { before: old self, input: :receive(message), after: self, output: result })
   claim are_counted_with(message, result.messages)
+  claim reports_stepping_down(old self, self, result)
 
   var output = Output {}
   if message.term < @term {
@@ -192,6 +196,10 @@ fn Node.react(edit self, message: Message, edit output: Output) {
   claim is_allowed(Step { before: old self, input: :receive(message), after: self, output })
   claim @term == old @term
   claim are_counted_with(message, output.messages)
+  claim every term: Term {
+    output.events.has(:deposed(term)) == (old output.events).has(:deposed(term))
+  }
+
   claim every event in output.events { event is not :answered(_) }
 
   match message.body {
@@ -219,6 +227,13 @@ fn Node.broadcast(self, body: Body, edit output: Output) {
   }
 
   for to in 0..@cluster_size { @send(to, body, edit output) }
+}
+
+spec fn reports_stepping_down(before: Node, after: Node, output: Output) -> Bool {
+  every term: Term {
+    output.events.has(:deposed(term))
+      == (rules.leads(before) and not rules.leads(after) and term == before.term)
+  }
 }
 
 spec fn is_quiet(output: Output) -> Bool {

@@ -56,7 +56,7 @@ pub spec fn Step.may_report(self, event: Event) -> Bool {
   match event {
     :campaigned(term) => campaigns(@after) and term == @after.term and term > @before.term
     :elected(term) => leads(@after) and not leads(@before) and term == @after.term
-    :deposed(_) => true  // No theorem needs this one, so it's left to the tests.
+    :deposed(_) => true  // No theorem needs this one, so `Node.handle` has its own claim.
     :established(position) => @establishes() and position == commit_position(@after)
     :accepted(position, registration) => @input == :register(registration)
       and position.index == @before.replica.log.size + 1
