@@ -101,7 +101,8 @@ that the counts of messages behind the report are exact.
 
 ### What's only tested
 
-- Once the faults end, every lookup is answered. This is tested on drawn runs.
+- Once the faults end, every lookup is answered, and the last leader acknowledges all that it took.
+  This is tested on drawn runs of 1 to 6 nodes, which end with delays of at most 5ms.
 - The report is true. On drawn runs with faults, the printed text is read back. Its timeline,
   "asked at" times and two lists of unfinished work are checked against the script and the rules, and
   its table and totals against the timeline and the counts.

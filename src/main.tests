@@ -52,6 +52,20 @@ test "a brief partition drops the probes that were on their way" {
   expect report.contains(" 110ms  n1 has check 1.1 confirmed")
 }
 
+test "each change to the network, and each pause, is shown at its time" {
+  (command, text) = each(
+    ("partition n3 n1 | n2", "a partition isolates n3 n1 | n2"),
+    ("heal", "the network heals"),
+    ("delay 1s", "messages take 1000ms"),
+    ("delay 2ms to 9ms", "messages take 2ms to 9ms"),
+    ("loss 7%", "7% of messages are lost"),
+    ("duplicate 8%", "8% of messages arrive twice"),
+    ("pause n2", "n2 stops applying entries"),
+    ("resume n3", "n3 applies entries again"),
+  )
+  expect report_of("wait 3ms\n{command}").starts_with("Timeline\n     3ms  -- {text}\n")
+}
+
 test "what a minority was asked is listed as unfinished" {
   report = report_of("campaign n1\nwait 30ms\npartition n1\nlookup api times 2\nregister api a")
   expect report.contains("Never answered\n    30ms  api at n1 (2 times)\n\n")

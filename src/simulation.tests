@@ -22,6 +22,14 @@ test "the rules hold through faults, and every lookup is answered once they end"
   findings = audit(simulation.events(), cluster_size)
   expect findings.unanswered == 0
 
+  // A leader that's still in office has acknowledged all that it took in its term.
+  (events, term) = (simulation.events(), simulation.hosts[simulation.latest_leader()].node.term)
+  for (id, event) in events {
+    if event is :accepted(position, registration) and position.term == term {
+      expect events.has((id, :acknowledged(position, registration)))
+    }
+  }
+
   log = simulation.hosts[0].node.replica.log
   for host in simulation.hosts {
     expect host.node.replica.log == log and host.node.replica.applied == log.size
