@@ -30,8 +30,13 @@ The second prints this, among other lines. Check 2.1 is the first check of term 
     2.2    n3             4  n1 n2 n3             8       10     90
 
 "Saved" is how many more messages it would take for each lookup to repeat its check alone, counting
-a request and a grant for each lookup at a follower. With faults it's an estimate, since it leaves
-out checks that answered nothing, and requests and grants that had to be sent again.
+a request and a grant for each lookup at a follower. With faults, or with delays over 8ms, it's an
+estimate, and can be out either way.
+
+- It leaves out checks that answered nothing, and requests and grants that were sent again. With
+  three nodes and `delay 30ms`, ten lookups at a follower show 54 saved, and really save 108.
+- It supposes that each lookup's own check would have met the same faults as the shared one. If a
+  brief partition catches only the shared check, ten lookups can show 72 saved, and really save 32.
 
 The same script and seed always give the same run. The exit code is 1 for a mistake in the script, 2
 for a wrong option or a file that can't be read, and 3 if output was lost.
@@ -106,9 +111,11 @@ that the counts of messages behind the report are exact.
 - The report is true. On drawn runs with faults, the printed text is read back. Its timeline,
   "asked at" times and two lists of unfinished work are checked against the script and the rules, and
   its table and totals against the timeline and the counts.
-- "Saved" is compared with real unbatched runs. It's exact on steady networks of 1 to 7 nodes, also
-  with a minority cut off or every message repeated. Through drawn faults, the saving of one burst of
-  lookups is never overstated.
+- "Saved" is compared with real unbatched runs. It's exact on steady networks of 1 to 7 nodes with
+  delays of up to 8ms, also with a minority cut off, or with a fixed delay and every message repeated.
+  Through drawn faults, it's never overstated if all of a run's lookups come in one burst at one node.
+- Work that's waiting doesn't slow a run down, and a follower that's behind is sent one copy of what
+  it missed, unless more is lost or reordered.
 - Scripts are read and carried out as described above, the network has the faults that they ask for,
   and the exit codes are right.
 

@@ -112,3 +112,20 @@ test "messages that a partition prevents don't count as saved" {
 test "a check that answers nothing saves nothing" {
   expect saved(run("partition n1\nlookup api times 10\n")) == 0
 }
+
+// The next two are README.md's examples of how far the estimate can be out.
+test "the estimate is low if a slow network has a follower ask twice" {
+  (burst, alone) = (
+    run("delay 30ms\nlookup api at n2 times 10\nwait 1s\n", size: 3),
+    run("delay 30ms\nlookup api at n2\nwait 1s\n", size: 3),
+  )
+  expect saved(burst) == 54 and 10 * sent(alone) - sent(burst) == 108
+}
+
+test "the estimate is high if a shared check meets a fault that earlier ones would have missed" {
+  fault = "wait 11ms\npartition n1\nwait 100ms\nheal\nwait 1s\n"
+  burst = run("lookup api\nwait 1ms\nlookup api times 10\n{fault}", size: 3)
+  first = run("lookup api\nwait 1ms\n{fault}", size: 3)
+  later = run("wait 1ms\nlookup api\n{fault}", size: 3)
+  expect saved(burst) == 72 and sent(first) + 10 * sent(later) - sent(burst) == 32
+}
