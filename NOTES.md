@@ -4,6 +4,12 @@
 - **What is a saving measured against?** SPEC.md asks for "the messages saved by batching" and gives
   no baseline. Here it's a separate check for each lookup, and not a log entry for each. Should a
   check that failed count as shared by the lookups that waited for it? Here it saves nothing.
+  So on a slow or faulty network the figure can be out by a factor of two or more, either way. The
+  alternative is to run each script again without batching, and print the difference.
+- **Should the timeouts follow the network?** They're fixed. From a delay of about 13 ms, a follower
+  may repeat a request that wasn't lost, which starts a second check that answers nothing. With
+  `delay 140ms`, or 1,000 nodes and `delay 1ms to 9ms`, a minute can pass with no lasting leader. The
+  alternative is to scale them, or to let a script set them.
 - **Can nodes crash?** SPEC.md names only partitions, so nodes never lose their memory and the
   membership is fixed. A restart would have to keep the term, the vote, the log and the count of
   lookups, or an old grant could be taken to cover a new lookup.
@@ -35,7 +41,11 @@
 - A registration is acknowledged when the leader that took it applies it. If that leader is deposed
   first, it's listed as never acknowledged, and may or may not have taken effect.
 - With no `at` and no leader, a command goes to n1.
-- A partition replaces the one before it, and also drops messages that were already on their way.
+- A partition replaces the one before it, and also drops messages that were already on their way,
+  even if it ends before they're due.
 - A probe or a request that's unanswered for a whole heartbeat interval is sent again. Messages are
   counted when they're sent, even if they're lost, and a node's messages to itself are free.
-- A number in a script has to fit in 32 bits. A run is kept in memory, at about 400 bytes a lookup.
+- A check's messages are its probes and the replies to them, whether those confirm it or reject it.
+- `#` starts a comment even inside a word, so `register api host#1` registers `host`.
+- A number in a script has to fit in 32 bits, and nothing else limits a run. It's kept in memory, at
+  about 400 bytes a lookup, and every millisecond of a `wait` is simulated.

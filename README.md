@@ -39,7 +39,7 @@ estimate, and can be out either way.
   brief partition catches only the shared check, ten lookups can show 72 saved, and really save 32.
 
 The same script and seed always give the same run. The exit code is 1 for a mistake in the script, 2
-for a wrong option or a file that can't be read, and 3 if output was lost.
+for a wrong option or a file that can't be read, and 3 if output was lost. A closed pipe gives 141.
 
 ## Scripts
 
