@@ -152,6 +152,8 @@ fn Node.receive(edit self, message: Message) -> Output {
   if message.term > @term { @enter_term(message.term, edit output) }
   spec entered = self
   @react(message, edit output)
+
+  // The reaction was allowed from the new term, so the whole step is allowed from the old one.
   proof if message.term > old @term {
     allowed_from_older_term(old self, Step {
       before: entered,

@@ -400,8 +400,6 @@ pub proof fn answers_are_committed(size: Size, run: [Step], time: Size, answer: 
   spec replica = run[time].before.replica
   claim answer.applied <= replica.committed
     and answer.address == latest_address(replica.log[..answer.applied], answer.lookup.service)
-
-  prove may_answer(run[time].before, answer)
 }
 
 // Nor does an address go back once it has been seen, even if it's never acknowledged. A lookup is

@@ -45,8 +45,6 @@ proof fn stays_started(size: Size, run: [Step], check: CheckId, started: Size, l
 
   // The world remembers the leader's state after that step, and never forgets one.
   prove world_at(size, run, started + 1).leaders.has(run[started].after)
-
-  run_descends(size, run, started + 1, later)
 }
 
 proof fn never_restarts(size: Size, run: [Step], check: CheckId, first: Size, second: Size) {
