@@ -1,5 +1,4 @@
 // The lookups that are waiting at one node, first for a grant and then for the log to be applied.
-import cost
 import ./checks { CheckId, Grant, Ticket }
 
 pub data Lookup { ticket: Ticket, service: Text }
@@ -60,8 +59,6 @@ pub fn Lookups.release(edit self, applied: Size) -> List<Batch> {
   claim every batch in @granted { batch.grant.index > applied }
 
   // A node asks at every flush, so finding nothing mustn't take longer when more are waiting.
-  claim if result.is_empty() { cost.steps() <= 10 }
-
   soonest = @soonest else return []
   if applied < soonest { return [] }
   ready = @granted.filter(batch => batch.grant.index <= applied)
