@@ -198,10 +198,7 @@ fn Node.react(edit self, message: Message, edit output: Output) {
   claim is_allowed(Step { before: old self, input: :receive(message), after: self, output })
   claim @term == old @term
   claim are_counted_with(message, output.messages)
-  claim every term: Term {
-    output.events.has(:deposed(term)) == (old output.events).has(:deposed(term))
-  }
-
+  claim deposes_no_more(old output, output)
   claim every event in output.events { event is not :answered(_) }
 
   match message.body {
@@ -235,6 +232,12 @@ spec fn reports_stepping_down(before: Node, after: Node, output: Output) -> Bool
   every term: Term {
     output.events.has(:deposed(term))
       == (rules.leads(before) and not rules.leads(after) and term == before.term)
+  }
+}
+
+spec fn deposes_no_more(before: Output, after: Output) -> Bool {
+  every term: Term {
+    after.events.has(:deposed(term)) == before.events.has(:deposed(term))
   }
 }
 

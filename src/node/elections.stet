@@ -37,6 +37,7 @@ fn Node.consider_candidate(edit self, candidate: NodeId, last: Position, edit ou
 fn Node.count_vote(edit self, voter: NodeId, edit output: Output) {
   proved require is_quiet(output)
   claim is_allowed(reaction(old self, voter, :vote, self, output))
+  claim deposes_no_more(old output, output)
 
   :candidate(votes) = edit @role else return
   votes.add(voter)

@@ -59,6 +59,7 @@ fn Node.confirm(edit self, leader: NodeId, number: Size, edit output: Output) {
 fn Node.count_confirmation(edit self, from: NodeId, number: Size, edit output: Output) {
   proved require is_quiet(output)
   claim is_allowed(reaction(old self, from, :confirmation(number), self, output))
+  claim deposes_no_more(old output, output)
   claim every message in output.messages { message.body is :grant(_) }
 
   :leader(leadership) = edit @role else return

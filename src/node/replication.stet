@@ -84,6 +84,7 @@ fn Node.rewind(edit self, follower: NodeId, attempt: Size, committed: Size) {
 fn Node.count_replica(edit self, follower: NodeId, through: Size, edit output: Output) {
   proved require is_quiet(output)
   claim is_allowed(reaction(old self, follower, :appended(through), self, output))
+  claim deposes_no_more(old output, output)
 
   :leader(leadership) = edit @role else return
   edit progress = leadership.progress[follower]
