@@ -21,7 +21,7 @@ import ./rules {
   Step, campaigns, ends_at, has_vote, holds, is_allowed, is_cut_from, is_no_older, leads, matched,
   checks_started, covered, has_confirmed, requested, running_check, is_established, may_answer,
   most_nodes, answers_to, id_of, names_most_nodes, commit_position, has_registration,
-  spares_commits,
+  spares_commits, checking,
 }
 
 pub spec data World {
@@ -252,6 +252,29 @@ pub proof fn checks_start_once(
   if happens(run, again, :check_started(check, other_index)) {
     never_restarts(size, run, check, started, again)
     never_restarts(size, run, check, again, started)
+  }
+}
+
+// A leader starts a check only if it covers a lookup that no earlier check of that term covered.
+pub proof fn checks_are_needed(
+  size: Size,
+  run: [Step],
+  started: Size,
+  check: CheckId,
+  index: Size,
+) {
+  require is_run(size, run), happens(run, started, :check_started(check, index))
+  claim any reader in 0..size {
+    ticket = checking(run[started].after, reader)
+    1 <= ticket <= world_at(size, run, started).arrived(reader)
+      and not was_covered(run, started, check.term, reader, ticket)
+  }
+}
+
+// Whether a check of this term covered a reader's lookup before step number `time`.
+pub spec fn was_covered(run: [Step], time: Int, term: Int, reader: Int, ticket: Int) -> Bool {
+  any earlier in 0..min(time, run.size) {
+    run[earlier].after.term == term and ticket <= checking(run[earlier].after, reader)
   }
 }
 

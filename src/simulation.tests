@@ -70,3 +70,26 @@ test "a burst of lookups costs as many messages as one does" {
 
   expect simulation.traffic.by_check.values() == [8] and simulation.traffic.for_followers == 2
 }
+
+// Requests are repeated, doubled and reordered here, but no grant is lost, and the leader stays.
+test "however slow the network is, each check answers a lookup" (seed: Int) {
+  var rng = random.new(seed)
+  cluster_size = rng.between(2, 6)
+  var simulation = Simulation(cluster_size, seed)
+  longest = rng.between(1, 90)
+  delay = Delay { shortest: rng.between(1, longest), longest }
+  for command in [Command.campaign(0), :wait(30), :set(:delay(delay)), :set(:duplication(30))] {
+    simulation.run(command)
+  }
+
+  // Each burst is answered before the next, so no grant is overtaken by a later one.
+  bursts = rng.between(1, 8)
+  for _ in 0..bursts {
+    simulation.run(:look_up("api", rng.below(cluster_size), rng.between(1, 3)))
+    simulation.run(:wait(4 * longest + rng.between(1, 50)))
+  }
+
+  simulation.run(:wait(1000))
+  expect audit(simulation.events(), cluster_size).unanswered == 0
+  expect simulation.events().count(((_, event)) => event is :check_started(_, _)) == bursts
+}

@@ -19,6 +19,11 @@ pub spec fn id_of(check: Check, leader: Node) -> CheckId {
 
 pub spec fn covered(check: Check, reader: Int) -> Int { check.covers.get(reader) else 0 }
 
+// The last of a reader's lookups that this leader's running check covers.
+pub spec fn checking(node: Node, reader: Int) -> Int {
+  if running_check(node) is some(check) { covered(check, reader) } else { 0 }
+}
+
 pub spec fn has_confirmed(check: Check, follower: Int) -> Bool {
   check.confirmations.has_agreed.get(follower) == true
 }
