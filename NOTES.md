@@ -6,8 +6,7 @@
   check that failed count as shared by the lookups that waited for it? Here it saves nothing.
   So on a slow or faulty network the figure can be out by a factor of two or more, either way. The
   alternative is to run each script again without batching, and print the difference.
-- **Should the timeouts follow the network?** They're fixed. From a delay of about 13 ms, a follower
-  may repeat a request that wasn't lost, which starts a second check that answers nothing. With
+- **Should the timeouts follow the network?** They're fixed. With
   `delay 140ms`, or 1,000 nodes and `delay 1ms to 9ms`, a minute can pass with no lasting leader. The
   alternative is to scale them, or to let a script set them.
 - **Can nodes crash?** SPEC.md names only partitions, so nodes never lose their memory and the
@@ -17,7 +16,8 @@
 ## Rules that must always hold
 1. A lookup reflects every registration that was acknowledged before it began, whichever node
    answers it. So a deposed leader never returns an old address.
-2. A lookup never relies on a check that started before it arrived.
+2. A lookup never relies on a check that started before it arrived, even through a grant that's sent
+   again.
 3. A new leader answers nothing until it has committed an entry in its own term.
 4. No lookup is answered until a majority has confirmed its check, and the node that answers has
    applied the log as far as that check noted.
@@ -27,6 +27,7 @@
 7. A lookup waits until the node that was asked answers it, once. Nothing else is answered, and any
    address that's given is one that a client registered for that service.
 8. The position and the majority that are shown for a check are the ones that it really had.
+9. A leader starts a check only if it covers a lookup that no earlier check of that term covered.
 
 ## Other rules that a user would notice
 - A cluster starts with no leader. A node campaigns after 150 to 300 ms without hearing from one, so
@@ -45,6 +46,9 @@
   even if it ends before they're due.
 - A probe or a request that's unanswered for a whole heartbeat interval is sent again. Messages are
   counted when they're sent, even if they're lost, and a node's messages to itself are free.
+- A leader ignores a request whose lookups its running check all covers. Otherwise, if it has granted
+  them all in this term, it at once sends that node's latest grant again, unchanged. That counts as a
+  message to borrow, and prints no line. Any other request waits for the next check.
 - A check's messages are its probes and the replies to them, whether those confirm it or reject it.
 - `#` starts a comment even inside a word, so `register api host#1` registers `host`.
 - A number in a script has to fit in 32 bits, and nothing else limits a run. It's kept in memory, at

@@ -34,7 +34,7 @@ a request and a grant for each lookup at a follower. With faults, or with delays
 estimate, and can be out either way.
 
 - It leaves out checks that answered nothing, and requests and grants that were sent again. With
-  three nodes and `delay 30ms`, ten lookups at a follower show 54 saved, and really save 108.
+  three nodes and `delay 30ms`, ten lookups at a follower show 54 saved, and really save 72.
 - It supposes that each lookup's own check would have met the same faults as the shared one. If a
   brief partition catches only the shared check, ten lookups can show 72 saved, and really save 32.
 

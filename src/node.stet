@@ -208,7 +208,7 @@ fn Node.react(edit self, message: Message, edit output: Output) {
     :appended(through) => @count_replica(message.from, through, edit output)
     :mismatch(attempt, committed) => @rewind(message.from, attempt, committed)
     :outdated | :rejection(_) => {}
-    :check_request(through) => @note_request(message.from, through)
+    :check_request(through) => @note_request(message.from, through, edit output)
     :probe(number) => @confirm(message.from, number, edit output)
     :confirmation(number) => @count_confirmation(message.from, number, edit output)
     :grant(grant) => @accept_grant(grant)

@@ -271,6 +271,70 @@ test "a lost request is made again" {
   expect bench.answers() == ["1: old by 1.1"]
 }
 
+// What node 0 sends at once when it gets this request from node 1.
+fn Bench.replies_to_request(edit self, through: Ticket) -> List<Body> {
+  request = Message { from: 1, to: 0, term: @nodes[0].term, body: :check_request(through) }
+  @nodes[0].handle(:receive(request)).messages.map(message => message.body)
+}
+
+fn Bench.check_count(self) -> Int { @events.count(((_, event)) => event is :check_started(_, _)) }
+
+// Node 0 leads, and has granted node 1's two lookups with a check each.
+fn with_two_grants() -> Bench {
+  var bench = Bench.running(3)
+  for _ in 0..2 {
+    bench.give(1, :look_up("api"))
+    bench.settle([0, 1, 2])
+  }
+
+  bench
+}
+
+test "a granted request gets the latest grant, unchanged by later commits and others' checks" {
+  var bench = with_two_grants()
+  bench.register(0, "new")
+  bench.settle([0, 1, 2])
+  bench.give(0, :look_up("api"))
+  if each(true, false) { bench.settle([0]) } else { bench.settle([0, 1, 2]) }
+  grant = Grant { through: 2, check: CheckId { term: 1, number: 2 }, index: 2 }
+  expect bench.replies_to_request(each(1, 2)) == [:grant(grant)]
+  bench.settle([0, 1, 2])
+  expect bench.check_count() == 3
+}
+
+test "a request that the running check covers is ignored, even if it was granted before" {
+  var bench = with_two_grants()
+  bench.give(1, :look_up("api"))
+  bench.give(1, :flush)
+  bench.deliver(_ => true)
+  bench.give(0, :flush)
+  expect bench.replies_to_request(each(1, 2, 3)).is_empty()
+  bench.settle([0, 1, 2])
+  expect bench.check_count() == 3
+}
+
+test "a leader that's elected again doesn't repeat the grants of its earlier term" {
+  var bench = with_two_grants()
+  for leader in [2, 0] {
+    bench.elect(leader, [0, 1, 2])
+    bench.settle([0, 1, 2])
+  }
+
+  expect bench.replies_to_request(2).is_empty()
+  bench.settle([0, 1, 2])
+  expect bench.check_count() == 3
+}
+
+test "a leader whose grant to itself is late or lost runs no second check" {
+  var bench = Bench.running(3)
+  bench.give(0, :look_up("api"))
+  bench.give(0, :flush)
+  bench.deliver(message => message.body is not :grant(_))
+  if each(true, false) { bench.in_flight.clear() }
+  bench.settle([0, 1, 2])
+  expect bench.answers() == ["0: old by 1.1"] and bench.check_count() == 1
+}
+
 test "a deposed leader's lookups are answered by its successor's check" {
   var bench = Bench.running(3)
   bench.elect(1, [1, 2])

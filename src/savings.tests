@@ -119,7 +119,7 @@ test "the estimate is low if a slow network has a follower ask twice" {
     run("delay 30ms\nlookup api at n2 times 10\nwait 1s\n", size: 3),
     run("delay 30ms\nlookup api at n2\nwait 1s\n", size: 3),
   )
-  expect saved(burst) == 54 and 10 * sent(alone) - sent(burst) == 108
+  expect saved(burst) == 54 and 10 * sent(alone) - sent(burst) == 72
 }
 
 test "the estimate is high if a shared check meets a fault that earlier ones would have missed" {

@@ -26,16 +26,17 @@ fn Node.expire_request(edit self) {
   if request.is_overdue { following.request = none } else { request.is_overdue = true }
 }
 
-fn Node.note_request(edit self, follower: NodeId, through: Ticket) {
+fn Node.note_request(edit self, reader: NodeId, through: Ticket, edit output: Output) {
   :leader(leadership) = edit @role else return
-  leadership.checks.request(follower, through)
+  grant = leadership.checks.request(reader, through) else return
+  @send(reader, :grant(grant), edit output)
 }
 
 inline fn Node.start_check(edit self, edit output: Output) {
-  if @is_new_leader() { return }
+  is_idle = @role is :leader(leader) and leader.checks.running is none
+  if not is_idle or @is_new_leader() { return }
+  if not @lookups.unchecked.is_empty() { @note_request(@id, @lookups.arrived, edit output) }
   :leader(leadership) = edit @role else return
-  if leadership.checks.running is not none { return }
-  if not @lookups.unchecked.is_empty() { leadership.checks.request(@id, @lookups.arrived) }
   number = leadership.checks.start(@replica.committed) else return
   output.events.push(:check_started(CheckId { term: @term, number }, @replica.committed))
   @broadcast(:probe(number), edit output)
@@ -63,8 +64,8 @@ fn Node.count_confirmation(edit self, from: NodeId, number: Size, edit output: O
   claim every message in output.messages { message.body is :grant(_) }
 
   :leader(leadership) = edit @role else return
-  check = leadership.checks.confirm(from, number) else return
   id = CheckId { term: @term, number }
+  check = leadership.checks.confirm(from, id) else return
   output.events.push(:check_confirmed(id, check.confirmations.members()))
   for to, through in check.covers {
     grant = Grant { through, check: id, index: check.index }
