@@ -24,6 +24,26 @@ test "each command is read" {
   expect command("duplicate 0%") == :set(:duplication(0))
 }
 
+type Printable = u8 where '!' <= it <= '~'
+
+// Half of the characters are #, so that it turns up in every place.
+fn spell(chars: [(Printable, Bool)]) -> Text {
+  chars.map(((char, is_hash)) => if is_hash { u8('#') } else { u8(char) }).utf8_lossy()
+}
+
+test "a name and an address are read as written, whatever comment follows" (
+  name: List<(Printable, Bool)>,
+  path: List<(Printable, Bool)>,
+  remark: List<(Printable, Bool)>,
+) {
+  (service, address) = ("s{spell(name)}", "h{spell(path)}")
+  for ending in ["", " #{spell(remark)}", "\t#{spell(remark)} at n3"] {
+    text = "#{spell(remark)}\nregister {service} {address} at n2{ending}\nlookup {service}{ending}"
+    expect parse(text).commands
+      == [:register(Registration { service, address }, 1), :look_up(service, none, 1)]
+  }
+}
+
 fn problem_in(text: Str) -> Problem? {
   _ = parse(text) catch mistake { return mistake.problem }
   none
@@ -42,6 +62,7 @@ test "a mistake is reported with its line" {
   expect problem_in(each("wait 5", "wait 1.5s", "wait 99999999999999999999s")) == :bad_time
   expect problem_in(each("delay 0ms", "delay 9ms to 8ms", "delay")) == :delay_usage
   expect problem_in(each("loss 101%", "loss 5", "duplicate")) == :bad_percent
+  expect problem_in("wait 5ms#x") == :bad_time and problem_in("heal#") == :unknown_command
   expect problem_in("campaign n1 n2") == :one_node
   expect problem_in("lookup a\u{1b}b") == :control_character
 }
