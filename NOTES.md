@@ -50,6 +50,6 @@
   them all in this term, it at once sends that node's latest grant again, unchanged. That counts as a
   message to borrow, and prints no line. Any other request waits for the next check.
 - A check's messages are its probes and the replies to them, whether those confirm it or reject it.
-- `#` starts a comment even inside a word, so `register api host#1` registers `host`.
+- Only ASCII white space separates words, so a `#` after a no-break space starts no comment.
 - A number in a script has to fit in 32 bits, and nothing else limits a run. It's kept in memory, at
   about 400 bytes a lookup, and every millisecond of a `wait` is simulated.

@@ -43,8 +43,9 @@ for a wrong option or a file that can't be read, and 3 if output was lost. A clo
 
 ## Scripts
 
-A script has one command on each line, and `#` starts a comment. Time passes only during a `wait`,
-and for one more second after the last line.
+A script has one command on each line. A `#` at the start of a line or after white space starts a
+comment, and elsewhere it's part of its word, as in `http://h/app#v2`. Time passes only during a
+`wait`, and for one more second after the last line.
 
 | Command | What it does |
 |-|-|

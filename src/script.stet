@@ -32,7 +32,7 @@ pub fn node_name(id: NodeId) -> Text { "n{id + 1}" }
 pub fn parse(text: Str) -> Script {
   var script = Script {}, is_first = true
   for index, line in text.lines() {
-    words = line.cut('#').0.words().list()
+    words = words_before_comment(line)
     if words.is_empty() { continue }
     script.add(words[0], words[1..], is_first) catch problem {
       fail Mistake { line_number: index + 1, problem }
@@ -42,6 +42,13 @@ pub fn parse(text: Str) -> Script {
   }
 
   script
+}
+
+// Only a `#` that begins a word starts a comment, so that an address can have one in it.
+fn words_before_comment(line: Str) -> List<Str> {
+  var words = line.words().list()
+  if words.find_where(word => word.starts_with("#")) is some(comment) { words.truncate(comment) }
+  words
 }
 
 fn Script.add(edit self, verb: Str, words: [Str], is_first: Bool) {
