@@ -1,21 +1,13 @@
 # Notes
 
 ## Open questions about the spec
-- **What is a saving measured against?** SPEC.md asks for "the messages saved by batching" and gives
-  no baseline. Here it's a separate check for each lookup, and not a log entry for each. Should a
-  check that failed count as shared by the lookups that waited for it? Here it saves nothing.
-  So on a slow or faulty network the figure can be out by a factor of two or more, either way. The
-  alternative is to run each script again without batching, and print the difference.
-- **Should the timeouts follow the network?** They're fixed. With
-  `delay 140ms`, or 1,000 nodes and `delay 1ms to 9ms`, a minute can pass with no lasting leader. The
-  alternative is to scale them, or to let a script set them.
 - **Can nodes crash?** SPEC.md names only partitions, so nodes never lose their memory and the
   membership is fixed. A restart would have to keep the term, the vote, the log and the count of
   lookups, or an old grant could be taken to cover a new lookup.
 
 ## Rules that must always hold
 1. A lookup reflects every registration that was acknowledged before it began, whichever node
-   answers it. So a deposed leader never returns an old address.
+   answers it and whatever the timeouts are. So a deposed leader never returns an old address.
 2. A lookup never relies on a check that started before it arrived, even through a grant that's sent
    again.
 3. A new leader answers nothing until it has committed an entry in its own term.
@@ -30,8 +22,11 @@
 9. A leader starts a check only if it covers a lookup that no earlier check of that term covered.
 
 ## Other rules that a user would notice
-- A cluster starts with no leader. A node campaigns after 150 to 300 ms without hearing from one, so
-  votes come too late if the delay is over 150 ms. Leaders send heartbeats every 50 ms.
+- A cluster starts with no leader. A node campaigns after an election timeout without hearing from
+  one. Only `heartbeat` and `election` change the timeouts, and they allow settings that work badly
+  together.
+- `heartbeat` doesn't restart anything: heartbeats fall at the multiples of its time on the run's
+  clock. `election` starts every node's timer again, even if the range is the same as before.
 - A leader that's cut off steps down only when it hears of a later term. A follower that's cut off
   keeps campaigning, so its return forces an election. `campaign` does nothing to a leader.
 - A lookup never times out. One that's still waiting at the end is listed as never answered, and the
