@@ -59,6 +59,7 @@ comment, and elsewhere it's part of its word, as in `http://h/app#v2`. Time pass
 | `pause n2`, `resume n2` | Stops a node from applying committed entries, or lets it go on. |
 | `delay 1ms [to 20ms]` | Sets how long a message takes. The default is 5ms. |
 | `loss 10%`, `duplicate 10%` | Loses or repeats messages at random. |
+| `heartbeat 600ms` | Has heartbeats fall at each multiple of this time on the run's clock. The default is 50ms. |
 
 ## What's proved
 

@@ -60,6 +60,7 @@ test "each change to the network, and each pause, is shown at its time" {
     ("delay 2ms to 9ms", "messages take 2ms to 9ms"),
     ("loss 7%", "7% of messages are lost"),
     ("duplicate 8%", "8% of messages arrive twice"),
+    ("heartbeat 2s", "heartbeats come every 2000ms"),
     ("pause n2", "n2 stops applying entries"),
     ("resume n3", "n3 applies entries again"),
   )
@@ -284,4 +285,20 @@ test "an address with a # in it goes whole to the node that's named" {
     Elections, entries and heartbeats took 96 messages.
 
     """
+}
+
+test "heartbeats fall at multiples of the latest interval, and repeat probes and requests" {
+  // What's sent at 30ms is lost. It's repeated at the second heartbeat, at 140ms and not 170ms.
+  (node, answered) = each(("n1", 150), ("n2", 160))
+  start = "campaign n1\nheartbeat 1s\nwait 30ms\nheartbeat 70ms"
+  report = report_of("{start}\nloss 100%\nlookup api at {node}\nwait 1ms\nloss 0%")
+  expect report.contains(" {answered}ms  {node} answers api")
+}
+
+test "a heartbeat of no time is refused before anything runs" with scenarios {
+  with_tool(() => {
+    stderr = "readindex: line 2: expected `heartbeat TIME`, from 1ms up\n"
+    expect run_command("", input: "nodes 3\nheartbeat 0ms\n")
+      == CommandResult { exit_code: 1, stderr }
+  })
 }

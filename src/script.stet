@@ -2,14 +2,14 @@
 import ./entries { Registration }
 import ./network { Delay, Millis, Percent }
 import ./quorum { NodeId }
-import ./simulation { Command }
+import ./simulation { Command, Interval }
 
 pub data Script { cluster_size: Size = 3, commands: List<Command> = [] }
 
 pub data Mistake { line_number: Int, problem: Problem }
 
 pub table Problem   | message: Str {
-  unknown_command   | "expected nodes, register, lookup, wait, partition, heal, campaign, pause, resume, delay, loss or duplicate"
+  unknown_command   | "expected nodes, register, lookup, wait, partition, heal, campaign, pause, resume, delay, loss, duplicate or heartbeat"
   late_nodes        | "`nodes` has to be the first command"
   nodes_usage       | "expected `nodes COUNT`"
   register_usage    | "expected `register SERVICE ADDRESS [at NODE]`"
@@ -18,6 +18,7 @@ pub table Problem   | message: Str {
   partition_usage   | "expected `partition NODE... [| NODE...]...`"
   heal_usage        | "expected nothing after `heal`"
   delay_usage       | "expected `delay TIME [to TIME]`, from 1ms up and with the shorter first"
+  heartbeat_usage   | "expected `heartbeat TIME`, from 1ms up"
   one_node          | "expected one node, such as n1"
   unknown_node      | "no such node: they're named n1, n2 and so on, up to the size of the cluster"
   repeated_node     | "a partition can only name a node once"
@@ -85,6 +86,7 @@ fn Script.parse_command(self, verb: Str, words: [Str]) -> Command {
     "delay" => :set(:delay(parse_delay(words)))
     "loss" => :set(:loss(parse_percent(words)))
     "duplicate" => :set(:duplication(parse_percent(words)))
+    "heartbeat" => :set_heartbeat(parse_interval(words))
     else => fail Problem.unknown_command
   }
 }
@@ -135,6 +137,11 @@ fn parse_delay(words: [Str]) -> Delay {
   }
 
   if 1 <= shortest <= longest { Delay { shortest, longest } } else { fail Problem.delay_usage }
+}
+
+fn parse_interval(words: [Str]) -> Interval {
+  [time] = words else fail Problem.heartbeat_usage
+  Interval.of(parse_time(time)) else fail Problem.heartbeat_usage
 }
 
 fn parse_percent(words: [Str]) -> Percent {

@@ -22,6 +22,7 @@ test "each command is read" {
   expect command("delay 3ms to 1s") == :set(:delay(Delay { shortest: 3, longest: 1000 }))
   expect command("loss 100%") == :set(:loss(100))
   expect command("duplicate 0%") == :set(:duplication(0))
+  expect command("heartbeat 1ms") == :set_heartbeat(1)
 }
 
 type Printable = u8 where '!' <= it <= '~'
@@ -65,4 +66,9 @@ test "a mistake is reported with its line" {
   expect problem_in("wait 5ms#x") == :bad_time and problem_in("heal#") == :unknown_command
   expect problem_in("campaign n1 n2") == :one_node
   expect problem_in("lookup a\u{1b}b") == :control_character
+}
+
+test "a mistake in `heartbeat` shows the command's form" {
+  line = each("heartbeat", "heartbeat 0ms", "heartbeat 0s", "heartbeat 1s 2s", "heartbeat 1s to 2s")
+  expect problem_in(line) is some(problem) and problem.message.contains("`heartbeat TIME`")
 }

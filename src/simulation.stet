@@ -9,9 +9,10 @@ import ./rules { Step }
 import ./safety { is_run, messages_spare_commits, run_goes_on, world_after }
 import ./traffic { Traffic }
 
-const heartbeat_interval: Millis = 50
 const shortest_election_timeout: Millis = 150
 const longest_election_timeout: Millis = 300
+
+pub type Interval = Millis where it >= 1
 
 // With no node, a client goes to the latest leader.
 pub type Command =
@@ -21,11 +22,17 @@ pub type Command =
   | pause(NodeId)  // stops the node from applying entries
   | resume(NodeId)
   | set(Condition)
+  | set_heartbeat(Interval)
   | wait(Millis)
 
 pub data Record { at: Millis, what: Happening }
 
-pub type Happening = event(NodeId, Event) | paused(NodeId) | resumed(NodeId) | set(Condition)
+pub type Happening =
+  | event(NodeId, Event)
+  | paused(NodeId)
+  | resumed(NodeId)
+  | set(Condition)
+  | set_heartbeat(Interval)
 
 type Host { node: Node, election_deadline: Millis, is_paused: Bool = false }
 
@@ -34,6 +41,7 @@ pub type Simulation {
   network: Network,
   rng: random.Rng,
   now: Millis = 0,
+  heartbeat_interval: Interval = 50,
   pub readonly history: List<Record> = [],
   pub readonly traffic: Traffic = Traffic {},
   pub readonly steps: ProofOnly<List<Step>> = proof_only([]),
@@ -109,6 +117,10 @@ pub fn Simulation.run(edit self, command: Command) {
       @network.set(condition)
       @record(:set(condition))
     }
+    :set_heartbeat(interval) => {
+      @heartbeat_interval = interval
+      @record(:set_heartbeat(interval))
+    }
     :wait(duration) => for _ in 0..duration { @tick() }
   }
 }
@@ -123,7 +135,7 @@ fn Simulation.tick(edit self) {
   for message in @network.receive(@now) { @give(message.to, :receive(message)) }
   for id in 0..@hosts.size {
     if @now >= @hosts[id].election_deadline { @time_out(id) }
-    if @now % heartbeat_interval == 0 { @give(id, :heartbeat) }
+    if @now % @heartbeat_interval == 0 { @give(id, :heartbeat) }
     @finish_work(id)
   }
 

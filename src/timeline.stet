@@ -63,6 +63,7 @@ fn Timeline.tell(edit self, happening: Happening, at: Millis) -> Text {
     :paused(node) => "-- {node_name(node)} stops applying entries"
     :resumed(node) => "-- {node_name(node)} applies entries again"
     :set(condition) => "-- {describe_condition(condition)}"
+    :set_heartbeat(interval) => "-- heartbeats come every {interval}ms"
   }
 }
 
