@@ -60,6 +60,7 @@ comment, and elsewhere it's part of its word, as in `http://h/app#v2`. Time pass
 | `delay 1ms [to 20ms]` | Sets how long a message takes. The default is 5ms. |
 | `loss 10%`, `duplicate 10%` | Loses or repeats messages at random. |
 | `heartbeat 600ms` | Has heartbeats fall at each multiple of this time on the run's clock. The default is 50ms. |
+| `election 2s [to 4s]` | Sets the silence after which a node campaigns, and starts every node's timer again. Each timeout is drawn from the range. The default is 150ms to 300ms. |
 
 ## What's proved
 

@@ -10,6 +10,8 @@ pub type Percent = Int where 0 <= it <= 100
 
 pub data Delay { shortest: Millis, longest: Millis } where 1 <= shortest <= longest
 
+pub fn Delay.draw(self, edit rng: random.Rng) -> Millis { rng.between(@shortest, @longest) }
+
 pub type Condition =
   | partition(sides: List<List<NodeId>>)  // the nodes that aren't listed make one more side
   | heal
@@ -59,7 +61,7 @@ pub fn Network.send(edit self, message: Message, now: Millis) {
   if not connects(@side_of, message) or @happens(@loss) { return }
   copies = if @happens(@duplication) { 2 } else { 1 }
   for _ in 0..copies {
-    arrival = now + @rng.between(@delay.shortest, @delay.longest)
+    arrival = now + @delay.draw(edit @rng)
     @arrivals.get_or_insert(arrival, []).push(message)
   }
 }

@@ -9,7 +9,7 @@ pub data Script { cluster_size: Size = 3, commands: List<Command> = [] }
 pub data Mistake { line_number: Int, problem: Problem }
 
 pub table Problem   | message: Str {
-  unknown_command   | "expected nodes, register, lookup, wait, partition, heal, campaign, pause, resume, delay, loss, duplicate or heartbeat"
+  unknown_command   | "expected nodes, register, lookup, wait, partition, heal, campaign, pause, resume, delay, loss, duplicate, heartbeat or election"
   late_nodes        | "`nodes` has to be the first command"
   nodes_usage       | "expected `nodes COUNT`"
   register_usage    | "expected `register SERVICE ADDRESS [at NODE]`"
@@ -19,6 +19,7 @@ pub table Problem   | message: Str {
   heal_usage        | "expected nothing after `heal`"
   delay_usage       | "expected `delay TIME [to TIME]`, from 1ms up and with the shorter first"
   heartbeat_usage   | "expected `heartbeat TIME`, from 1ms up"
+  election_usage    | "expected `election TIME [to TIME]`, from 1ms up and with the shorter first"
   one_node          | "expected one node, such as n1"
   unknown_node      | "no such node: they're named n1, n2 and so on, up to the size of the cluster"
   repeated_node     | "a partition can only name a node once"
@@ -83,10 +84,11 @@ fn Script.parse_command(self, verb: Str, words: [Str]) -> Command {
     "campaign" => :campaign(@parse_one_node(words))
     "pause" => :pause(@parse_one_node(words))
     "resume" => :resume(@parse_one_node(words))
-    "delay" => :set(:delay(parse_delay(words)))
+    "delay" => :set(:delay(parse_delay(words, :delay_usage)))
     "loss" => :set(:loss(parse_percent(words)))
     "duplicate" => :set(:duplication(parse_percent(words)))
     "heartbeat" => :set_heartbeat(parse_interval(words))
+    "election" => :set_election(parse_delay(words, :election_usage))
     else => fail Problem.unknown_command
   }
 }
@@ -129,14 +131,14 @@ fn parse_name(word: Str) -> Text {
   word
 }
 
-fn parse_delay(words: [Str]) -> Delay {
+fn parse_delay(words: [Str], usage: Problem) -> Delay {
   (shortest, longest) = match words {
     [time] => (parse_time(time), parse_time(time))
     [from, "to", to] => (parse_time(from), parse_time(to))
-    else => fail Problem.delay_usage
+    else => fail usage
   }
 
-  if 1 <= shortest <= longest { Delay { shortest, longest } } else { fail Problem.delay_usage }
+  if 1 <= shortest <= longest { Delay { shortest, longest } } else { fail usage }
 }
 
 fn parse_interval(words: [Str]) -> Interval {

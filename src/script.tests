@@ -23,6 +23,8 @@ test "each command is read" {
   expect command("loss 100%") == :set(:loss(100))
   expect command("duplicate 0%") == :set(:duplication(0))
   expect command("heartbeat 1ms") == :set_heartbeat(1)
+  expect command("election 1ms") == :set_election(Delay { shortest: 1, longest: 1 })
+  expect command("election 2s to 4s") == :set_election(Delay { shortest: 2000, longest: 4000 })
 }
 
 type Printable = u8 where '!' <= it <= '~'
@@ -71,4 +73,10 @@ test "a mistake is reported with its line" {
 test "a mistake in `heartbeat` shows the command's form" {
   line = each("heartbeat", "heartbeat 0ms", "heartbeat 0s", "heartbeat 1s 2s", "heartbeat 1s to 2s")
   expect problem_in(line) is some(problem) and problem.message.contains("`heartbeat TIME`")
+}
+
+test "a mistake in `election` shows the command's form" {
+  words = each("", "0ms", "0s to 1s", "2s to 1s", "1s to", "1s 2s", "1s or 2s", "1s to 2s 3s")
+  expect problem_in("election {words}") is some(problem)
+    and problem.message.contains("`election TIME [to TIME]`")
 }

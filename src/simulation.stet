@@ -2,15 +2,14 @@
 import random
 import ./entries { Registration }
 import ./messages { Message }
-import ./network { Condition, Millis, Network }
+import ./network { Condition, Delay, Millis, Network }
 import ./node { Event, Input, Node, Output }
 import ./quorum { NodeId }
 import ./rules { Step }
 import ./safety { is_run, messages_spare_commits, run_goes_on, world_after }
 import ./traffic { Traffic }
 
-const shortest_election_timeout: Millis = 150
-const longest_election_timeout: Millis = 300
+const default_election_delay = Delay { shortest: 150, longest: 300 }
 
 pub type Interval = Millis where it >= 1
 
@@ -23,6 +22,7 @@ pub type Command =
   | resume(NodeId)
   | set(Condition)
   | set_heartbeat(Interval)
+  | set_election(Delay)
   | wait(Millis)
 
 pub data Record { at: Millis, what: Happening }
@@ -33,6 +33,7 @@ pub type Happening =
   | resumed(NodeId)
   | set(Condition)
   | set_heartbeat(Interval)
+  | set_election(Delay)
 
 type Host { node: Node, election_deadline: Millis, is_paused: Bool = false }
 
@@ -42,6 +43,7 @@ pub type Simulation {
   rng: random.Rng,
   now: Millis = 0,
   heartbeat_interval: Interval = 50,
+  election_delay: Delay = default_election_delay,  // the silence after which a node campaigns
   pub readonly history: List<Record> = [],
   pub readonly traffic: Traffic = Traffic {},
   pub readonly steps: ProofOnly<List<Step>> = proof_only([]),
@@ -87,14 +89,11 @@ pub fn Simulation.new(cluster_size: Size, seed: Int) -> Simulation {
     invariant hosts.size == id
       and every i, host in hosts { identical(host.node, Node(i, cluster_size)) }
 
-    hosts.push(Host { node: Node(id, cluster_size), election_deadline: election_timeout(edit rng) })
+    election_deadline = default_election_delay.draw(edit rng)
+    hosts.push(Host { node: Node(id, cluster_size), election_deadline })
   }
 
   Simulation { hosts, network: Network(random.stream(seed, 1)), rng }
-}
-
-fn election_timeout(edit rng: random.Rng) -> Millis {
-  rng.between(shortest_election_timeout, longest_election_timeout)
 }
 
 pub fn Simulation.run(edit self, command: Command) {
@@ -120,6 +119,11 @@ pub fn Simulation.run(edit self, command: Command) {
     :set_heartbeat(interval) => {
       @heartbeat_interval = interval
       @record(:set_heartbeat(interval))
+    }
+    :set_election(delay) => {
+      @election_delay = delay
+      for id in 0..@hosts.size { @restart_election_timer(id) }
+      @record(:set_election(delay))
     }
     :wait(duration) => for _ in 0..duration { @tick() }
   }
@@ -148,7 +152,7 @@ fn Simulation.time_out(edit self, id: NodeId) {
 }
 
 fn Simulation.restart_election_timer(edit self, id: NodeId) {
-  @hosts[id].election_deadline = @now + election_timeout(edit @rng)
+  @hosts[id].election_deadline = @now + @election_delay.draw(edit @rng)
 }
 
 // What a node tells itself during a flush can give it more to apply or to answer.

@@ -1,7 +1,6 @@
 import ./audit { audit }
 import ./drawn { random_command }
 import ./entries { Entry }
-import ./network { Delay }
 
 fn Simulation.events(self) -> List<(NodeId, Event)> {
   @history.filter_map(record => if record.what is :event(id, event) { (id, event) } else { none })
@@ -92,4 +91,21 @@ test "however slow the network is, each check answers a lookup" (seed: Int) {
   simulation.run(:wait(1000))
   expect audit(simulation.events(), cluster_size).unanswered == 0
   expect simulation.events().count(((_, event)) => event is :check_started(_, _)) == bursts
+}
+
+test "every node's timeout is drawn anew from the range, with both of its ends" {
+  var simulation = Simulation(40, seed: 1)
+  for command in [
+    Command.set(:loss(100)),
+    :wait(100),
+    :set_election(Delay { shortest: 400, longest: 402 }),
+    :wait(500),
+  ] {
+    simulation.run(command)
+  }
+
+  times = simulation.history
+    .filter(record => record.what is :event(_, :campaigned(_)))
+    .map(record => record.at)
+  expect times.size == 40 and Set.of(times).keys() == [500, 501, 502]
 }

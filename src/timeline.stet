@@ -1,7 +1,7 @@
 // Tells the story of a run: each answer and the check behind it, and what was left waiting.
 import ./checks { CheckId, Ticket }
 import ./entries { Position, Registration }
-import ./network { Condition, Millis }
+import ./network { Condition, Delay, Millis }
 import ./node { Answer, Event }
 import ./quorum { NodeId }
 import ./script { node_name }
@@ -64,6 +64,7 @@ fn Timeline.tell(edit self, happening: Happening, at: Millis) -> Text {
     :resumed(node) => "-- {node_name(node)} applies entries again"
     :set(condition) => "-- {describe_condition(condition)}"
     :set_heartbeat(interval) => "-- heartbeats come every {interval}ms"
+    :set_election(delay) => "-- nodes campaign after {describe_delay(delay)} of silence"
   }
 }
 
@@ -112,11 +113,15 @@ fn describe_condition(condition: Condition) -> Text {
   match condition {
     :partition(sides) => "a partition isolates {sides.map(side => node_names(side)).join(" | ")}"
     :heal => "the network heals"
-    :delay(delay) if delay.shortest == delay.longest => "messages take {delay.shortest}ms"
-    :delay(delay) => "messages take {delay.shortest}ms to {delay.longest}ms"
+    :delay(delay) => "messages take {describe_delay(delay)}"
     :loss(percent) => "{percent}% of messages are lost"
     :duplication(percent) => "{percent}% of messages arrive twice"
   }
+}
+
+fn describe_delay(delay: Delay) -> Text {
+  Delay { shortest, longest } = delay
+  if shortest == longest { "{shortest}ms" } else { "{shortest}ms to {longest}ms" }
 }
 
 pub fn check_name(check: CheckId) -> Text { "{check.term}.{check.number}" }
