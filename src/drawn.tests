@@ -25,6 +25,14 @@ pub fn random_command(edit rng: random.Rng, cluster_size: Size, step: Int) -> Co
   }
 }
 
+// Many of these are far too short or too long for the network, or for each other.
+pub fn random_timeout(edit rng: random.Rng) -> Command {
+  scale = [3, 60, 600][rng.below(3)]
+  shortest = rng.between(1, scale)
+  if rng.chance(0.5) { return :set_heartbeat(shortest) }
+  :set_election(Delay { shortest, longest: shortest + rng.below(scale) })
+}
+
 // The last faults are left in place, so that some work is never finished.
 pub fn random_script(seed: Int) -> Script {
   var rng = random.new(seed)

@@ -1,5 +1,5 @@
 import ./audit { audit }
-import ./drawn { random_command }
+import ./drawn { random_command, random_timeout }
 import ./entries { Entry }
 
 fn Simulation.events(self) -> List<(NodeId, Event)> {
@@ -11,26 +11,45 @@ test "the rules hold through faults, and every lookup is answered once they end"
   cluster_size = rng.between(1, 6)
   var simulation = Simulation(cluster_size, seed)
   for step in 0..150 { simulation.run(random_command(edit rng, cluster_size, step)) }
+  simulation.recover_and_audit()
+}
 
-  for id in 0..cluster_size { simulation.run(:resume(id)) }
-  for condition in [Condition.heal, :loss(0), :delay(Delay { shortest: 1, longest: 5 })] {
-    simulation.run(:set(condition))
+test "the rules hold whatever the timeouts are, and sound ones bring the answers" (seed: Int) {
+  var rng = random.new(seed)
+  cluster_size = rng.between(1, 6)
+  var simulation = Simulation(cluster_size, seed)
+  for step in 0..150 {
+    if rng.chance(0.1) { simulation.run(random_timeout(edit rng)) }
+    simulation.run(random_command(edit rng, cluster_size, step))
   }
 
-  simulation.run(:wait(2000))
-  findings = audit(simulation.events(), cluster_size)
+  simulation.run(:set_heartbeat(50))
+  simulation.run(:set_election(Delay { shortest: 150, longest: 300 }))
+  simulation.recover_and_audit()
+}
+
+// Ends the faults, and expects that the rules held throughout and that all the work gets done.
+fn Simulation.recover_and_audit(edit self) {
+  cluster_size = @hosts.size
+  for id in 0..cluster_size { @run(:resume(id)) }
+  for condition in [Condition.heal, :loss(0), :delay(Delay { shortest: 1, longest: 5 })] {
+    @run(:set(condition))
+  }
+
+  @run(:wait(2000))
+  findings = audit(@events(), cluster_size)
   expect findings.unanswered == 0
 
   // A leader that's still in office has acknowledged all that it took in its term.
-  (events, term) = (simulation.events(), simulation.hosts[simulation.latest_leader()].node.term)
+  (events, term) = (@events(), @hosts[@latest_leader()].node.term)
   for (id, event) in events {
     if event is :accepted(position, registration) and position.term == term {
       expect events.has((id, :acknowledged(position, registration)))
     }
   }
 
-  log = simulation.hosts[0].node.replica.log
-  for host in simulation.hosts {
+  log = @hosts[0].node.replica.log
+  for host in @hosts {
     expect host.node.replica.log == log and host.node.replica.applied == log.size
   }
 
