@@ -14,6 +14,7 @@ justified it, and the messages that batching saved.
     tmp/main examples/batching.txt            # 1,001 lookups share two checks
     tmp/main examples/deposed.txt             # a leader is cut off while an address changes
     tmp/main --seed 7 < examples/waiting.txt  # a new leader and a slow follower hold lookups
+    tmp/main examples/continents.txt          # a slow network, with timeouts to suit it
 
 The second prints this, among other lines. Check 2.1 is the first check of term 2.
 
@@ -30,8 +31,8 @@ The second prints this, among other lines. Check 2.1 is the first check of term 
     2.2    n3             4  n1 n2 n3             8       10     90
 
 "Saved" is how many more messages it would take for each lookup to repeat its check alone, counting
-a request and a grant for each lookup at a follower. With faults, or with delays over 8ms, it's an
-estimate, and can be out either way.
+a request and a grant for each lookup at a follower. With faults, or with delays over a sixth of the
+time between heartbeats (8ms by default), it's an estimate, and can be out either way.
 
 - It leaves out checks that answered nothing, and requests and grants that were sent again. With
   three nodes and `delay 30ms`, ten lookups at a follower show 54 saved, and really save 72.
@@ -61,6 +62,29 @@ comment, and elsewhere it's part of its word, as in `http://h/app#v2`. Time pass
 | `loss 10%`, `duplicate 10%` | Loses or repeats messages at random. |
 | `heartbeat 600ms` | Has heartbeats fall at each multiple of this time on the run's clock. The default is 50ms. |
 | `election 2s [to 4s]` | Sets the silence after which a node campaigns, and starts every node's timer again. Each timeout is drawn from the range. The default is 150ms to 300ms. |
+
+### Choosing the timeouts
+
+The defaults suit delays of up to 8ms, and don't follow `delay`. For a slower network, start from its
+longest delay.
+
+- Make `heartbeat` at least six times that delay. A follower's lookup can take that long: one delay
+  for its request, two for a check that's already running, two for its own and one for the grant.
+  With less, probes and requests may be repeated though they weren't lost.
+- Make the shortest `election` time at least three heartbeats, so that one lost heartbeat doesn't
+  start an election. Make the longest twice the shortest, so that nodes seldom campaign together.
+  Hundreds of nodes need a wider range.
+
+examples/continents.txt answers its lookups in 560ms, with these settings:
+
+    delay 140ms
+    heartbeat 900ms
+    election 3s to 6s
+
+Use `campaign` to get a first leader without waiting for a timeout. The run still stops one second
+after the last line, so end with a `wait` if the answers need longer. Settings that work badly
+together are allowed. They can waste messages or leave lookups unanswered, but never give an old
+address.
 
 ## What's proved
 
@@ -110,17 +134,20 @@ that the counts of messages behind the report are exact.
 ### What's only tested
 
 - Once the faults end, every lookup is answered, and the last leader acknowledges all that it took.
-  This is tested on drawn runs of 1 to 6 nodes, which end with delays of at most 5ms.
+  This is tested on drawn runs of 1 to 6 nodes, which end with delays of at most 5ms and the default
+  timeouts.
 - The report is true. On drawn runs with faults, the printed text is read back. Its timeline,
   "asked at" times and two lists of unfinished work are checked against the script and the rules, and
   its table and totals against the timeline and the counts.
 - "Saved" is compared with real unbatched runs. It's exact on steady networks of 1 to 7 nodes with
   delays of up to 8ms, also with a minority cut off, or with a fixed delay and every message repeated.
   Through drawn faults, it's never overstated if all of a run's lookups come in one burst at one node.
+- With timeouts chosen as above, a leader keeps its place, nothing is repeated for a lookup and "Saved"
+  is exact. This is tested on drawn networks of 1 to 7 nodes, with delays of up to 200ms and no faults.
 - Work that's waiting doesn't slow a run down, and a follower that's behind is sent one copy of what
   it missed, unless more is lost or reordered.
-- Scripts are read and carried out as described above, the network has the faults that they ask for,
-  and the exit codes are right.
+- Scripts are read and carried out as described above, the network has the faults and the nodes have
+  the timeouts that they ask for, and the exit codes are right.
 
 ## Where things are
 

@@ -6,6 +6,7 @@ import ./table_audit { audit_table }
 import ./timeline_audit { audit_timeline }
 
 const batching: Str = embed "../examples/batching.txt"
+const continents: Str = embed "../examples/continents.txt"
 const deposed: Str = embed "../examples/deposed.txt"
 const deposed_report: Str = embed "../test/deposed.out"
 const waiting: Str = embed "../examples/waiting.txt"
@@ -382,4 +383,8 @@ test "with longer timeouts, a slow network answers" {
     Elections, entries and heartbeats took 184 messages.
 
     """
+}
+
+test "README.md's slow network answers in four delays" {
+  expect report_of(continents).contains("1560ms  n3 answers api = 10.0.0.1 [asked at 1000ms,")
 }

@@ -67,6 +67,26 @@ test "the saving is also exact with other sizes and delays, a partition or dupli
   expect sent(batched) + saved(batched) == sent(unbatched)
 }
 
+test "with the timeouts that README.md advises, a slow network wastes no message" (seed: Int) {
+  var rng = random.new(seed)
+  (size, delay, count) = (rng.between(1, 7), rng.between(1, 200), rng.between(2, 8))
+  shortest = if rng.chance(0.5) { delay } else { 1 }
+  var together = "delay {shortest}ms to {delay}ms\nheartbeat {6 * delay}ms\n"
+  together.add("election {18 * delay}ms to {36 * delay}ms\n")
+  var apart = copy together, needed = 0
+  for _ in 0..count {
+    id = rng.below(size)
+    together.add("lookup api at {node_name(id)}\nwait {rng.below(2 * delay)}ms\n")
+    apart.add("lookup api at {node_name(id)}\nwait {5 * delay}ms\n")
+    needed += 2 * (size - 1) + if id == 0 { 0 } else { 2 }
+  }
+
+  batched = run("{together}wait {40 * delay}ms\n", size, seed)
+  expect batched.history.count(record => record.what is :event(_, :campaigned(_))) == 1
+  expect answered(batched) == count and sent(batched) + saved(batched) == needed
+  expect sent(run(apart, size, seed)) == needed
+}
+
 // Asks for a burst of lookups in the middle of drawn faults, and for no others.
 fn burst_amid_faults(seed: Int, count: Size) -> Simulation {
   var rng = random.new(seed)
