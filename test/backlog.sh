@@ -20,3 +20,18 @@ run_with_backlog 'pause n1' 'register api a\nlookup api' 'resume n1'
 run_with_backlog 'partition n2' 'register api a\nlookup api at n2' 'heal'
 run_with_backlog 'partition n1 n2' 'register api a at n1\nlookup api at n1' 'heal'
 run_with_backlog 'campaign n2\nwait 11ms\nloss 100%' 'lookup api at n2' 'loss 0%'
+
+# Hasty heartbeats have one grant sent 100,000 times, while a million later lookups are waiting.
+cat > script <<END
+campaign n1
+wait 30ms
+delay 100s
+heartbeat 1ms
+election 1000s
+lookup api at n2
+wait 400s
+lookup api at n2 times 1000000
+wait 400s
+END
+timeout 30 "$PROGRAM" script > out || { echo "failed or took too long with repeated grants"; exit 1; }
+grep -q '^Answered 1,000,001 lookups with 2 checks' out
