@@ -12,6 +12,9 @@ pub type Lookups {
   pub readonly granted: List<Batch> = [],
   soonest: Size? = none,  // the lowest position that a batch is waiting for
 }
+  claim every i, lookup in @unchecked {
+    lookup.ticket <= @arrived and every j in 0..i { @unchecked[j].ticket < lookup.ticket }
+  }
   claim (@soonest is none) == @granted.is_empty()
   claim if @soonest is some(index) {
     (every batch in @granted { index <= batch.grant.index })
@@ -42,8 +45,13 @@ pub fn Lookups.add(edit self, service: Str) -> Lookup {
 pub fn Lookups.grant(edit self, grant: Grant) {
   claim every lookup: Lookup { @copies_of(lookup) == (old self).copies_of(lookup) }
 
+  // No lookup that the grant covers is left without one.
+  claim every lookup in @unchecked { lookup.ticket > grant.through }
+
+  // A grant can come many times, so finding it spent mustn't take longer when more are waiting.
+  oldest = @unchecked.first() else return
+  if oldest.ticket > grant.through { return }
   lookups = @unchecked.filter(lookup => lookup.ticket <= grant.through)
-  if lookups.is_empty() { return }
   @unchecked.retain(lookup => lookup.ticket > grant.through)
   @granted.push(Batch { grant, lookups })
   @soonest = min(@soonest else grant.index, grant.index)
