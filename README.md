@@ -100,6 +100,9 @@ messages.
 - An answer comes from committed entries alone, and from at least as many as any answer that was
   given before the lookup began. So an address that has been seen never goes back.
 - A lookup never relies on a check that started, or a confirmation that was sent, before it arrived.
+  That includes a lookup that's answered by a grant that was sent again.
+- A leader starts a check only if it covers a lookup that no earlier check of that term covered. A
+  check can still answer nothing, if it fails, or if its grant is lost and a later one does its job.
 - No lookup is answered until a majority has confirmed its check, and the node has applied the log
   as far as that check noted.
 - A check starts once, and the position that it reports is its leader's commit position. The nodes
@@ -144,6 +147,7 @@ that the counts of messages behind the report are exact.
   Through drawn faults, it's never overstated if all of a run's lookups come in one burst at one node.
 - With timeouts chosen as above, a leader keeps its place, nothing is repeated for a lookup and "Saved"
   is exact. This is tested on drawn networks of 1 to 7 nodes, with delays of up to 200ms and no faults.
+- A leader that's asked again for lookups that it has granted sends its latest grant at once.
 - Work that's waiting doesn't slow a run down, and a follower that's behind is sent one copy of what
   it missed, unless more is lost or reordered.
 - Scripts are read and carried out as described above, the network has the faults and the nodes have
@@ -152,7 +156,8 @@ that the counts of messages behind the report are exact.
 ## Where things are
 
 - src/node.stet and src/node/ are a node, with no clock or network. Start at src/node/reads.stet.
-- src/checks.stet batches a leader's checks, and src/lookups.stet holds a node's waiting lookups.
+- src/checks.stet batches a leader's checks and keeps its latest grants, and src/lookups.stet holds a
+  node's waiting lookups.
 - src/network.stet and src/simulation.stet run the cluster, and src/traffic.stet counts its messages.
 - src/script.stet reads the input, and src/timeline.stet and src/savings.stet write the report.
 - src/rules.stet and src/rules/ say what a node may do. src/safety.stet has the theorems, and

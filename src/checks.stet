@@ -20,6 +20,12 @@ pub data Check {
 // Lets a node answer its lookups up to a ticket, once it has applied the log as far as `index`.
 pub data Grant { through: Ticket, check: CheckId, index: Size }
 
+// What a node is granted once this check is confirmed, if it covers any of that node's lookups.
+pub fn Check.grant_for(self, node: NodeId, id: CheckId) -> Grant? {
+  through = try @covers.get(node)
+  if through > 0 { Grant { through, check: id, index: @index } } else { none }
+}
+
 pub type Checks {
   pub readonly requested: List<Ticket>,  // each node's batch for the next check
   pub readonly granted: List<Grant?>,    // each node's latest grant
@@ -27,7 +33,16 @@ pub type Checks {
   pub readonly running: Check? = none,
 }
   claim if @running is some(check) {
-    check.number == @started and check.confirmations.has_agreed.size == @requested.size
+    check.number == @started
+      and check.confirmations.has_agreed.size == @requested.size
+      and check.covers.size == @requested.size
+  }
+  claim @granted.size == @requested.size
+
+  // Each batch that's waiting or being checked goes further than those before it.
+  claim every node in 0..@requested.size {
+    (@requested[node] == 0 or @requested[node] > @checked(node))
+      and (@checking(node) == 0 or @checking(node) > @granted_through(node))
   }
 
 pub fn Checks.new(cluster_size: Size) -> Checks {
@@ -98,13 +113,19 @@ pub fn Checks.confirm(edit self, node: NodeId, id: CheckId) -> Check? {
   if check.number != id.number { return none }
   check.confirmations.add(node)
   if not check.confirmations.is_majority() { return none }
-  for reader, through in check.covers {
-    if through > 0 {
-      @granted[reader] = Grant { through, check: id, index: check.index }
-    }
+  keep_grants(edit @granted, check, id)
+  @running.take()
+}
+
+fn keep_grants(edit granted: List<Grant?>, check: Check, id: CheckId) {
+  claim granted.size == old granted.size
+  claim every node, grant in granted {
+    grant == (check.grant_for(node, id) else (old granted)[node])
   }
 
-  @running.take()
+  for node, edit latest in granted {
+    if check.grant_for(node, id) is some(grant) { latest = grant }
+  }
 }
 
 test "requests that arrive during a check share the next one" {

@@ -2,7 +2,7 @@
 // it one input at a time, and delivers the messages that come out.
 part node/elections, node/replication, node/reads
 
-import ./checks { CheckId, Checks, Grant, Ticket }
+import ./checks { Check, CheckId, Checks, Grant, Ticket }
 import ./entries { Entry, Position, Registration, Term, position_at }
 import ./lookups { Batch, Lookup, Lookups, copies_in }
 import ./messages { Append, Body, Message }

@@ -22,6 +22,7 @@ pub spec fn is_allowed(step: Step) -> Bool {
     and obeys_matching(step)
     and obeys_requesting(step)
     and obeys_checking(step)
+    and obeys_remembering(step)
     and obeys_granting(step)
     and obeys_asking(step)
     and obeys_waiting(step)
@@ -48,7 +49,7 @@ pub spec fn Step.may_send(self, message: Message) -> Bool {
     :check_request(through) => through <= @after.lookups.arrived
     :probe(number) => leads(@after) and number <= checks_started(@after)
     :confirmation(number) => @heard_from(message.to) == :probe(number)
-    :grant(grant) => @may_grant(message.to, grant)
+    :grant(grant) => @may_grant(message.to, grant) or latest_grant(@before, message.to) == grant
   }
 }
 

@@ -9,6 +9,7 @@ part safety/freshness
 part safety/tickets
 part safety/reports
 part safety/terms
+part safety/coverage
 part safety/durability, safety/origins
 
 import ./checks { Check, CheckId, Grant }
@@ -21,7 +22,7 @@ import ./rules {
   Step, campaigns, ends_at, has_vote, holds, is_allowed, is_cut_from, is_no_older, leads, matched,
   checks_started, covered, has_confirmed, requested, running_check, is_established, may_answer,
   most_nodes, answers_to, id_of, names_most_nodes, commit_position, has_registration,
-  spares_commits, checking,
+  spares_commits, checking, checked, latest_grant,
 }
 
 pub spec data World {
@@ -268,6 +269,18 @@ pub proof fn checks_are_needed(
     ticket = checking(run[started].after, reader)
     1 <= ticket <= world_at(size, run, started).arrived(reader)
       and not was_covered(run, started, check.term, reader, ticket)
+  }
+
+  (world, step) = (world_at(size, run, started), run[started])
+  always_sound(size, run, started)
+  prove step.may_announce(check, index)
+  check_covers_arrivals(world, step, check, index)
+  prove every reader in 0..size {
+    if checking(step.after, reader) > checked(step.before, reader) {
+      not was_covered(run, started, check.term, reader, checking(step.after, reader))
+    }
+  } by {
+    covered_is_remembered(size, run, started, reader, checking(step.after, reader))
   }
 }
 

@@ -67,15 +67,31 @@ fn Node.count_confirmation(edit self, from: NodeId, number: Size, edit output: O
   id = CheckId { term: @term, number }
   check = leadership.checks.confirm(from, id) else return
   output.events.push(:check_confirmed(id, check.confirmations.members()))
-  for to, through in check.covers {
-    grant = Grant { through, check: id, index: check.index }
-    if through > 0 { @send(to, :grant(grant), edit output) }
-  }
+  @send_grants(check, id, edit output)
 
   spec step = reaction(old self, from, :confirmation(number), self, output)
   prove step.concludes(id)
   prove every event in output.events { step.may_report(event) }
   prove every message in output.messages { step.may_send(message) }
+  prove rules.obeys_remembering(step)
+}
+
+fn Node.send_grants(self, check: Check, id: CheckId, edit output: Output) {
+  proved require output.messages.is_empty()
+  claim every message in output.messages {
+    message.from == @id
+      and message.term == @term
+      and message.body is :grant(grant)
+      and check.grant_for(message.to, id) == grant
+  }
+
+  claim every to in 0..check.covers.size {
+    if check.grant_for(to, id) is some(grant) { rules.has_grant(output.messages, to, grant) }
+  }
+
+  for to in 0..check.covers.size {
+    if check.grant_for(to, id) is some(grant) { @send(to, :grant(grant), edit output) }
+  }
 }
 
 fn Node.accept_grant(edit self, grant: Grant) {

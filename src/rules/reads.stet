@@ -24,6 +24,21 @@ pub spec fn checking(node: Node, reader: Int) -> Int {
   if running_check(node) is some(check) { covered(check, reader) } else { 0 }
 }
 
+// The last grant that this leader has sent to a reader in its term.
+pub spec fn latest_grant(node: Node, reader: Int) -> Grant? {
+  :leader(leadership) = node.role else return none
+  if 0 <= reader < leadership.checks.granted.size {
+    leadership.checks.granted[reader]
+  } else {
+    none
+  }
+}
+
+// The last of a reader's lookups that this leader remembers checking.
+pub spec fn checked(node: Node, reader: Int) -> Int {
+  max(checking(node, reader), latest_grant(node, reader)?.through else 0)
+}
+
 pub spec fn has_confirmed(check: Check, follower: Int) -> Bool {
   check.confirmations.has_agreed.get(follower) == true
 }
@@ -66,10 +81,13 @@ pub spec fn Step.starts(self, check: Check) -> Bool {
     }
 }
 
-// A check is reported as it starts, with the position that it notes.
+// A check is reported as it starts, with the position that it notes. It has to cover a new lookup.
 pub spec fn Step.may_announce(self, id: CheckId, index: Int) -> Bool {
   check = running_check(@after) else return false
-  @starts(check) and id == id_of(check, @after) and index == check.index
+  @starts(check)
+    and id == id_of(check, @after)
+    and index == check.index
+    and any reader in 0..@before.cluster_size { covered(check, reader) > checked(@before, reader) }
 }
 
 // A running check only gathers confirmations that bear its number.
@@ -113,6 +131,21 @@ pub spec fn Step.may_grant(self, reader: Int, grant: Grant) -> Bool {
     and grant.through == covered(check, reader)
     and most_nodes(@before.cluster_size, id => @knows_confirmation(check, id))
     and @concludes(grant.check)
+}
+
+pub spec fn has_grant(messages: [Message], reader: Int, grant: Grant) -> Bool {
+  any message in messages { message.to == reader and message.body == :grant(grant) }
+}
+
+// A leader keeps only grants that it has sent, and doesn't forget in its term what it has checked.
+pub spec fn obeys_remembering(step: Step) -> Bool {
+  Step { before, after, .. } = step
+  every reader in 0..before.cluster_size {
+    (if leads(after) { checked(after, reader) >= checked(before, reader) })
+      and if latest_grant(after, reader) is some(grant) {
+        latest_grant(before, reader) == grant or has_grant(step.output.messages, reader, grant)
+      }
+  }
 }
 
 pub spec fn holds_grant(node: Node, grant: Grant) -> Bool {

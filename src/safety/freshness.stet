@@ -54,6 +54,7 @@ proof fn step_descends(then: World, world: World, step: Step) {
   require is_sound(world), world.allows(step), descends_from(world, then)
   claim descends_from(world.after(step), then)
 
+  grant_is_new_or_repeated(world, step)
   if running_check(step.after) is some(check) and step.starts(check) {
     new_check_is_fresh(world, step, check)
   }

@@ -27,9 +27,28 @@ spec fn World.granted(self, reader: Int, grant: Grant) -> Bool {
 spec fn grants_are_sound(world: World) -> Bool {
   (every message in world.sent { world.is_true_of_checks(message) })
     and (every node in world.nodes { world.backs_checks_of(node) })
+    and kept_grants_were_sent(world)
     and every node in world.nodes {
       every batch in node.lookups.granted { world.granted(node.id, batch.grant) }
     }
+}
+
+// So sending a grant again does nothing that the network couldn't do by repeating it.
+spec fn kept_grants_were_sent(world: World) -> Bool {
+  every node in world.nodes {
+    every reader in 0..node.cluster_size {
+      if latest_grant(node, reader) is some(grant) { world.granted(reader, grant) }
+    }
+  }
+}
+
+proof fn grant_is_new_or_repeated(world: World, step: Step) {
+  require kept_grants_were_sent(world), world.allows(step)
+  claim every message in step.output.messages {
+    if message.body is :grant(grant) {
+      step.may_grant(message.to, grant) or world.granted(message.to, grant)
+    }
+  }
 }
 
 spec fn World.is_true_of_checks(self, message: Message) -> Bool {
@@ -68,7 +87,7 @@ proof fn check_report_stays_true(world: World, step: Step, message: Message) {
   claim world.after(step).is_true_of_checks(message)
 
   if message.body is :grant(grant) {
-    if step.may_send(message) { grant_is_confirmed(world, step, message.to, grant) }
+    if step.may_grant(message.to, grant) { grant_is_confirmed(world, step, message.to, grant) }
     stays_confirmed(world, step, grant.check)
   }
 }
@@ -83,4 +102,5 @@ proof fn grants_stay_sound(world: World, step: Step) {
   }
 
   prove next.backs_checks_of(step.after)
+  prove kept_grants_were_sent(next)
 }

@@ -16,7 +16,10 @@ spec fn checks_are_reported(world: World, run: [Step], time: Int) -> Bool {
 
 proof fn step_reports_checks(world: World, run: [Step], time: Size) {
   require time < run.size, world.allows(run[time]), checks_are_reported(world, run, time)
+  require kept_grants_were_sent(world)
   claim checks_are_reported(world.after(run[time]), run, time + 1)
+
+  grant_is_new_or_repeated(world, run[time])
 }
 
 proof fn checks_stay_reported(size: Size, run: [Step], time: Int) {
@@ -25,6 +28,7 @@ proof fn checks_stay_reported(size: Size, run: [Step], time: Int) {
 
   if time > 0 {
     checks_stay_reported(size, run, time - 1)
+    always_sound(size, run, time - 1)
     step_reports_checks(world_at(size, run, time - 1), run, time - 1)
   }
 }
