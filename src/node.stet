@@ -186,11 +186,6 @@ proof fn allowed_from_older_term(older: Node, step: Step) {
   require every event in step.output.events { event is not :answered(_) }
 
   claim is_allowed(Step { ..step, before: older })
-
-  whole = Step { ..step, before: older }
-  prove not rules.leads(step.after) and whole.accepted() == step.accepted()
-  prove every message in step.output.messages { whole.may_send(message) }
-  prove every event in step.output.events { whole.may_report(event) }
 }
 
 fn Node.react(edit self, message: Message, edit output: Output) {

@@ -273,7 +273,6 @@ pub proof fn checks_are_needed(
 
   (world, step) = (world_at(size, run, started), run[started])
   always_sound(size, run, started)
-  prove step.may_announce(check, index)
   check_covers_arrivals(world, step, check, index)
   prove every reader in 0..size {
     if checking(step.after, reader) > checked(step.before, reader) {

@@ -18,8 +18,6 @@ proof fn step_reports_checks(world: World, run: [Step], time: Size) {
   require time < run.size, world.allows(run[time]), checks_are_reported(world, run, time)
   require kept_grants_were_sent(world)
   claim checks_are_reported(world.after(run[time]), run, time + 1)
-
-  grant_is_new_or_repeated(world, run[time])
 }
 
 proof fn checks_stay_reported(size: Size, run: [Step], time: Int) {
