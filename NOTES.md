@@ -1,25 +1,28 @@
 # Notes
 
 ## Open questions about the spec
-- **Can nodes crash?** SPEC.md names only partitions, so nodes never lose their memory and the
-  membership is fixed. A restart would have to keep the term, the vote, the log and the count of
-  lookups, or an old grant could be taken to cover a new lookup.
+None.
 
 ## Rules that must always hold
-1. A lookup reflects every registration that was acknowledged before it began, whichever node
-   answers it and whatever the timeouts are. So a deposed leader never returns an old address.
+They hold whichever nodes crash, even all at once.
+
+1. A lookup reflects every registration that was acknowledged, and every address that was answered,
+   before it began, whichever node answers it and whatever the timeouts are. So a deposed leader
+   never returns an old address.
 2. A lookup never relies on a check that started before it arrived, even through a grant that's sent
-   again.
+   again, or that was meant for a lookup that a crash lost.
 3. A new leader answers nothing until it has committed an entry in its own term.
 4. No lookup is answered until a majority has confirmed its check, and the node that answers has
    applied the log as far as that check noted.
-5. An acknowledged registration is never lost, and no two nodes commit different entries at one
-   position.
+5. An acknowledged registration is never lost or acknowledged again, no term has two leaders, and no
+   two nodes commit different entries at one position.
 6. A lookup adds nothing to the log.
-7. A lookup waits until the node that was asked answers it, once. Nothing else is answered, and any
+7. Every lookup is exactly one of these: answered once by the node that was asked, lost in that
+   node's crash, refused by a node that's down, or still waiting. Nothing else is answered, and any
    address that's given is one that a client registered for that service.
 8. The position and the majority that are shown for a check are the ones that it really had.
 9. A leader starts a check only if it covers a lookup that no earlier check of that term covered.
+10. Once every node is up and the faults end, every waiting lookup is answered.
 
 ## Other rules that a user would notice
 - A cluster starts with no leader. A node campaigns after an election timeout without hearing from
@@ -35,8 +38,18 @@
 - Rule 3 also holds back a lookup that was granted before its node became the leader.
 - A node that doesn't lead refuses a registration, and doesn't forward it.
 - A registration is acknowledged when the leader that took it applies it. If that leader is deposed
-  first, it's listed as never acknowledged, and may or may not have taken effect.
-- With no `at` and no leader, a command goes to n1.
+  or crashes first, it's listed as never acknowledged, and may or may not have taken effect.
+- With no `at` and no leader that's up, a command goes to the lowest-numbered node that's up, or
+  else to n1.
+- A leader that crashes prints no line about stepping down, and its running check stays at "no
+  majority". A crash's lost lookups are printed straight after it, in the order they arrived.
+- `crash` and `campaign` do nothing to a node that's down, and print nothing. A registration that it
+  refuses is in no list or total. `pause`, `resume` and partitions apply to it, and outlast a crash.
+- A node's messages still arrive after it crashes. One to it is lost only if it arrives while the
+  node is down. A command comes before the messages that are due in the same millisecond.
+- Nobody is told of a crash or a restart. So a request from before it may start a check that answers
+  nothing, and a restarted node may not learn the commit position until the next heartbeat.
+- The "Crashes cost" line is printed if any node crashed, even if that cost no lookups.
 - A partition replaces the one before it, and also drops messages that were already on their way,
   even if it ends before they're due.
 - A probe or a request that's unanswered for a whole heartbeat interval is sent again. Messages are
