@@ -56,6 +56,7 @@ fn Audit.see(edit self, step: Int, id: NodeId, event: Event) {
       @confirmed.add(check)
     }
     :answered(answer) => @see_answer(id, answer)
+    :lost(lookup) => expect @waiting.swap_remove((id, lookup.ticket)) is not none
     :campaigned(_) | :refused(_) => {}
   }
 }

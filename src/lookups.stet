@@ -75,6 +75,14 @@ pub fn Lookups.release(edit self, applied: Size) -> List<Batch> {
   ready
 }
 
+// Removes and returns every lookup, in the order they arrived. The count goes on from where it was,
+// so that no grant for one of these can ever cover a later lookup.
+pub fn Lookups.crash(edit self) -> List<Lookup> {
+  lost = @granted.flat_map(batch => batch.lookups) + @unchecked
+  self = Lookups { arrived: @arrived }
+  lost
+}
+
 test "a lookup is released once, when it has a grant and its position is applied" {
   var lookups = Lookups()
   (first, second) = (lookups.add("api"), lookups.add("db"))

@@ -55,6 +55,7 @@ pub type Input =
   | look_up(service: Text)
   | apply  // applies the committed entries to the directory
   | flush  // ends a burst of inputs, so that work which has gathered goes out together
+  | crash  // leaves the node as it will be when it restarts
 
 // What a node tells its clients and anyone who's watching.
 pub type Event =
@@ -69,6 +70,7 @@ pub type Event =
   | check_started(CheckId, index: Size)
   | check_confirmed(CheckId, majority: List<NodeId>)
   | answered(Answer)
+  | lost(Lookup)
 
 // `address` is none if the service has never been registered.
 pub data Answer { lookup: Lookup, address: Text?, grant: Grant, applied: Size }
@@ -113,7 +115,15 @@ pub fn Node.handle(edit self, input: Input) -> Output {
     :look_up(service) => @look_up(service)
     :apply => @apply()
     :flush => @flush()
+    :crash => @crash()
   }
+}
+
+// The node keeps its term, its vote, its log and its count of lookups, and forgets all else.
+fn Node.crash(edit self) -> Output {
+  @role = :follower(none)
+  @replica.crash()
+  Output { events: @lookups.crash().map(lookup => Event.lost(lookup)) }
 }
 
 fn Node.heartbeat(edit self) -> Output {

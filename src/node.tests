@@ -360,3 +360,86 @@ test "a new leader holds back even a lookup that was granted while it was a foll
   bench.settle([1, 2])
   expect bench.answers() == ["1: old by 1.1"]
 }
+
+test "a crash leaves a node its term, its vote and even an entry that it sent to nobody" {
+  var bench = Bench.running(3)
+  bench.register(0, "unsent")
+  before = copy bench.nodes[0]
+  expect bench.nodes[0].handle(:crash) == Output {}
+  after = bench.nodes[0]
+  expect after.term == 1 and after.voted_for == 0 and after.replica.log == before.replica.log
+  expect after.role is :follower(none) and after.replica.committed == 0
+  expect after.replica.address_of("api") is none
+}
+
+test "a node that has crashed doesn't vote twice in a term" {
+  var bench = Bench(3)
+  bench.elect(0, [0, 1])
+  bench.give(1, :crash)
+  bench.elect(2, [1, 2])
+  expect bench.nodes[2].term == 1 and bench.nodes[2].role is :candidate(_)
+}
+
+test "a leader that has crashed isn't elected again by its term's late votes" {
+  var bench = Bench(3)
+  bench.elect(0, [0, 1])
+  bench.give(0, :crash)
+  for from in 0..3 {
+    bench.give(0, :receive(Message { from, to: 0, term: 1, body: :vote }))
+  }
+
+  expect bench.nodes[0].role is :follower(none)
+}
+
+test "a leader that crashes and leads again applies its log again, and acknowledges none of it" {
+  var bench = Bench.running(3)
+  bench.register(0, "unsent")
+  for id in 0..3 { bench.give(id, :crash) }
+  bench.elect(0, [0, 1, 2])
+  bench.settle([0, 1, 2])
+  expect bench.acknowledged() == ["old"]
+  expect bench.nodes[each(0, 1, 2)].replica.address_of("api") == "unsent"
+}
+
+test "a crash loses each waiting lookup, granted or not, in the order they arrived" {
+  // Node 1 doesn't apply this before its crash, so its granted lookups wait.
+  var bench = Bench.running(3)
+  bench.register(0, "new")
+  bench.settle([0, 2])
+  for service in ["c", "a"] {
+    bench.give(1, :look_up(service))
+    for id in [1, 0] {
+      bench.give(id, :flush)
+      bench.deliver(_ => true)
+    }
+  }
+
+  bench.give(1, :look_up("b"))
+  expect bench.nodes[1].lookups.granted.size == 2
+  lost = [(1, "c"), (2, "a"), (3, "b")].map(((ticket, service)) => Lookup { ticket, service })
+  expect bench.nodes[1].handle(:crash).events == lost.map(lookup => Event.lost(lookup))
+  bench.give(0, :heartbeat)
+  bench.settle([0, 1, 2])
+  expect bench.nodes[1].replica.applied == 3 and bench.answers().is_empty()
+}
+
+test "a grant from before a crash doesn't cover a lookup from after it" {
+  var bench = Bench.running(3)
+  bench.give(2, :look_up("api"))
+  for id in [2, 0] {
+    bench.give(id, :flush)
+    bench.deliver(message => message.body is not :grant(_))
+  }
+
+  bench.give(2, :crash)
+  bench.give(0, :heartbeat)
+  bench.deliver(message => message.body is :append(_))
+  bench.register(0, "new")
+  bench.settle([0, 1])
+  bench.give(2, :look_up("api"))
+  bench.deliver(message => message.body is :grant(_))
+  bench.settle([2])
+  expect bench.nodes[2].replica.address_of("api") == "old" and bench.answers().is_empty()
+  bench.settle([0, 1, 2])
+  expect bench.answers() == ["2: new by 1.2"]
+}

@@ -64,6 +64,13 @@ pub fn Replica.commit_through(edit self, index: Size) {
   @committed = max(@committed, index)
 }
 
+// Only the log is on disk. The rest is learned and applied again after a crash.
+pub fn Replica.crash(edit self) {
+  @committed = 0
+  @applied = 0
+  @addresses.clear()
+}
+
 // Applies the next committed entry to the directory, and returns it.
 pub fn Replica.apply_next(edit self) -> Entry {
   require @applied < @committed

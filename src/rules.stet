@@ -71,6 +71,7 @@ pub spec fn Step.may_report(self, event: Event) -> Bool {
     :check_started(id, index) => @may_announce(id, index)
     :check_confirmed(id, majority) => @may_conclude(id, majority)
     :answered(answer) => may_answer(@before, answer)
+    :lost(_) => @input is :crash
   }
 }
 

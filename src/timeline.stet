@@ -91,12 +91,17 @@ fn Timeline.tell_event(edit self, node: NodeId, event: Event, at: Millis) -> Tex
     :check_started(check, index) => "starts check {check_name(check)} at commit position {index}"
     :check_confirmed(check, majority) =>
       "has check {check_name(check)} confirmed by {node_names(majority)}"
-    :answered(answer) => {
-      lookup = @lookups.swap_remove((node, answer.lookup.ticket))
-        else panic("a lookup is answered once, after it's asked")
-      describe_answer(answer, lookup.at)
-    }
+    :answered(answer) => describe_answer(answer, @end_lookup(node, answer.lookup.ticket))
+    :lost(lookup) =>
+      "loses a lookup for {lookup.service} [asked at {@end_lookup(node, lookup.ticket)}ms]"
   }
+}
+
+// Takes a lookup off the list of those that are waiting, and returns when it was asked.
+fn Timeline.end_lookup(edit self, node: NodeId, ticket: Ticket) -> Millis {
+  lookup = @lookups.swap_remove((node, ticket))
+    else panic("a lookup is answered or lost once, after it's asked")
+  lookup.at
 }
 
 fn describe_answer(answer: Answer, asked_at: Millis) -> Text {
