@@ -388,3 +388,26 @@ test "with longer timeouts, a slow network answers" {
 test "README.md's slow network answers in four delays" {
   expect report_of(continents).contains("1560ms  n3 answers api = 10.0.0.1 [asked at 1000ms,")
 }
+
+test "a message is lost only if it arrives while its node is down" {
+  // n2's vote is the only one that n1 can get, and the request for it arrives at 5ms.
+  (restart, is_elected) = each((5, true), (6, false))
+  report = report_of("crash n2\ncrash n3\ncampaign n1\nwait {restart}ms\nrestart n2")
+  expect report.contains(" 10ms  n1 leads term 1\n") == is_elected
+}
+
+test "a node's messages still arrive after it crashes" {
+  report = report_of("crash n3\ncampaign n1\nwait 6ms\ncrash n2")
+  expect report.contains(" 10ms  n1 leads term 1\n")
+}
+
+test "a pause or a partition outlasts a crash, and can begin or end while the node is down" {
+  (fault, cure) = each(("pause n2", "resume n2"), ("partition n2", "heal"))
+  (commands, is_answered) = each(
+    ("{fault}\ncrash n2", false),
+    ("crash n2\n{fault}", false),
+    ("{fault}\ncrash n2\n{cure}", true),
+  )
+  report = report_of("campaign n1\nwait 60ms\n{commands}\nrestart n2\nlookup api at n2")
+  expect report.contains("n2 answers api") == is_answered
+}

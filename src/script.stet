@@ -9,7 +9,7 @@ pub data Script { cluster_size: Size = 3, commands: List<Command> = [] }
 pub data Mistake { line_number: Int, problem: Problem }
 
 pub table Problem   | message: Str {
-  unknown_command   | "expected nodes, register, lookup, wait, partition, heal, campaign, pause, resume, delay, loss, duplicate, heartbeat or election"
+  unknown_command   | "expected nodes, register, lookup, wait, partition, heal, campaign, pause, resume, crash, restart, delay, loss, duplicate, heartbeat or election"
   late_nodes        | "`nodes` has to be the first command"
   nodes_usage       | "expected `nodes COUNT`"
   register_usage    | "expected `register SERVICE ADDRESS [at NODE]`"
@@ -84,6 +84,8 @@ fn Script.parse_command(self, verb: Str, words: [Str]) -> Command {
     "campaign" => :campaign(@parse_one_node(words))
     "pause" => :pause(@parse_one_node(words))
     "resume" => :resume(@parse_one_node(words))
+    "crash" => :crash(@parse_one_node(words))
+    "restart" => :restart(@parse_one_node(words))
     "delay" => :set(:delay(parse_delay(words, :delay_usage)))
     "loss" => :set(:loss(parse_percent(words)))
     "duplicate" => :set(:duplication(parse_percent(words)))

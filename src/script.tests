@@ -18,6 +18,8 @@ test "each command is read" {
   expect command("heal") == :set(:heal)
   expect command("pause n1") == :pause(0)
   expect command("resume n1") == :resume(0)
+  expect command("crash n2") == :crash(1)
+  expect command("restart n3") == :restart(2)
   expect command("delay 3ms") == :set(:delay(Delay { shortest: 3, longest: 3 }))
   expect command("delay 3ms to 1s") == :set(:delay(Delay { shortest: 3, longest: 1000 }))
   expect command("loss 100%") == :set(:loss(100))
@@ -79,4 +81,9 @@ test "a mistake in `election` shows the command's form" {
   words = each("", "0ms", "0s to 1s", "2s to 1s", "1s to", "1s 2s", "1s or 2s", "1s to 2s 3s")
   expect problem_in("election {words}") is some(problem)
     and problem.message.contains("`election TIME [to TIME]`")
+}
+
+test "`crash` and `restart` have the mistakes that `pause` has" {
+  (verb, words) = (each("crash", "restart"), each("", "n1 n2", "n0", "n4", "1", "at n1"))
+  expect problem_in("{verb} {words}") is some(problem) and problem == problem_in("pause {words}")
 }

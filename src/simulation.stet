@@ -1,6 +1,6 @@
 // Runs a cluster on the simulated network, a millisecond at a time, and records what happens.
 import random
-import ./entries { Registration }
+import ./entries { Registration, Term }
 import ./messages { Message }
 import ./network { Condition, Delay, Millis, Network }
 import ./node { Event, Input, Node, Output }
@@ -13,13 +13,15 @@ const default_election_delay = Delay { shortest: 150, longest: 300 }
 
 pub type Interval = Millis where it >= 1
 
-// With no node, a client goes to the latest leader.
+// With no node, a client goes to the latest leader that's up.
 pub type Command =
   | register(Registration, at: NodeId?)
   | look_up(service: Text, at: NodeId?, count: Size)
   | campaign(NodeId)
   | pause(NodeId)  // stops the node from applying entries
   | resume(NodeId)
+  | crash(NodeId)
+  | restart(NodeId)  // crashes the node first if it's up
   | set(Condition)
   | set_heartbeat(Interval)
   | set_election(Delay)
@@ -31,11 +33,15 @@ pub type Happening =
   | event(NodeId, Event)
   | paused(NodeId)
   | resumed(NodeId)
+  | crashed(NodeId)
+  | restarted(NodeId, Term, log_size: Size)
+  | refused_registration(NodeId, Registration)  // by a node that's down
+  | refused_lookup(NodeId, service: Text)
   | set(Condition)
   | set_heartbeat(Interval)
   | set_election(Delay)
 
-type Host { node: Node, election_deadline: Millis, is_paused: Bool = false }
+type Host { node: Node, election_deadline: Millis, is_paused: Bool = false, is_down: Bool = false }
 
 pub type Simulation {
   hosts: List<Host>,
@@ -98,12 +104,12 @@ pub fn Simulation.new(cluster_size: Size, seed: Int) -> Simulation {
 
 pub fn Simulation.run(edit self, command: Command) {
   match command {
-    :register(registration, at) => @give(at else @latest_leader(), :register(registration))
+    :register(registration, at) => @register(at else @latest_leader(), registration)
     :look_up(service, at, count) => {
       id = at else @latest_leader()
-      for _ in 0..count { @give(id, :look_up(service)) }
+      for _ in 0..count { @look_up(id, service) }
     }
-    :campaign(id) => @time_out(id)
+    :campaign(id) => if not @hosts[id].is_down { @time_out(id) }
     :pause(id) => {
       @hosts[id].is_paused = true
       @record(:paused(id))
@@ -112,6 +118,8 @@ pub fn Simulation.run(edit self, command: Command) {
       @hosts[id].is_paused = false
       @record(:resumed(id))
     }
+    :crash(id) => @crash(id)
+    :restart(id) => @restart(id)
     :set(condition) => {
       @network.set(condition)
       @record(:set(condition))
@@ -129,15 +137,51 @@ pub fn Simulation.run(edit self, command: Command) {
   }
 }
 
-// Of the nodes that think they lead, returns the one with the highest term, or else the first node.
+// Of the nodes that think they lead, returns the one with the highest term. If there's none,
+// returns the first node that's up, or else the first node.
 fn Simulation.latest_leader(self) -> NodeId {
-  @hosts.find_max_by(host => if host.node.role is :leader(_) { host.node.term } else { 0 })
-    else panic("a cluster has a node")
+  @hosts.find_max_by(host => {
+    (not host.is_down, if host.node.role is :leader(_) { host.node.term } else { 0 })
+  }) else panic("a cluster has a node")
+}
+
+fn Simulation.register(edit self, id: NodeId, registration: Registration) {
+  if @hosts[id].is_down {
+    @record(:refused_registration(id, registration))
+  } else {
+    @give(id, :register(registration))
+  }
+}
+
+fn Simulation.look_up(edit self, id: NodeId, service: Text) {
+  if @hosts[id].is_down {
+    @record(:refused_lookup(id, service))
+  } else {
+    @give(id, :look_up(service))
+  }
+}
+
+fn Simulation.crash(edit self, id: NodeId) {
+  if @hosts[id].is_down { return }
+  @record(:crashed(id))
+  @give(id, :crash)
+  @hosts[id].is_down = true
+}
+
+fn Simulation.restart(edit self, id: NodeId) {
+  @crash(id)
+  @hosts[id].is_down = false
+  @restart_election_timer(id)
+  @record(:restarted(id, @hosts[id].node.term, @hosts[id].node.replica.log.size))
 }
 
 fn Simulation.tick(edit self) {
-  for message in @network.receive(@now) { @give(message.to, :receive(message)) }
+  for message in @network.receive(@now) {
+    if not @hosts[message.to].is_down { @give(message.to, :receive(message)) }
+  }
+
   for id in 0..@hosts.size {
+    if @hosts[id].is_down { continue }
     if @now >= @hosts[id].election_deadline { @time_out(id) }
     if @now % @heartbeat_interval == 0 { @give(id, :heartbeat) }
     @finish_work(id)

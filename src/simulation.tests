@@ -80,6 +80,39 @@ test "a client goes to the first node if there's no leader, and else to the late
   expect simulation.hosts[2].node.role is :leader(_) and simulation.latest_leader() == 1
 }
 
+test "a client goes to the latest leader that's up, or else the first node that's up, or else n1" {
+  var simulation = Simulation(5, seed: 1)
+  for command in [
+    Command.campaign(3),
+    :wait(30),
+    :set(:partition([[3]])),
+    :campaign(2),
+    :wait(30),
+  ] {
+    simulation.run(command)
+  }
+
+  for (command, next) in [
+    (Command.crash(0), 2),
+    (:crash(2), 3),
+    (:restart(3), 1),
+    (:crash(1), 3),
+    (:crash(3), 4),
+    (:crash(4), 0),
+  ] {
+    simulation.run(command)
+    expect simulation.latest_leader() == next
+  }
+}
+
+test "a node that's down does nothing, and `crash` and `campaign` don't even draw a timeout" {
+  var simulation = Simulation(1, seed: 1)
+  for command in [Command.campaign(0), :wait(30), :crash(0)] { simulation.run(command) }
+  before = copy simulation
+  for command in [Command.crash(0), :campaign(0), :wait(1000)] { simulation.run(command) }
+  expect simulation.history == before.history and simulation.hosts == before.hosts
+}
+
 test "a burst of lookups costs as many messages as one does" {
   var simulation = Simulation(5, seed: 1)
   for command in [Command.campaign(0), :wait(30), :look_up("api", 1, each(1, 100)), :wait(200)] {

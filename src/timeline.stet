@@ -62,6 +62,13 @@ fn Timeline.tell(edit self, happening: Happening, at: Millis) -> Text {
     :event(node, event) => "{node_name(node)} {@tell_event(node, event, at)}"
     :paused(node) => "-- {node_name(node)} stops applying entries"
     :resumed(node) => "-- {node_name(node)} applies entries again"
+    :crashed(node) => "-- {node_name(node)} crashes"
+    :restarted(node, term, log_size) =>
+      "-- {node_name(node)} restarts in term {term}, with its log up to entry {log_size}"
+    :refused_registration(node, registration) =>
+      "{node_name(node)} refuses {describe_registration(registration)}, as it's down"
+    :refused_lookup(node, service) =>
+      "{node_name(node)} refuses a lookup for {service}, as it's down"
     :set(condition) => "-- {describe_condition(condition)}"
     :set_heartbeat(interval) => "-- heartbeats come every {interval}ms"
     :set_election(delay) => "-- nodes campaign after {describe_delay(delay)} of silence"
