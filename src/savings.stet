@@ -52,7 +52,7 @@ fn tally(history: [Record], traffic: Traffic) -> Map<CheckId, Tally> {
 
 pub fn render(history: [Record], traffic: Traffic) -> Text {
   tallies = tally(history, traffic)
-  check_table(tallies) + summary(tallies.values(), traffic)
+  check_table(tallies) + summary(tallies.values(), history, traffic)
 }
 
 fn check_table(tallies: Map<CheckId, Tally>) -> Text {
@@ -75,7 +75,7 @@ fn check_table(tallies: Map<CheckId, Tally>) -> Text {
   unicode.format_table(rows, [:left, :left, :right, :left, :right, :right, :right]) + "\n"
 }
 
-fn summary(tallies: [Tally], traffic: Traffic) -> Text {
+fn summary(tallies: [Tally], history: [Record], traffic: Traffic) -> Text {
   (lookups, saved) = (tallies.sum(Tally.lookups), tallies.sum(Tally.saved))
   useful = tallies.count(check => check.lookups() > 0)
   for_checks = tallies.sum(check => check.messages)
@@ -83,7 +83,16 @@ fn summary(tallies: [Tally], traffic: Traffic) -> Text {
   parts =
     "{for_checks.with_commas()} for checks, {traffic.for_followers.with_commas()} to borrow them"
   "Answered {lookups.with_noun("lookup")} with {useful.with_noun("check")}.\n"
+    + crash_cost(history)
     + "Lookups took {sent.with_noun("message")} ({parts}).\n"
     + "Batching saved {saved.with_commas()} of the {(sent + saved).with_commas()} that they'd have taken.\n"
     + "Elections, entries and heartbeats took {traffic.for_log.with_noun("message")}.\n"
+}
+
+fn crash_cost(history: [Record]) -> Text {
+  if not history.any(record => record.what is :crashed(_)) { return "" }
+  lost = history.count(record => record.what is :event(_, :lost(_)))
+  refused = history.count(record => record.what is :refused_lookup(_, _))
+  parts = "{lost.with_commas()} lost, {refused.with_commas()} refused"
+  "Crashes cost {(lost + refused).with_noun("lookup")} ({parts}).\n"
 }
