@@ -4,14 +4,17 @@ import ./checks { CheckId, Ticket }
 import ./entries { Position, Registration }
 import ./node { Answer, Event }
 import ./quorum { NodeId }
+import ./simulation { Record }
 
 // What was true when a lookup arrived.
-type Arrival { step: Int, acknowledged_index: Int }
+type Arrival { step: Int, acknowledged_index: Int, seen_index: Int }
 
 type Audit {
   cluster_size: Size,
   accepted: Map<Text, (Position, Text)> = Map(),  // by address, with the service
   acknowledged: Map<Text, Int> = Map(),           // the index of each service's latest registration
+  seen: Map<Text, Int> = Map(),                   // the same, for those that an answer has given
+  acknowledged_positions: Set<Position> = Set(),
   waiting: Map<(NodeId, Ticket), Arrival> = Map(),
   started: Map<CheckId, Int> = Map(),
   confirmed: Set<CheckId> = Set(),
@@ -26,9 +29,17 @@ pub data Findings {
 }
 
 // Every registration in the run needs an address of its own.
-pub fn audit(events: [(NodeId, Event)], cluster_size: Size) -> Findings {
+pub fn audit(history: [Record], cluster_size: Size) -> Findings {
   var state = Audit { cluster_size }
-  for step, (id, event) in events { state.see(step, id, event) }
+  for step, record in history {
+    match record.what {
+      :event(id, event) => state.see(step, id, event)
+      :crashed(id) => _ = state.new_leaders.swap_remove(id)
+      :restarted(id, _, _) => expect not state.waiting.any(((node, _), _) => node == id)
+      else => {}
+    }
+  }
+
   Findings { unanswered: state.waiting.size, shown: state.shown }
 }
 
@@ -42,13 +53,15 @@ fn Audit.see(edit self, step: Int, id: NodeId, event: Event) {
     :accepted(position, registration) =>
       @accepted[registration.address] = (position, registration.service)
     :acknowledged(position, registration) => {
+      expect @acknowledged_positions.add(position)
       edit latest = @acknowledged.get_or_insert(registration.service, 0)
       latest = max(latest, position.index)
       @shown.push((position, registration))
     }
     :asked(lookup) => {
       acknowledged_index = @acknowledged.get(lookup.service) else 0
-      @waiting[(id, lookup.ticket)] = Arrival { step, acknowledged_index }
+      seen_index = @seen.get(lookup.service) else 0
+      @waiting[(id, lookup.ticket)] = Arrival { step, acknowledged_index, seen_index }
     }
     :check_started(check, _) => @started[check] = step
     :check_confirmed(check, majority) => {
@@ -67,11 +80,14 @@ fn Audit.see_answer(edit self, id: NodeId, answer: Answer) {
   expect @confirmed.has(answer.grant.check) and answer.applied >= answer.grant.index
   expect not @new_leaders.has(id)
   address = answer.address else {
-    expect arrival.acknowledged_index == 0
+    expect arrival.acknowledged_index == 0 and arrival.seen_index == 0
     return
   }
 
   (position, service) = @accepted[address]
   expect service == answer.lookup.service and position.index >= arrival.acknowledged_index
+  expect position.index >= arrival.seen_index
+  edit latest = @seen.get_or_insert(service, 0)
+  latest = max(latest, position.index)
   @shown.push((position, Registration { service, address }))
 }

@@ -33,11 +33,32 @@ pub fn random_timeout(edit rng: random.Rng) -> Command {
   :set_election(Delay { shortest, longest: shortest + rng.below(scale) })
 }
 
+// One node goes down, or all do. Most outages are brief, and an election often follows, so that
+// work gets done between them.
+pub fn random_outage(edit rng: random.Rng, cluster_size: Size) -> List<Command> {
+  id = rng.below(cluster_size)
+  if rng.chance(0.3) {
+    return [if rng.chance(0.3) { :crash(id) } else { :restart(id) }]
+  }
+
+  everyone: List<NodeId> = List.filled_by(cluster_size, node => node)
+  victims: List<NodeId> = if rng.chance(0.3) { everyone } else { [id] }
+  var commands = victims.map(victim => Command.crash(victim))
+  commands.extend([:look_up("service0", id, 1), :wait(rng.below(30))])
+  for victim in victims { commands.push(:restart(victim)) }
+  if rng.chance(0.3) { return commands }
+  commands + [Command.campaign(rng.below(cluster_size)), :wait(rng.below(100))]
+}
+
 // The last faults are left in place, so that some work is never finished.
-pub fn random_script(seed: Int) -> Script {
+pub fn random_script(seed: Int, has_crashes: Bool = false) -> Script {
   var rng = random.new(seed)
   var script = Script { cluster_size: rng.between(1, 6) }
   for step in 0..120 {
+    if has_crashes and rng.chance(0.1) {
+      script.commands.extend(random_outage(edit rng, script.cluster_size))
+    }
+
     script.commands.push(random_command(edit rng, script.cluster_size, step))
   }
 

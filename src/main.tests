@@ -77,10 +77,24 @@ test "what a minority was asked is listed as unfinished" {
 }
 
 test "through any faults, the printed report agrees with the script and the rules" (seed: Int) {
-  scenario = random_script(seed)
+  audit_report(random_script(seed), seed)
+}
+
+test "through crashes too, the printed report agrees with the script and the rules" (seed: Int) {
+  audit_report(random_script(seed, has_crashes: true), seed)
+}
+
+fn audit_report(scenario: Script, seed: Int) {
   cluster = play(scenario, seed)
   printout = read_report(render(cluster))
   audit_table(printout, audit_timeline(printout, scenario), cluster.traffic)
+}
+
+test "most drawn scripts with crashes lose, refuse, answer and acknowledge something" {
+  reports = List.filled_by(100, seed => run(random_script(seed, has_crashes: true), seed))
+  for words in [" loses a lookup ", " refuses a lookup ", " answers ", " acknowledges "] {
+    expect reports.count(report => report.contains(words)) >= 50
+  }
 }
 
 test "drawn scripts leave work unfinished, and have checks that fail or are shared" {

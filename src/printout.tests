@@ -11,6 +11,11 @@ pub data Printout {
   summary: List<Text> = [],
 }
 
+// How many of the timeline's lines have these words in them.
+pub fn Printout.count(self, words: Str) -> Int {
+  @timeline.count(line => line.text.contains(words))
+}
+
 pub fn read_report(report: Str) -> Printout {
   var printout = Printout {}
   for section in report.split_text("\n\n") {

@@ -1,5 +1,5 @@
 import random
-import ./drawn { random_command }
+import ./drawn { random_command, random_outage }
 import ./simulation { Command, Simulation }
 
 fn run(commands: Str, size: Size = 5, seed: Int = 1) -> Simulation {
@@ -88,12 +88,16 @@ test "with the timeouts that README.md advises, a slow network wastes no message
 }
 
 // Asks for a burst of lookups in the middle of drawn faults, and for no others.
-fn burst_amid_faults(seed: Int, count: Size) -> Simulation {
+fn burst_amid_faults(seed: Int, count: Size, has_crashes: Bool) -> Simulation {
   var rng = random.new(seed)
   size = rng.between(2, 6)
   var cluster = Simulation(size, seed)
   for step in 0..80 {
     if step == 60 { cluster.run(:look_up("api", rng.below(size), count)) }
+    if has_crashes and rng.chance(0.05) {
+      for outage in random_outage(edit rng, size) { cluster.run(outage) }
+    }
+
     command = random_command(edit rng, size, step)
     if command is not :look_up(_, _, _) { cluster.run(command) }
   }
@@ -106,7 +110,9 @@ fn burst_amid_faults(seed: Int, count: Size) -> Simulation {
 // With the same seed, a lone lookup meets just the faults that the burst met. So its messages are
 // what each of the burst's lookups would really have cost.
 test "through any faults, a burst's saving is never overstated" (seed: Int) {
-  (burst, alone) = (burst_amid_faults(seed, 10), burst_amid_faults(seed, 1))
+  has_crashes = each(false, true)
+  burst = burst_amid_faults(seed, 10, has_crashes)
+  alone = burst_amid_faults(seed, 1, has_crashes)
   really_saved = 10 * sent(alone) - sent(burst)
   expect saved(alone) == 0 and saved(burst) <= really_saved
 

@@ -1,5 +1,5 @@
 import ./audit { audit }
-import ./drawn { random_command, random_timeout }
+import ./drawn { random_command, random_outage, random_timeout }
 import ./entries { Entry }
 
 fn Simulation.events(self) -> List<(NodeId, Event)> {
@@ -28,16 +28,59 @@ test "the rules hold whatever the timeouts are, and sound ones bring the answers
   simulation.recover_and_audit()
 }
 
+test "the rules hold whichever nodes crash, and restarts bring the answers" (seed: Int) {
+  var rng = random.new(seed)
+  (cluster_size, crash_rate) = (rng.between(1, 6), [0.03, 0.1, 0.3][rng.below(3)])
+  var simulation = Simulation(cluster_size, seed)
+  for step in 0..150 {
+    if rng.chance(crash_rate) {
+      for command in random_outage(edit rng, cluster_size) { simulation.run(command) }
+    }
+
+    if rng.chance(0.02) { simulation.run(random_timeout(edit rng)) }
+    simulation.run(random_command(edit rng, cluster_size, step))
+  }
+
+  simulation.run(:set_heartbeat(50))
+  simulation.run(:set_election(Delay { shortest: 150, longest: 300 }))
+  simulation.recover_and_audit()
+}
+
+// Followers restart while their requests and grants are on the way, under a leader that stays.
+test "a lookup after a restart gets a check, whatever is left from before it" (seed: Int) {
+  var rng = random.new(seed)
+  var simulation = Simulation(3, seed)
+  delay = Delay { shortest: 1, longest: rng.between(1, 60) }
+  for command in [Command.campaign(0), :wait(30), :set(:delay(delay)), :set(:duplication(30))] {
+    simulation.run(command)
+  }
+
+  for step in 0..30 {
+    id = rng.between(1, 2)
+    if rng.chance(0.5) { simulation.run(:restart(id)) }
+    simulation.run(:register(Registration { service: "api", address: "address{step}" }, 0))
+    simulation.run(:look_up("api", id, rng.between(1, 3)))
+    simulation.run(:wait(rng.below(4 * delay.longest + 50)))
+  }
+
+  simulation.recover_and_audit()
+  expect simulation.events().count(((_, event)) => event is :elected(_)) == 1
+}
+
 // Ends the faults, and expects that the rules held throughout and that all the work gets done.
 fn Simulation.recover_and_audit(edit self) {
   cluster_size = @hosts.size
-  for id in 0..cluster_size { @run(:resume(id)) }
+  for id in 0..cluster_size {
+    @run(:resume(id))
+    if @hosts[id].is_down { @run(:restart(id)) }
+  }
+
   for condition in [Condition.heal, :loss(0), :delay(Delay { shortest: 1, longest: 5 })] {
     @run(:set(condition))
   }
 
   @run(:wait(2000))
-  findings = audit(@events(), cluster_size)
+  findings = audit(@history, cluster_size)
   expect findings.unanswered == 0
 
   // A leader that's still in office has acknowledged all that it took in its term.
@@ -141,7 +184,7 @@ test "however slow the network is, each check answers a lookup" (seed: Int) {
   }
 
   simulation.run(:wait(1000))
-  expect audit(simulation.events(), cluster_size).unanswered == 0
+  expect audit(simulation.history, cluster_size).unanswered == 0
   expect simulation.events().count(((_, event)) => event is :check_started(_, _)) == bursts
 }
 

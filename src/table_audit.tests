@@ -22,12 +22,18 @@ pub fn audit_table(printout: Printout, checks: Map<Text, Check>, traffic: Traffi
 
   for_checks = traffic.by_check.values().sum()
   sent = for_checks + traffic.for_followers
-  expect printout.summary.map(line => numbers_in(line)) == [
+  var totals: List<List<Int>> = [
     [answered, useful],
     [sent, for_checks, traffic.for_followers],
     [saved, sent + saved],
     [traffic.for_log],
   ]
+  if printout.count(" crashes") > 0 {
+    (lost, refused) = (printout.count(" loses a lookup "), printout.count(" refuses a lookup "))
+    totals.insert(1, [lost + refused, lost, refused])
+  }
+
+  expect printout.summary.map(line => numbers_in(line)) == totals
 }
 
 // README.md's rule, a lookup at a time: each would repeat the check, and borrow it if at a

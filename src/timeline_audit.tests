@@ -26,6 +26,8 @@ type Audit {
   logged: Map<Text, Logged> = Map(),  // by address
   terms: Map<Text, Text> = Map(),     // the term of each node that thinks it leads
   new_leaders: Set<Text> = Set(),
+  down: Set<Text> = Set(),
+  losses_due: List<Line> = [],  // the lines that have to come next, after a crash
   checks: Map<Text, Check> = Map(),
 }
 
@@ -34,6 +36,9 @@ pub fn audit_timeline(printout: Printout, script: Script) -> Map<Text, Check> {
   var audit = Audit { cluster_size: script.cluster_size }
   expect printout.timeline.map(line => line.at).is_sorted()
   for index, line in printout.timeline { audit.see(index, line) }
+
+  expect audit.losses_due.is_empty()
+  expect printout.timeline.filter_map(outage_in) == outages_in(script)
 
   scripted = requests_in(script)
   expect audit.requests.size == scripted.size
@@ -66,6 +71,27 @@ fn requests_in(script: Script) -> List<Request> {
   requests
 }
 
+fn outage_in(line: Line) -> Line? {
+  ["--", node, verb, ..] = line.text.words().list() else return none
+  if verb is "crashes" | "restarts" { Line { at: line.at, text: "{node} {verb}" } } else { none }
+}
+
+fn outages_in(script: Script) -> List<Line> {
+  var now = 0, down = Set<Size>(), lines = List<Line>()
+  for command in script.commands {
+    if command is :wait(duration) { now += duration }
+    if command is :crash(id) | :restart(id) and down.add(id) {
+      lines.push(Line { at: now, text: "{name(id)} crashes" })
+    }
+
+    if command is :restart(id) and down.swap_remove(id) {
+      lines.push(Line { at: now, text: "{name(id)} restarts" })
+    }
+  }
+
+  lines
+}
+
 fn name(id: Size) -> Text { "n{id + 1}" }
 
 fn listing(requests: [Request]) -> List<Line> {
@@ -76,10 +102,18 @@ fn listing(requests: [Request]) -> List<Line> {
 }
 
 fn Audit.see(edit self, index: Int, line: Line) {
+  if not @losses_due.is_empty() {
+    expect line == @losses_due.remove(0)
+    return
+  }
+
   text = line.text.replace(",", "")
   words = text.words().list()
   (at, node) = (line.at, words[0])
+  if words is ["--", crashed, "crashes"] { @see_crash(crashed, at) }
+  if words is ["--", restarted, "restarts", ..] { expect @down.swap_remove(restarted) }
   if node == "--" { return }
+  expect @down.has(node) == (words[1] == "refuses" and line.text.ends_with(", as it's down"))
   match words[1..] {
     ["campaigns", "for", "term", _] => expect not @terms.has(node)
     ["leads", "term", term] => {
@@ -95,6 +129,8 @@ fn Audit.see(edit self, index: Int, line: Line) {
       expect not @terms.has(node)
       @requests.push(Request { at, node, subject: "{service} = {address}" })
     }
+    ["refuses", "a", "lookup", "for", service, "as", "it's", "down"] =>
+      @requests.push(Request { at, node, subject: service })
     ["logs", service, "=", address, "as", "entry", entry] => {
       request = Request { at, node, subject: "{service} = {address}" }
       @requests.push(request)
@@ -140,6 +176,18 @@ fn Audit.see(edit self, index: Int, line: Line) {
     }
     else => panic("the timeline has a line that this audit doesn't know")
   }
+}
+
+fn Audit.see_crash(edit self, node: Str, at: Int) {
+  expect @down.add(node)
+  _ = @terms.swap_remove(node)
+  _ = @new_leaders.swap_remove(node)
+  for arrival in @waiting.filter(arrival => arrival.request.node == node) {
+    Request { at: asked, subject, .. } = arrival.request
+    @losses_due.push(Line { at, text: "{node} loses a lookup for {subject} [asked at {asked}ms]" })
+  }
+
+  @waiting.retain(arrival => arrival.request.node != node)
 }
 
 // The entry of a service's latest acknowledged registration, or 0.
