@@ -78,6 +78,12 @@ pub fn Lookups.release(edit self, applied: Size) -> List<Batch> {
 // Removes and returns every lookup, in the order they arrived. The count goes on from where it was,
 // so that no grant for one of these can ever cover a later lookup.
 pub fn Lookups.crash(edit self) -> List<Lookup> {
+  claim every lookup: Lookup {
+    result.count(each => each == lookup) == (old self).copies_of(lookup)
+  }
+
+  claim @unchecked.is_empty() and @granted.is_empty() and @arrived == old @arrived
+
   lost = @granted.flat_map(batch => batch.lookups) + @unchecked
   self = Lookups { arrived: @arrived }
   lost

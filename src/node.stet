@@ -96,13 +96,20 @@ pub fn Node.handle(edit self, input: Input) -> Output {
     or input is :register(_)
     or (input is :receive(message) and message.body is :vote | :append(_))
 
+  // A lookup's messages wait for a flush, so that a burst can share them.
+  claim if input is :look_up(_) { result.messages.is_empty() }
+
   // A leader answers nothing until it has committed an entry in its own term.
   claim if @role is :leader(_) and result.events.any(event => event is :answered(_)) {
     @replica.committed > 0 and @replica.log[@replica.committed - 1].term == @term
   }
 
-  // A leader says that it steps down just when it does.
-  claim reports_stepping_down(old self, self, result)
+  // A leader says that it steps down just when it does, except that it crashes without a word.
+  claim if input is :crash {
+    result.messages.is_empty() and every event in result.events { event is :lost(_) }
+  } else {
+    reports_stepping_down(old self, self, result)
+  }
 
   // No reply's cost moves from the lookups to the log, or back, or from one check to another.
   claim if input is :receive(message) { are_counted_with(message, result.messages) }
@@ -121,6 +128,10 @@ pub fn Node.handle(edit self, input: Input) -> Output {
 
 // The node keeps its term, its vote, its log and its count of lookups, and forgets all else.
 fn Node.crash(edit self) -> Output {
+  claim is_allowed(Step { before: old self, input: :crash, after: self, output: result })
+  claim @term == old @term and @voted_for == old @voted_for and @replica.log == old @replica.log
+  claim @role is :follower(none)
+
   @role = :follower(none)
   @replica.crash()
   Output { events: @lookups.crash().map(lookup => Event.lost(lookup)) }

@@ -26,6 +26,7 @@ pub spec fn is_allowed(step: Step) -> Bool {
     and obeys_granting(step)
     and obeys_asking(step)
     and obeys_waiting(step)
+    and obeys_crashing(step)
     and (every message in step.output.messages { step.may_send(message) })
     and (every event in step.output.events { step.may_report(event) })
 }
@@ -33,6 +34,17 @@ pub spec fn is_allowed(step: Step) -> Bool {
 pub spec fn keeps_identity(step: Step) -> Bool {
   Step { before, after, .. } = step
   after.id == before.id and after.cluster_size == before.cluster_size and after.term >= before.term
+}
+
+// A crash leaves a follower with no commit position and no lookups. The rules for terms, votes,
+// logs and tickets make no exception for it, so those are kept.
+pub spec fn obeys_crashing(step: Step) -> Bool {
+  if step.input is :crash {
+    step.after.role is :follower(_)
+      and (every event in step.output.events { event is :lost(_) })
+      and step.after.replica.committed == 0
+      and every lookup: Lookup { step.after.lookups.copies_of(lookup) == 0 }
+  }
 }
 
 pub spec fn Step.may_send(self, message: Message) -> Bool {

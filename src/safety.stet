@@ -1,8 +1,9 @@
 // What's proved of a whole cluster, of any size, whose nodes obey src/rules.stet.
 //
 // A run is any sequence of steps. The network may lose, repeat, delay and reorder messages, and
-// timers may fire at any time. All that's assumed is that a message is only received by its
-// addressee, after it was sent. The parts prove, layer by layer, what each step preserves.
+// timers may fire and nodes may crash at any time. A node that's down just takes no steps. All
+// that's assumed is that a message is only received by its addressee, after it was sent. The parts
+// prove, layer by layer, what each step preserves.
 part safety/elections, safety/logs, safety/succession, safety/commits, safety/grants
 part safety/leaders
 part safety/freshness
@@ -22,7 +23,7 @@ import ./rules {
   Step, campaigns, ends_at, has_vote, holds, is_allowed, is_cut_from, is_no_older, leads, matched,
   checks_started, covered, has_confirmed, requested, running_check, is_established, may_answer,
   most_nodes, answers_to, id_of, names_most_nodes, commit_position, has_registration,
-  spares_commits, checking, checked, latest_grant,
+  spares_commits, checking, checked, latest_grant, losses_of,
 }
 
 pub spec data World {
@@ -132,6 +133,22 @@ pub proof fn commits_are_final(
   commits_agree(world_at(size, run, earlier), world_at(size, run, later), first, second)
 }
 
+// A node keeps each entry that it has committed, even after a crash has made it forget the commit.
+pub proof fn commits_outlast_crashes(
+  size: Size,
+  run: [Step],
+  earlier: Size,
+  later: Size,
+  id: Size,
+) {
+  require is_run(size, run), earlier <= later <= run.size, id < size
+
+  spec was = world_at(size, run, earlier).nodes[id].replica
+  claim was.log[..was.committed].is_prefix_of(world_at(size, run, later).nodes[id].replica.log)
+
+  run_keeps_commits(size, run, earlier, later, id)
+}
+
 // An acknowledged registration is never lost. From then on it's in the logs of a majority, of every
 // leader of that term or a later one, and of every node that has committed that far.
 pub proof fn acknowledgements_are_kept(
@@ -203,7 +220,7 @@ pub proof fn answers_were_asked(size: Size, run: [Step], answered: Size, answer:
   prove answers_to(answer.lookup, run[answered].output.events) > 0
 }
 
-// A lookup that was asked has either had exactly one answer, or has had none and is still waiting.
+// A lookup that was asked is exactly one of these: answered once, lost once, or still waiting.
 pub proof fn lookups_are_answered_once(
   size: Size,
   run: [Step],
@@ -215,6 +232,7 @@ pub proof fn lookups_are_answered_once(
 
   spec id = run[asked].before.id
   claim times_answered(run, time, id, lookup)
+      + times_lost(run, time, id, lookup)
       + world_at(size, run, time).nodes[id].lookups.copies_of(lookup)
     == 1
 
@@ -229,6 +247,25 @@ pub spec fn times_answered(run: [Step], time: Int, id: Int, lookup: Lookup) -> I
   step = run[time - 1]
   times_answered(run, time - 1, id, lookup)
     + if step.before.id == id { answers_to(lookup, step.output.events) } else { 0 }
+}
+
+// How often a node reports a lookup lost before step number `time`.
+pub spec fn times_lost(run: [Step], time: Int, id: Int, lookup: Lookup) -> Int {
+  claim result >= 0
+
+  if not 0 < time <= run.size { return 0 }
+  step = run[time - 1]
+  times_lost(run, time - 1, id, lookup)
+    + if step.before.id == id { losses_of(lookup, step.output.events) } else { 0 }
+}
+
+// A node loses a lookup just when it crashes with that lookup waiting there.
+pub proof fn only_crashes_lose_lookups(size: Size, run: [Step], time: Size, lookup: Lookup) {
+  require is_run(size, run), time < run.size
+  claim happens(run, time, :lost(lookup))
+    == (run[time].input is :crash and run[time].before.lookups.copies_of(lookup) > 0)
+
+  prove world_at(size, run, time).allows(run[time])
 }
 
 // A check starts once, at a leader that has committed in its own term, and the position that's
@@ -420,7 +457,7 @@ pub proof fn lookups_reflect_acknowledgements(
 
   answer_is_fresh(size, run, asked, answered, answer)
   (leader, reader) = (run[acknowledged].before.id, run[answered].before.id)
-  commits_never_fall(size, run, acknowledged, asked, leader)
+  commit_is_recorded(size, run, acknowledged, asked, leader)
   commits_are_final(size, run, acknowledged, answered, leader, reader)
   prove may_answer(run[answered].before, answer)
   prove 1 <= position.index <= replica.applied
@@ -453,7 +490,7 @@ pub proof fn answers_never_go_back(
   claim first.applied <= second.applied
 
   answers_are_committed(size, run, seen, first)
-  commits_never_fall(size, run, seen, asked, run[seen].before.id)
+  commit_is_recorded(size, run, seen, asked, run[seen].before.id)
   answer_is_fresh(size, run, asked, answered, second)
 }
 

@@ -9,6 +9,9 @@ const inputs: List<(Size, Input)> = [
   (0, :register(Registration { service: "api", address: "new" })),
   (0, :flush),
   (0, :apply),
+  (1, :look_up("db")),
+  (1, :crash),
+  (0, :heartbeat),
   (1, :look_up("api")),
   (1, :flush),
   (0, :flush),
@@ -41,8 +44,9 @@ fn play() -> List<Step> {
   run
 }
 
-test "real nodes make a run, with an acknowledgement and a lookup in it" {
+test "real nodes make a run, with an acknowledgement, a crash and a lookup in it" {
   events = play().flat_map(step => step.output.events)
   expect events.any(event => event is :acknowledged(_, _))
+  expect events.any(event => event is :lost(_))
   expect events.last() is some(:answered(answer)) and answer.address == "new"
 }

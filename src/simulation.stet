@@ -83,8 +83,20 @@ spec fn happenings(id: NodeId, events: [Event]) -> List<Happening> {
 
 spec fn Simulation.sent(self) -> [Message] { world_after(@hosts.size, @steps).sent }
 
+spec fn Simulation.is_up(self, id: Int) -> Bool {
+  @hosts.get(id) is some(host) and not host.is_down
+}
+
+// A node that's down takes no step, and so does nothing.
 spec fn Simulation.may_give(self, id: NodeId, input: Input) -> Bool {
-  if input is :receive(message) { message.to == id and @sent().has(message) }
+  @is_up(id) and if input is :receive(message) { message.to == id and @sent().has(message) }
+}
+
+spec fn Simulation.has_only_asked(self, before: Simulation, id: NodeId, service: Text) -> Bool {
+  @history.size == before.history.size + 1
+    and @history[before.history.size].what is :event(node, :asked(lookup))
+    and node == id
+    and lookup.service == service
 }
 
 pub fn Simulation.new(cluster_size: Size, seed: Int) -> Simulation {
@@ -154,6 +166,14 @@ fn Simulation.register(edit self, id: NodeId, registration: Registration) {
 }
 
 fn Simulation.look_up(edit self, id: NodeId, service: Text) {
+  // A lookup is either refused, by a node that's down, or asked, and then the theorems follow it.
+  claim if (old @hosts)[id].is_down {
+    @history == old @history + [Record { at: @now, what: :refused_lookup(id, service) }]
+      and @steps.size == old @steps.size
+  } else {
+    @has_only_asked(old self, id, service)
+  }
+
   if @hosts[id].is_down {
     @record(:refused_lookup(id, service))
   } else {
@@ -191,6 +211,8 @@ fn Simulation.tick(edit self) {
 }
 
 fn Simulation.time_out(edit self, id: NodeId) {
+  proved require @is_up(id)
+
   @restart_election_timer(id)
   @give(id, :election_timeout)
 }
@@ -201,6 +223,8 @@ fn Simulation.restart_election_timer(edit self, id: NodeId) {
 
 // What a node tells itself during a flush can give it more to apply or to answer.
 fn Simulation.finish_work(edit self, id: NodeId) {
+  proved require @is_up(id)
+
   loop {
     if not @hosts[id].is_paused { @give(id, :apply) }
     if not @give(id, :flush) { return }
@@ -211,11 +235,14 @@ fn Simulation.finish_work(edit self, id: NodeId) {
 fn Simulation.give(edit self, id: NodeId, input: Input) -> ignorable Bool {
   proved require @may_give(id, input)
   claim @hosts.size == old @hosts.size and (old self).sent().is_prefix_of(@sent())
+  claim @is_up(id)
+  claim if input is :look_up(service) { @has_only_asked(old self, id, service) }
 
   messages = @take_step(id, input)
   spec sent = @sent()
   for message in messages {
-    invariant @hosts.size == old @hosts.size and sent.is_prefix_of(@sent())
+    invariant @hosts.size == old @hosts.size and sent.is_prefix_of(@sent()) and @is_up(id)
+    invariant if input is :look_up(service) { @has_only_asked(old self, id, service) }
 
     if message.to == id { @give(id, :receive(message)) } else { @network.send(message, @now) }
   }
@@ -228,6 +255,10 @@ fn Simulation.take_step(edit self, id: NodeId, input: Input) -> List<Message> {
   require id < @hosts.size
   proved require @may_give(id, input)
   claim @hosts.size == old @hosts.size and @sent() == (old self).sent() + result
+  claim @is_up(id)
+  claim if input is :look_up(service) {
+    result.is_empty() and @has_only_asked(old self, id, service)
+  }
 
   proof if input is :receive(message) { messages_spare_commits(@hosts.size, @steps, message) }
   spec before = @hosts[id].node

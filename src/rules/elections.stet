@@ -13,11 +13,11 @@ pub spec fn Step.knows_vote(self, voter: Int) -> Bool {
 }
 
 // A campaign begins with a new term, and is won by a majority's votes in that term. The winner
-// leads until its term is over.
+// leads until its term is over, or it crashes.
 pub spec fn obeys_roles(step: Step) -> Bool {
   Step { before, after, .. } = step
   is_same_term = after.term == before.term
-  (if leads(before) and is_same_term { leads(after) })
+  (if leads(before) and is_same_term { leads(after) or step.input is :crash })
     and (if leads(after) { is_same_term })
     and (if leads(after) and not leads(before) {
       campaigns(before) and most_nodes(before.cluster_size, voter => step.knows_vote(voter))

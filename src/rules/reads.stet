@@ -185,11 +185,16 @@ pub spec fn answers_to(lookup: Lookup, events: [Event]) -> Int {
   events.count(event => event is :answered(answer) and answer.lookup == lookup)
 }
 
-// A lookup waits from when it's asked until it's answered. None is made up, changed, repeated or
-// dropped.
+pub spec fn losses_of(lookup: Lookup, events: [Event]) -> Int {
+  events.count(event => event is :lost(lost) and lost == lookup)
+}
+
+// A lookup waits from when it's asked until it's answered, or reported lost in a crash. None is
+// made up, changed, repeated or dropped.
 pub spec fn obeys_waiting(step: Step) -> Bool {
   every lookup: Lookup {
-    step.after.lookups.copies_of(lookup) + answers_to(lookup, step.output.events)
+    lost = if step.input is :crash { losses_of(lookup, step.output.events) } else { 0 }
+    step.after.lookups.copies_of(lookup) + answers_to(lookup, step.output.events) + lost
       == step.before.lookups.copies_of(lookup) + Int(step.brings(lookup))
   }
 }

@@ -63,11 +63,14 @@ pub spec fn spares_commits(node: Node, message: Message) -> Bool {
 }
 
 // A follower commits what its leader has. A leader commits an entry of its own term once a majority
-// has reported holding it.
+// has reported holding it. Only a crash lowers a commit position.
 pub spec fn obeys_committing(step: Step) -> Bool {
   Step { before, after, .. } = step
   committed = after.replica.committed
-  if committed <= before.replica.committed { return committed == before.replica.committed }
+  if committed <= before.replica.committed {
+    return committed == before.replica.committed or step.input is :crash
+  }
+
   if step.accepted() is some(append) {
     return committed <= append.committed and committed <= append.after.index + append.entries.size
   }

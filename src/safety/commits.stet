@@ -66,14 +66,15 @@ proof fn leader_has_settled(world: World, log: [Entry], count: Int, by_term: Int
 }
 
 // This follows from the rules, without the help of the panic in `Replica.merge`.
-proof fn committed_entries_stay(world: World, step: Step) {
+proof fn settled_entries_stay(world: World, step: Step, count: Int) {
   require is_sound(world), world.allows(step)
-  claim agree(step.before.replica.log, step.after.replica.log, step.before.replica.committed)
+  require world.is_settled(step.before.replica.log, count, step.before.term)
+  claim agree(step.before.replica.log, step.after.replica.log, count)
+  claim world.is_settled(step.after.replica.log, count, step.after.term)
 
   if step.accepted() is some(append) {
-    was = step.before.replica
     append_copies_leader(world, step, append)
-    leader_has_settled(world, was.log, was.committed, step.before.term, step.after.term)
+    leader_has_settled(world, step.before.replica.log, count, step.before.term, step.after.term)
   }
 }
 
@@ -107,9 +108,9 @@ proof fn new_commit_is_settled(world: World, step: Step) {
 
   claim world.is_settled(replica.log, replica.committed, step.after.term)
 
+  if step.input is :crash { return }
   if replica.committed == step.before.replica.committed {
-    committed_entries_stay(world, step)
-    prove world.is_settled(step.before.replica.log, replica.committed, step.before.term)
+    settled_entries_stay(world, step, replica.committed)
   } else if step.accepted() is some(append) {
     append_copies_leader(world, step, append)
     prove world.is_settled(world.log_of(step.after.term), append.committed, step.after.term)
@@ -202,10 +203,23 @@ proof fn run_keeps_choices(size: Size, run: [Step], earlier: Size, later: Int) {
   }
 }
 
-proof fn commits_never_fall(size: Size, run: [Step], earlier: Size, later: Int, id: Size) {
+// A node's commit position falls when it crashes, so this goes by what was once settled.
+proof fn run_keeps_commits(size: Size, run: [Step], earlier: Size, later: Int, id: Size) {
   require is_run(size, run), earlier <= later <= run.size, id < size
-  claim world_at(size, run, earlier).nodes[id].replica.committed
-    <= world_at(size, run, later).nodes[id].replica.committed
 
-  if later > earlier { commits_never_fall(size, run, earlier, later - 1, id) }
+  spec was = world_at(size, run, earlier).nodes[id].replica
+  spec now = world_at(size, run, later).nodes[id]
+  claim agree(was.log, now.replica.log, was.committed)
+  claim world_at(size, run, later).is_settled(now.replica.log, was.committed, now.term)
+
+  if later == earlier {
+    always_sound(size, run, earlier)
+  } else {
+    run_keeps_commits(size, run, earlier, later - 1, id)
+    always_sound(size, run, later - 1)
+    (world, step) = (world_at(size, run, later - 1), run[later - 1])
+    if step.before.id == id { settled_entries_stay(world, step, was.committed) }
+    step_keeps_choices(world, step)
+    stays_settled(world, world.after(step), now.replica.log, was.committed, now.term)
+  }
 }

@@ -54,11 +54,13 @@ spec fn tallies_are_true(world: World) -> Bool {
   }
 }
 
+// A leader that has crashed is a follower for the rest of its term, so it can't win that term
+// again.
 spec fn leaders_won(world: World) -> Bool {
   every leader in world.leaders {
     world.has_won(leader.id, leader.term)
       and world.nodes.get(leader.id) is some(now)
-      and (now.term > leader.term or (now.term == leader.term and leads(now)))
+      and (now.term > leader.term or (now.term == leader.term and not campaigns(now)))
   }
 }
 

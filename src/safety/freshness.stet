@@ -85,11 +85,18 @@ proof fn confirmed_check_is_current(then: World, now: World, check: CheckId, pos
   )
 }
 
+// Nothing past this index has ever been committed, even by a leader that has since crashed.
+spec fn World.commits_end_by(self, index: Int) -> Bool {
+  every leader in @leaders {
+    if is_established(leader) { leader.replica.committed <= index }
+  }
+}
+
 proof fn grant_is_fresh(then: World, now: World, reader: Size, grant: Grant) {
   require is_sound(then), grants_are_sound(now), descends_from(now, then), reader < then.nodes.size
   require now.granted(reader, grant), grant.through > then.arrived(reader)
   claim not then.has_started(grant.check.term, grant.check.number)
-  claim every node in then.nodes { node.replica.committed <= grant.index }
+  claim then.commits_end_by(grant.index)
 
   prove every leader in then.leaders {
     if is_established(leader) { leader.term <= grant.check.term }
@@ -104,7 +111,7 @@ proof fn answer_is_fresh(size: Size, run: [Step], asked: Size, answered: Size, a
   require is_run(size, run), is_lookup(run, asked, answered, answer)
 
   claim not then.has_started(answer.grant.check.term, answer.grant.check.number)
-  claim every node in then.nodes { node.replica.committed <= answer.applied }
+  claim then.commits_end_by(answer.applied)
 
   always_sound(size, run, asked)
   run_descends(size, run, asked, answered)

@@ -73,3 +73,16 @@ proof fn established_leader_is_current(world: World, was: Node, now: Node) {
 
   later_leaders_agree(world, commit_position(was), now.term)
 }
+
+// A commit that its node has forgotten in a crash is still among the leaders' past states.
+proof fn commit_is_recorded(size: Size, run: [Step], earlier: Size, later: Int, id: Size) {
+  require is_run(size, run), earlier <= later <= run.size, id < size
+  claim world_at(size, run, later)
+    .was_committed(world_at(size, run, earlier).nodes[id].replica.committed)
+
+  if later == earlier {
+    always_sound(size, run, earlier)
+  } else {
+    commit_is_recorded(size, run, earlier, later - 1, id)
+  }
+}
