@@ -196,7 +196,10 @@ fn Simulation.restart(edit self, id: NodeId) {
 }
 
 fn Simulation.tick(edit self) {
+  spec sent = @sent()
   for message in @network.receive(@now) {
+    invariant sent.is_prefix_of(@sent())
+
     if not @hosts[message.to].is_down { @give(message.to, :receive(message)) }
   }
 
