@@ -264,8 +264,6 @@ pub proof fn only_crashes_lose_lookups(size: Size, run: [Step], time: Size, look
   require is_run(size, run), time < run.size
   claim happens(run, time, :lost(lookup))
     == (run[time].input is :crash and run[time].before.lookups.copies_of(lookup) > 0)
-
-  prove world_at(size, run, time).allows(run[time])
 }
 
 // A check starts once, at a leader that has committed in its own term, and the position that's

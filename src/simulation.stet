@@ -245,7 +245,6 @@ fn Simulation.give(edit self, id: NodeId, input: Input) -> ignorable Bool {
   spec sent = @sent()
   for message in messages {
     invariant @hosts.size == old @hosts.size and sent.is_prefix_of(@sent()) and @is_up(id)
-    invariant if input is :look_up(service) { @has_only_asked(old self, id, service) }
 
     if message.to == id { @give(id, :receive(message)) } else { @network.send(message, @now) }
   }

@@ -216,7 +216,6 @@ proof fn run_keeps_commits(size: Size, run: [Step], earlier: Size, later: Int, i
     always_sound(size, run, earlier)
   } else {
     run_keeps_commits(size, run, earlier, later - 1, id)
-    always_sound(size, run, later - 1)
     (world, step) = (world_at(size, run, later - 1), run[later - 1])
     if step.before.id == id { settled_entries_stay(world, step, was.committed) }
     step_keeps_choices(world, step)
