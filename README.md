@@ -15,6 +15,7 @@ justified it, and the messages that batching saved.
     tmp/main examples/deposed.txt             # a leader is cut off while an address changes
     tmp/main --seed 7 < examples/waiting.txt  # a new leader and a slow follower hold lookups
     tmp/main examples/continents.txt          # a slow network, with timeouts to suit it
+    tmp/main examples/power.txt               # every node crashes at once
 
 The second prints this, among other lines. Check 2.1 is the first check of term 2.
 
@@ -58,10 +59,44 @@ comment, and elsewhere it's part of its word, as in `http://h/app#v2`. Time pass
 | `heal` | Ends the partition. |
 | `campaign n3` | Has a node stand for election now, without waiting for its timeout. |
 | `pause n2`, `resume n2` | Stops a node from applying committed entries, or lets it go on. |
+| `crash n2` | Takes a node down, and loses the lookups that are waiting there. |
+| `restart n2` | Brings a node back as a follower. One that's up crashes first. |
 | `delay 1ms [to 20ms]` | Sets how long a message takes. The default is 5ms. |
 | `loss 10%`, `duplicate 10%` | Loses or repeats messages at random. |
 | `heartbeat 600ms` | Has heartbeats fall at each multiple of this time on the run's clock. The default is 50ms. |
 | `election 2s [to 4s]` | Sets the silence after which a node campaigns, and starts every node's timer again. Each timeout is drawn from the range. The default is 150ms to 300ms. |
+
+### Crashes
+
+A node that crashes keeps its term, its vote and its whole log. It forgets its role, who leads, its
+commit position, its addresses, and its checks, requests and grants. While it's down it does nothing,
+refuses its clients and misses the messages that arrive. A command with no `at` goes to a node that's
+up, if there is one. After a restart, a node learns the commit position and applies its log again, so
+a lookup there may wait for a heartbeat.
+
+In examples/power.txt, the power fails just after n1 has logged a registration. It prints this, among
+other lines.
+
+        30ms  n1 acknowledges api = 10.0.0.1
+        62ms  n1 logs db = 10.0.0.9 as entry 3
+        62ms  -- n1 crashes
+        62ms  -- n2 crashes
+        62ms  n2 loses a lookup for api [asked at 60ms] (3 times)
+        62ms  -- n3 crashes
+        62ms  n1 refuses a lookup for api, as it's down (1,000 times)
+      5062ms  -- n1 restarts in term 1, with its log up to entry 3
+      5062ms  -- n2 restarts in term 1, with its log up to entry 2
+      5102ms  n1 answers api = 10.0.0.1 [asked at 5062ms, check 2.1, entry 4 applied]
+      5107ms  n2 answers db = 10.0.0.9 [asked at 5062ms, check 2.1, entry 4 applied]
+
+    Never acknowledged
+        62ms  db = 10.0.0.9 at n1
+
+    Answered 2 lookups with 1 check.
+    Crashes cost 1,003 lookups (3 lost, 1,000 refused).
+
+The acknowledged address survives, as it must. The other was never acknowledged, but took effect all
+the same. Lost and refused lookups aren't listed as never answered, and save nothing.
 
 ### Choosing the timeouts
 
@@ -89,20 +124,22 @@ address.
 ## What's proved
 
 src/node.stet is proved to obey the rules in src/rules.stet. From those, src/safety.stet proves the
-following for a cluster of any size, with any timing, and any loss, repetition or reordering of
-messages.
+following for a cluster of any size, with any timing, any loss, repetition or reordering of messages,
+and any crashes, even of every node at once.
 
-- Every answer is to a lookup that was asked at that node, for that service. A lookup has had exactly
-  one answer, or has had none and is still waiting.
+- Every answer is to a lookup that was asked at that node, for that service. A lookup that a node
+  has taken is exactly one of these: answered once, lost once, or still waiting. It's lost just when
+  that node crashes while it's waiting.
 - A lookup reflects every registration that was acknowledged before it began. It gets that address
   or one that was committed later, whichever node answers. It never gets an address that no client
   registered for that service.
 - An answer comes from committed entries alone, and from at least as many as any answer that was
   given before the lookup began. So an address that has been seen never goes back.
 - A lookup never relies on a check that started, or a confirmation that was sent, before it arrived.
-  That includes a lookup that's answered by a grant that was sent again.
+  That includes a lookup that's answered by a grant that was sent again, or is asked after a restart.
 - A leader starts a check only if it covers a lookup that no earlier check of that term covered. A
-  check can still answer nothing, if it fails, or if its grant is lost and a later one does its job.
+  check can still answer nothing, if it fails, if its lookups are lost in a crash, or if its grant is
+  lost and a later one does its job.
 - No lookup is answered until a majority has confirmed its check, and the node has applied the log
   as far as that check noted.
 - A check starts once, and the position that it reports is its leader's commit position. The nodes
@@ -111,17 +148,20 @@ messages.
   of an entry that a majority has stored.
 - An acknowledged registration stays in the logs of a majority, of every leader of that term or a
   later one, and of every node that has committed that far.
-- No term has two leaders, and no two nodes ever commit different entries at one position. No message
-  asks a node to overwrite a committed entry, so the panic in `Replica.merge` can't happen.
+- No term has two leaders, and no two nodes ever commit different entries at one position. A node
+  keeps every entry that it has committed, even once a crash has made it forget the commit. No message
+  asks it to overwrite one that it knows is committed, so the panic in `Replica.merge` can't happen.
 
 It's also proved of each node that lookups and checks add nothing to its log, that it reports stepping
-down just when it does, and that a reply is counted with the message that caused it, apart from the
-grants that end a check.
+down just when it does so without crashing, and that a reply is counted with the message that caused
+it, apart from the grants that end a check. A crash sends nothing, keeps the term, the vote and the
+log, and leaves a follower that knows no leader and has committed nothing.
 
 These are true of every run of the command, whatever its script and seed. src/simulation.stet proves
-that a node gets only messages that were sent to it, and changes only by handling its inputs. It also
-proves that the history, from which the report is made, has exactly the nodes' events in order, and
-that the counts of messages behind the report are exact.
+that a node gets only messages that were sent to it, changes only by handling its inputs, and gets
+none while it's down. Each lookup is refused if its node is down, and is otherwise taken by that node.
+It also proves that the history, from which the report is made, has exactly the nodes' events in
+order, and that the counts of messages behind the report are exact.
 
 ### Where the proofs stop
 
@@ -129,19 +169,23 @@ that the counts of messages behind the report are exact.
   them.
 - They start at a node's inputs, and end at the history and the counts. They cover neither the
   reading of a script, nor the times in the history, nor the printed text and its arithmetic.
-- Nodes never lose their memory, and the membership is fixed. Another driver would have to deliver
-  only what was sent, as the simulator does.
+- Disks never fail, a crash comes between two of a node's steps, and the membership is fixed. Another
+  driver would have to deliver only what was sent, as the simulator does.
+- A node's count of lookups also outlasts a crash, so that an old grant can't cover a new lookup. A
+  real node would have to keep that count on disk, or restart it above any that it may have used.
 - They cover the steps that finish. Overflow, and indexes that the compiler can't rule out, are
   checked at run time. So is the report's finding of each answer's lookup and check in the history.
 
 ### What's only tested
 
-- Once the faults end, every lookup is answered, and the last leader acknowledges all that it took.
-  This is tested on drawn runs of 1 to 6 nodes, which end with delays of at most 5ms and the default
-  timeouts.
-- The report is true. On drawn runs with faults, the printed text is read back. Its timeline,
-  "asked at" times and two lists of unfinished work are checked against the script and the rules, and
-  its table and totals against the timeline and the counts.
+- Once every node is up and the faults end, every waiting lookup is answered, and the last leader
+  acknowledges all that it took. This is tested on drawn runs of 1 to 6 nodes, with and without
+  crashes, which end with delays of at most 5ms and the default timeouts.
+- Nothing is acknowledged twice, though a restarted node applies its log again. This is tested on the
+  same runs.
+- The report is true. On drawn runs with faults and crashes, the printed text is read back. Its
+  timeline, "asked at" times, order of lost lookups and two lists of unfinished work are checked
+  against the script and the rules, and its table and totals against the timeline and the counts.
 - "Saved" is compared with real unbatched runs. It's exact on steady networks of 1 to 7 nodes with
   delays of up to 8ms, also with a minority cut off, or with a fixed delay and every message repeated.
   Through drawn faults, it's never overstated if all of a run's lookups come in one burst at one node.
@@ -149,9 +193,9 @@ that the counts of messages behind the report are exact.
   is exact. This is tested on drawn networks of 1 to 7 nodes, with delays of up to 200ms and no faults.
 - A leader that's asked again for lookups that it has granted sends its latest grant at once.
 - Work that's waiting doesn't slow a run down, and a follower that's behind is sent one copy of what
-  it missed, unless more is lost or reordered.
+  it missed, unless more is lost or reordered. One that has restarted may be sent the whole log.
 - Scripts are read and carried out as described above, the network has the faults and the nodes have
-  the timeouts that they ask for, and the exit codes are right.
+  the timeouts and the crashes that they ask for, and the exit codes are right.
 
 ## Where things are
 
@@ -162,5 +206,5 @@ that the counts of messages behind the report are exact.
 - src/script.stet reads the input, and src/timeline.stet and src/savings.stet write the report.
 - src/rules.stet and src/rules/ say what a node may do. src/safety.stet has the theorems, and
   src/safety/ has their lemmas.
-- src/drawn.tests draws runs with faults. src/audit.tests checks their events, and
+- src/drawn.tests draws runs with faults and crashes. src/audit.tests checks their events, and
   src/timeline_audit.tests and src/table_audit.tests check what's printed.

@@ -9,6 +9,7 @@ const batching: Str = embed "../examples/batching.txt"
 const continents: Str = embed "../examples/continents.txt"
 const deposed: Str = embed "../examples/deposed.txt"
 const deposed_report: Str = embed "../test/deposed.out"
+const power: Str = embed "../examples/power.txt"
 const waiting: Str = embed "../examples/waiting.txt"
 
 fn with_tool(scene: fn()) {
@@ -788,4 +789,12 @@ test "a crash of two nodes on one line is refused before anything runs" with sce
 test "the cost of crashes has commas in each of its numbers" {
   report = report_of("lookup api times 1003\ncrash n1\nlookup api at n1 times 2000")
   expect report.contains("\nCrashes cost 3,003 lookups (1,003 lost, 2,000 refused).\n")
+}
+
+test "README.md's power failure keeps both addresses, and costs 1,003 lookups" {
+  report = report_of(power)
+  expect report.contains("5102ms  n1 answers api = 10.0.0.1 [asked at 5062ms,")
+  expect report.contains("5107ms  n2 answers db = 10.0.0.9 [asked at 5062ms,")
+  expect report.contains("Never acknowledged\n    62ms  db = 10.0.0.9 at n1\n")
+  expect report.contains("Crashes cost 1,003 lookups (3 lost, 1,000 refused).")
 }
