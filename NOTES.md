@@ -1,10 +1,13 @@
 # Notes
 
 ## Open questions about the spec
-None.
+- What should a `probe` list that's too short for a majority do, such as `probe n1 n2` on five nodes
+  while n1 leads? Probing only those nodes would leave every lookup waiting for good, with no fault,
+  and that breaks rule 10. For now the rule wins, and such a check probes every node. The script could
+  be refused instead, but the same list is enough while n3 leads.
 
 ## Rules that must always hold
-They hold whichever nodes crash, even all at once.
+They hold whichever nodes crash, even all at once, and whichever nodes `probe` lists.
 
 1. A lookup reflects every registration that was acknowledged, and every address that was answered,
    before it began, whichever node answers it and whatever the timeouts are. So a deposed leader
@@ -20,7 +23,8 @@ They hold whichever nodes crash, even all at once.
 7. Every lookup is exactly one of these: answered once by the node that was asked, lost in that
    node's crash, refused by a node that's down, or still waiting. Nothing else is answered, and any
    address that's given is one that a client registered for that service.
-8. The position and the majority that are shown for a check are the ones that it really had.
+8. The position and the majority that are shown for a check are the ones that it really had, and the
+   messages are the ones that were really sent for it.
 9. A leader starts a check only if it covers a lookup that no earlier check of that term covered.
 10. Once every node is up and the faults end, every waiting lookup is answered.
 
@@ -52,8 +56,14 @@ They hold whichever nodes crash, even all at once.
 - The "Crashes cost" line is printed if any node crashed, even if that cost no lookups.
 - A partition replaces the one before it, and also drops messages that were already on their way,
   even if it ends before they're due.
-- A probe or a request that's unanswered for a whole heartbeat interval is sent again. Messages are
-  counted when they're sent, even if they're lost, and a node's messages to itself are free.
+- A request that's unanswered for a whole heartbeat interval is sent again. So are a check's probes,
+  to the nodes that are listed by then and haven't confirmed it. Messages are counted when they're
+  sent, even if they're lost, and a node's messages to itself are free.
+- A `probe` list is too short for a check if the listed nodes, the leader and the nodes that have
+  already confirmed it make no majority. That's judged each time its probes are sent, and prints no
+  line. A listed node counts even if it's down or cut off.
+- `probe` prints its line even if the list is the same as before, and names the nodes even if it
+  lists them all.
 - A leader ignores a request whose lookups its running check all covers. Otherwise, if it has granted
   them all in this term, it at once sends that node's latest grant again, unchanged. That counts as a
   message to borrow, and prints no line. Any other request waits for the next check.
