@@ -1,4 +1,5 @@
 // A cluster whose messages are delivered by hand, for tests that need an exact order.
+import ./checks { ProbeList }
 import ./entries { Registration }
 import ./messages { Message }
 import ./node { Event, Input, Node }
@@ -6,6 +7,7 @@ import ./quorum { NodeId }
 
 pub data Bench {
   nodes: List<Node>,
+  probe_list: ProbeList = :all,
   in_flight: List<Message> = [],
   events: List<(NodeId, Event)> = [],
 }
@@ -15,7 +17,7 @@ pub fn Bench.new(size: Size) -> Bench {
 }
 
 pub fn Bench.give(edit self, id: NodeId, input: Input) {
-  output = @nodes[id].handle(input)
+  output = @nodes[id].handle(input, @probe_list)
   @in_flight.extend(output.messages)
   for event in output.events { @events.push((id, event)) }
 }

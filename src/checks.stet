@@ -26,6 +26,25 @@ pub fn Check.grant_for(self, node: NodeId, id: CheckId) -> Grant? {
   if through > 0 { Grant { through, check: id, index: @index } } else { none }
 }
 
+// The nodes that a cluster's checks are to probe.
+pub type ProbeList = all | only(List<NodeId>)
+
+// Returns the nodes that this check's probes go to now, in order. A leader is always on the list.
+pub fn Check.nodes_to_probe(self, leader: NodeId, list: ProbeList) -> List<NodeId> {
+  var wanted = copy @confirmations
+  wanted.add(leader)
+  if list is :only(nodes) {
+    for node in nodes { wanted.add(node) }
+  }
+
+  var silent = List<NodeId>()
+  for node, has_confirmed in @confirmations.has_agreed {
+    if not has_confirmed and (list is :all or wanted.has_agreed[node]) { silent.push(node) }
+  }
+
+  silent
+}
+
 pub type Checks {
   pub readonly requested: List<Ticket>,  // each node's batch for the next check
   pub readonly granted: List<Grant?>,    // each node's latest grant

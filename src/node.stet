@@ -2,7 +2,7 @@
 // it one input at a time, and delivers the messages that come out.
 part node/elections, node/replication, node/reads
 
-import ./checks { Check, CheckId, Checks, Grant, Ticket }
+import ./checks { Check, CheckId, Checks, Grant, ProbeList, Ticket }
 import ./entries { Entry, Position, Registration, Term, position_at }
 import ./lookups { Batch, Lookup, Lookups, copies_in }
 import ./messages { Append, Body, Message }
@@ -83,7 +83,8 @@ pub data Output {
 
 pub fn Node.new(id: NodeId, cluster_size: Size) -> Node { Node { id, cluster_size } }
 
-pub fn Node.handle(edit self, input: Input) -> Output {
+// The probe list belongs to the whole cluster, so the driver keeps it, and no crash can lose it.
+pub fn Node.handle(edit self, input: Input, probe_list: ProbeList = :all) -> Output {
   // No correct leader asks a node to overwrite a committed entry, and its driver has to show that.
   proved require if input is :receive(message) { spares_commits(self, message) }
 
@@ -117,11 +118,11 @@ pub fn Node.handle(edit self, input: Input) -> Output {
   match input {
     :receive(message) => @receive(message)
     :election_timeout => @campaign()
-    :heartbeat => @heartbeat()
+    :heartbeat => @heartbeat(probe_list)
     :register(registration) => @register(registration)
     :look_up(service) => @look_up(service)
     :apply => @apply()
-    :flush => @flush()
+    :flush => @flush(probe_list)
     :crash => @crash()
   }
 }
@@ -137,23 +138,23 @@ fn Node.crash(edit self) -> Output {
   Output { events: @lookups.crash().map(lookup => Event.lost(lookup)) }
 }
 
-fn Node.heartbeat(edit self) -> Output {
+fn Node.heartbeat(edit self, probe_list: ProbeList) -> Output {
   claim is_allowed(Step { before: old self, input: :heartbeat, after: self, output: result })
 
   var output = Output {}
   @replicate(is_heartbeat: true, edit output)
-  @repeat_probes(edit output)
+  @repeat_probes(probe_list, edit output)
   @expire_request()
   output
 }
 
-fn Node.flush(edit self) -> Output {
+fn Node.flush(edit self, probe_list: ProbeList) -> Output {
   claim is_allowed(Step { before: old self, input: :flush, after: self, output: result })
 
   var output = Output {}
   @replicate(is_heartbeat: false, edit output)
   @request_check(edit output)
-  @start_check(edit output)
+  @start_check(probe_list, edit output)
   @answer_lookups(edit output)
   output
 }

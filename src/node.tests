@@ -220,6 +220,45 @@ test "lost probes are repeated" {
   expect bench.answers() == ["0: old by 1.1"]
 }
 
+// Gives node 0 some inputs, and returns the nodes that it probes. Whatever was in flight is lost.
+fn Bench.probed_after(edit self, inputs: [Input]) -> List<NodeId> {
+  @in_flight.clear()
+  for input in inputs { @give(0, input) }
+  @in_flight.filter(message => message.body is :probe(_)).map(message => message.to)
+}
+
+test "a leader probes the listed nodes, and itself whether it's listed or not" {
+  var bench = Bench.running(5)
+  bench.probe_list = :only(each([0, 2, 4], [2, 4]))
+  expect bench.probed_after([:look_up("api"), :flush]) == [0, 2, 4]
+  bench.settle([0, 1, 2, 3, 4])
+  expect bench.answers() == ["0: old by 1.1"]
+}
+
+// Node 0 leads five, and its running check has been confirmed by itself and node 1.
+fn with_two_confirmations() -> Bench {
+  var bench = Bench.running(5)
+  bench.give(0, :look_up("api"))
+  bench.settle([0, 1])
+  bench
+}
+
+test "probes are repeated to the silent nodes on the latest list" {
+  var bench = with_two_confirmations()
+  bench.probe_list = :only([1, 3, 4])
+  expect bench.probed_after([:flush, :heartbeat]).is_empty()
+  expect bench.probed_after([:heartbeat]) == [3, 4]
+  bench.probe_list = :all
+  expect bench.probed_after([:heartbeat]) == [2, 3, 4]
+}
+
+test "a confirmation counts though its node has left the list" {
+  var bench = with_two_confirmations()
+  bench.probe_list = :only([0, 3, 4])
+  bench.settle([0, 2])
+  expect bench.answers() == ["0: old by 1.1"]
+}
+
 test "followers borrow the leader's check, and answer for themselves" {
   var bench = Bench.running(3)
   for id in [0, 1, 1, 2] { bench.give(id, :look_up("api")) }

@@ -32,24 +32,28 @@ fn Node.note_request(edit self, reader: NodeId, through: Ticket, edit output: Ou
   @send(reader, :grant(grant), edit output)
 }
 
-inline fn Node.start_check(edit self, edit output: Output) {
+inline fn Node.start_check(edit self, probe_list: ProbeList, edit output: Output) {
   is_idle = @role is :leader(leader) and leader.checks.running is none
   if not is_idle or @is_new_leader() { return }
   if not @lookups.unchecked.is_empty() { @note_request(@id, @lookups.arrived, edit output) }
   :leader(leadership) = edit @role else return
   number = leadership.checks.start(@replica.committed) else return
   output.events.push(:check_started(CheckId { term: @term, number }, @replica.committed))
-  @broadcast(:probe(number), edit output)
+  @send_probes(probe_list, edit output)
 }
 
 // Probes the silent nodes again if a check has lasted from one heartbeat to the next.
-fn Node.repeat_probes(edit self, edit output: Output) {
+fn Node.repeat_probes(edit self, probe_list: ProbeList, edit output: Output) {
   :leader(leadership) = edit @role else return
   check = leadership.checks.running else return
   if replace(edit leadership.check_at_heartbeat, check.number) != check.number { return }
-  for to, has_confirmed in check.confirmations.has_agreed {
-    if not has_confirmed { @send(to, :probe(check.number), edit output) }
-  }
+  @send_probes(probe_list, edit output)
+}
+
+fn Node.send_probes(self, probe_list: ProbeList, edit output: Output) {
+  :leader(leadership) = @role else return
+  check = leadership.checks.running else return
+  for to in check.nodes_to_probe(@id, probe_list) { @send(to, :probe(check.number), edit output) }
 }
 
 fn Node.confirm(edit self, leader: NodeId, number: Size, edit output: Output) {
