@@ -37,9 +37,11 @@ pub fn Check.nodes_to_probe(self, leader: NodeId, list: ProbeList) -> List<NodeI
     for node in nodes { wanted.add(node) }
   }
 
+  // A list that's too short for a majority would hold the lookups for good, even with no faults.
+  probes_all = list is :all or not wanted.is_majority()
   var silent = List<NodeId>()
   for node, has_confirmed in @confirmations.has_agreed {
-    if not has_confirmed and (list is :all or wanted.has_agreed[node]) { silent.push(node) }
+    if not has_confirmed and (probes_all or wanted.has_agreed[node]) { silent.push(node) }
   }
 
   silent

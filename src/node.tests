@@ -259,6 +259,23 @@ test "a confirmation counts though its node has left the list" {
   expect bench.answers() == ["0: old by 1.1"]
 }
 
+test "a list that can't make a majority with the leader gives way to every node" {
+  var bench = Bench.running(each(4, 5))
+  everyone = bench.nodes.map(node => node.id)
+  bench.probe_list = :only(each([0], [3], [0, 3]))
+  expect bench.probed_after([:look_up("api"), :flush]) == everyone
+  bench.settle(everyone)
+  expect bench.answers() == ["0: old by 1.1"]
+}
+
+test "a short list is followed if it's enough with the confirmations that a check already has" {
+  var bench = with_two_confirmations()
+  bench.probe_list = :only([4])
+  expect bench.probed_after([:heartbeat, :heartbeat]) == [4]
+  bench.probe_list = :only([1])
+  expect bench.probed_after([:heartbeat]) == [2, 3, 4]
+}
+
 test "followers borrow the leader's check, and answer for themselves" {
   var bench = Bench.running(3)
   for id in [0, 1, 1, 2] { bench.give(id, :look_up("api")) }
