@@ -65,6 +65,8 @@ test "each change to the network, and each pause, is shown at its time" {
     ("heartbeat 2s", "heartbeats come every 2000ms"),
     ("election 1s to 1000ms", "nodes campaign after 1000ms of silence"),
     ("election 1ms to 4294967295s", "nodes campaign after 1ms to 4294967295000ms of silence"),
+    ("probe n3 n1 n2", "checks probe n1 n2 n3"),
+    ("probe all", "checks probe every node"),
     ("pause n2", "n2 stops applying entries"),
     ("resume n3", "n3 applies entries again"),
   )
@@ -797,4 +799,18 @@ test "README.md's power failure keeps both addresses, and costs 1,003 lookups" {
   expect report.contains("5107ms  n2 answers db = 10.0.0.9 [asked at 5062ms,")
   expect report.contains("Never acknowledged\n    62ms  db = 10.0.0.9 at n1\n")
   expect report.contains("Crashes cost 1,003 lookups (3 lost, 1,000 refused).")
+}
+
+test "a mistake in `probe` is refused before anything runs" with scenarios {
+  (input, message) = each(
+    ("nodes 3\nprobe n1 n2 n4\n", "line 2: {script.Problem.unknown_node.message}"),
+    (
+      "nodes 3\nwait 5ms\nprobe\n",
+      "line 3: expected `probe NODE...` with each node once, or `probe all`",
+    ),
+  )
+  with_tool(() => {
+    expect run_command("", input: input)
+      == CommandResult { exit_code: 1, stderr: "readindex: {message}\n" }
+  })
 }

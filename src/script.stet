@@ -1,4 +1,5 @@
 // Reads a script, which has one command on each line. README.md lists the commands.
+import ./checks { ProbeList }
 import ./entries { Registration }
 import ./network { Delay, Millis, Percent }
 import ./quorum { NodeId }
@@ -9,7 +10,7 @@ pub data Script { cluster_size: Size = 3, commands: List<Command> = [] }
 pub data Mistake { line_number: Int, problem: Problem }
 
 pub table Problem   | message: Str {
-  unknown_command   | "expected nodes, register, lookup, wait, partition, heal, campaign, pause, resume, crash, restart, delay, loss, duplicate, heartbeat or election"
+  unknown_command   | "expected nodes, register, lookup, wait, partition, heal, campaign, pause, resume, crash, restart, delay, loss, duplicate, heartbeat, election or probe"
   late_nodes        | "`nodes` has to be the first command"
   nodes_usage       | "expected `nodes COUNT`"
   register_usage    | "expected `register SERVICE ADDRESS [at NODE]`"
@@ -20,6 +21,7 @@ pub table Problem   | message: Str {
   delay_usage       | "expected `delay TIME [to TIME]`, from 1ms up and with the shorter first"
   heartbeat_usage   | "expected `heartbeat TIME`, from 1ms up"
   election_usage    | "expected `election TIME [to TIME]`, from 1ms up and with the shorter first"
+  probe_usage       | "expected `probe NODE...` with each node once, or `probe all`"
   one_node          | "expected one node, such as n1"
   unknown_node      | "no such node: they're named n1, n2 and so on, up to the size of the cluster"
   repeated_node     | "a partition can only name a node once"
@@ -91,6 +93,7 @@ fn Script.parse_command(self, verb: Str, words: [Str]) -> Command {
     "duplicate" => :set(:duplication(parse_percent(words)))
     "heartbeat" => :set_heartbeat(parse_interval(words))
     "election" => :set_election(parse_delay(words, :election_usage))
+    "probe" => :set_probe_list(@parse_probe_list(words))
     else => fail Problem.unknown_command
   }
 }
@@ -113,6 +116,14 @@ fn Script.parse_sides(self, words: [Str]) -> List<List<NodeId>> {
   }
 
   sides
+}
+
+fn Script.parse_probe_list(self, words: [Str]) -> ProbeList {
+  if words is ["all"] { return :all }
+  if words.is_empty() or words.has("all") { fail Problem.probe_usage }
+  nodes = words.map(name => @parse_node(name))
+  if Set.of(nodes).size < nodes.size { fail Problem.probe_usage }
+  :only(nodes.sorted())
 }
 
 fn Script.parse_one_node(self, words: [Str]) -> NodeId {

@@ -87,3 +87,16 @@ test "`crash` and `restart` have the mistakes that `pause` has" {
   (verb, words) = (each("crash", "restart"), each("", "n1 n2", "n0", "n4", "1", "at n1"))
   expect problem_in("{verb} {words}") is some(problem) and problem == problem_in("pause {words}")
 }
+
+test "`probe` takes `all`, or nodes that it puts in number order" {
+  expect command("probe all # the default") == :set_probe_list(:all)
+  expect command("probe n2") == :set_probe_list(:only([1]))
+  expect parse("nodes 12\nprobe n10 n2 n1").commands == [:set_probe_list(:only([0, 1, 9]))]
+}
+
+test "`probe` needs `all` alone, or known nodes with none of them twice" {
+  words = each("", "n1 n2 n1", "n2 n02", "all n1", "n1 all", "all all")
+  expect problem_in("probe {words}") == :probe_usage
+  expect problem_in(each("probe n1 n4", "probe n0", "probe n1 | n2")) == :unknown_node
+  expect problem_in("probe all\nnodes 5") == :late_nodes
+}

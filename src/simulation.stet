@@ -1,5 +1,6 @@
 // Runs a cluster on the simulated network, a millisecond at a time, and records what happens.
 import random
+import ./checks { ProbeList }
 import ./entries { Registration, Term }
 import ./messages { Message }
 import ./network { Condition, Delay, Millis, Network }
@@ -25,6 +26,7 @@ pub type Command =
   | set(Condition)
   | set_heartbeat(Interval)
   | set_election(Delay)
+  | set_probe_list(ProbeList)
   | wait(Millis)
 
 pub data Record { at: Millis, what: Happening }
@@ -40,6 +42,7 @@ pub type Happening =
   | set(Condition)
   | set_heartbeat(Interval)
   | set_election(Delay)
+  | set_probe_list(ProbeList)
 
 type Host { node: Node, election_deadline: Millis, is_paused: Bool = false, is_down: Bool = false }
 
@@ -50,6 +53,7 @@ pub type Simulation {
   now: Millis = 0,
   heartbeat_interval: Interval = 50,
   election_delay: Delay = default_election_delay,  // the silence after which a node campaigns
+  probe_list: ProbeList = :all,
   pub readonly history: List<Record> = [],
   pub readonly traffic: Traffic = Traffic {},
   pub readonly steps: ProofOnly<List<Step>> = proof_only([]),
@@ -144,6 +148,10 @@ pub fn Simulation.run(edit self, command: Command) {
       @election_delay = delay
       for id in 0..@hosts.size { @restart_election_timer(id) }
       @record(:set_election(delay))
+    }
+    :set_probe_list(list) => {
+      @probe_list = list
+      @record(:set_probe_list(list))
     }
     :wait(duration) => for _ in 0..duration { @tick() }
   }
@@ -264,7 +272,7 @@ fn Simulation.take_step(edit self, id: NodeId, input: Input) -> List<Message> {
 
   proof if input is :receive(message) { messages_spare_commits(@hosts.size, @steps, message) }
   spec before = @hosts[id].node
-  output = @hosts[id].node.handle(input)
+  output = @hosts[id].node.handle(input, @probe_list)
   spec step = Step { before, input, after: @hosts[id].node, output }
   prove world_after(@hosts.size, @steps).allows(step)
   proof run_goes_on(@hosts.size, @steps, step)

@@ -72,6 +72,8 @@ fn Timeline.tell(edit self, happening: Happening, at: Millis) -> Text {
     :set(condition) => "-- {describe_condition(condition)}"
     :set_heartbeat(interval) => "-- heartbeats come every {interval}ms"
     :set_election(delay) => "-- nodes campaign after {describe_delay(delay)} of silence"
+    :set_probe_list(:all) => "-- checks probe every node"
+    :set_probe_list(:only(nodes)) => "-- checks probe {node_names(nodes)}"
   }
 }
 
