@@ -50,13 +50,29 @@ pub fn random_outage(edit rng: random.Rng, cluster_size: Size) -> List<Command> 
   commands + [Command.campaign(rng.below(cluster_size)), :wait(rng.below(100))]
 }
 
+// Any of the nodes but none, so many of these are too short for a majority.
+pub fn random_nodes(edit rng: random.Rng, cluster_size: Size) -> List<NodeId> {
+  var nodes: List<NodeId> = List.filled_by(cluster_size, node => node)
+  rng.shuffle(edit nodes)
+  nodes.truncate(rng.between(1, cluster_size))
+  nodes.sorted()
+}
+
+pub fn random_probe(edit rng: random.Rng, cluster_size: Size) -> Command {
+  :set_probe_list(if rng.chance(0.1) { :all } else { :only(random_nodes(edit rng, cluster_size)) })
+}
+
 // The last faults are left in place, so that some work is never finished.
-pub fn random_script(seed: Int, has_crashes: Bool = false) -> Script {
+pub fn random_script(seed: Int, has_crashes: Bool = false, has_probes: Bool = false) -> Script {
   var rng = random.new(seed)
   var script = Script { cluster_size: rng.between(1, 6) }
   for step in 0..120 {
     if has_crashes and rng.chance(0.1) {
       script.commands.extend(random_outage(edit rng, script.cluster_size))
+    }
+
+    if has_probes and rng.chance(0.05) {
+      script.commands.push(random_probe(edit rng, script.cluster_size))
     }
 
     script.commands.push(random_command(edit rng, script.cluster_size, step))

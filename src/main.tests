@@ -87,6 +87,10 @@ test "through crashes too, the printed report agrees with the script and the rul
   audit_report(random_script(seed, has_crashes: true), seed)
 }
 
+test "with probe lists too, the printed report agrees with the script and the rules" (seed: Int) {
+  audit_report(random_script(seed, has_crashes: true, has_probes: true), seed)
+}
+
 fn audit_report(scenario: Script, seed: Int) {
   cluster = play(scenario, seed)
   printout = read_report(render(cluster))

@@ -1,5 +1,5 @@
 import random
-import ./drawn { random_command, random_outage }
+import ./drawn { random_command, random_nodes, random_outage }
 import ./simulation { Command, Simulation }
 
 fn run(commands: Str, size: Size = 5, seed: Int = 1) -> Simulation {
@@ -65,6 +65,29 @@ test "the saving is also exact with other sizes and delays, a partition or dupli
   (batched, unbatched) = (run(together + "wait 100ms\n", size, seed), run(apart, size, seed))
   expect answered(batched) == count and answered(unbatched) == count and saved(unbatched) == 0
   expect sent(batched) + saved(batched) == sent(unbatched)
+}
+
+test "a check costs two messages for each other listed node, and the saving is still exact" (
+  seed: Int,
+) {
+  var rng = random.new(seed)
+  (size, count) = (rng.between(1, 7), rng.between(2, 20))
+  listed = random_nodes(edit rng, size)
+  var together = "probe {node_names(listed)}\ndelay 1ms to {rng.between(1, 8)}ms\n"
+  var apart = copy together
+  for _ in 0..count {
+    lookup = "lookup api at {node_name(rng.below(size))}\n"
+    together.add("{lookup}wait {rng.below(4)}ms\n")
+    apart.add("{lookup}wait 40ms\n")
+  }
+
+  (batched, unbatched) = (run(together + "wait 100ms\n", size, seed), run(apart, size, seed))
+  expect answered(batched) == count and answered(unbatched) == count and saved(unbatched) == 0
+  expect sent(batched) + saved(batched) == sent(unbatched)
+
+  others = listed.count(id => id != 0)
+  probed = if 2 * (others + 1) > size { others } else { size - 1 }
+  expect tally(batched.history, batched.traffic).all((_, check) => check.messages == 2 * probed)
 }
 
 test "with the timeouts that README.md advises, a slow network wastes no message" (seed: Int) {

@@ -1,5 +1,5 @@
 import ./audit { audit }
-import ./drawn { random_command, random_outage, random_timeout }
+import ./drawn { random_command, random_outage, random_probe, random_timeout }
 import ./entries { Entry }
 
 fn Simulation.events(self) -> List<(NodeId, Event)> {
@@ -43,6 +43,25 @@ test "the rules hold whichever nodes crash, and restarts bring the answers" (see
 
   simulation.run(:set_heartbeat(50))
   simulation.run(:set_election(Delay { shortest: 150, longest: 300 }))
+  simulation.recover_and_audit()
+}
+
+// The last list stays in place, however short it is.
+test "the rules hold whichever nodes are listed, and the end of the faults brings the answers" (
+  seed: Int,
+) {
+  var rng = random.new(seed)
+  cluster_size = rng.between(1, 6)
+  var simulation = Simulation(cluster_size, seed)
+  for step in 0..150 {
+    if rng.chance(0.1) { simulation.run(random_probe(edit rng, cluster_size)) }
+    if rng.chance(0.05) {
+      for command in random_outage(edit rng, cluster_size) { simulation.run(command) }
+    }
+
+    simulation.run(random_command(edit rng, cluster_size, step))
+  }
+
   simulation.recover_and_audit()
 }
 

@@ -7,7 +7,8 @@ import ./script { Script }
 pub data Check {
   leader: Text,
   position: Int,
-  started: Int,  // the number of its line
+  started: Int,            // the number of its line
+  may_confirm: Set<Text>,  // the nodes that it can have probed so far
   majority: Text? = none,
   readers: List<Text> = [],  // the node that gave each of its answers
 }
@@ -27,6 +28,7 @@ type Audit {
   terms: Map<Text, Text> = Map(),     // the term of each node that thinks it leads
   new_leaders: Set<Text> = Set(),
   down: Set<Text> = Set(),
+  listed: List<Text>? = none,   // the nodes that checks probe, unless it's all of them
   losses_due: List<Line> = [],  // the lines that have to come next, after a crash
   checks: Map<Text, Check> = Map(),
 }
@@ -112,6 +114,7 @@ fn Audit.see(edit self, index: Int, line: Line) {
   (at, node) = (line.at, words[0])
   if words is ["--", crashed, "crashes"] { @see_crash(crashed, at) }
   if words is ["--", restarted, "restarts", ..] { expect @down.swap_remove(restarted) }
+  if words is ["--", "checks", "probe", ..] { @see_probe_list(words[3..]) }
   if node == "--" { return }
   expect @down.has(node) == (words[1] == "refuses" and line.text.ends_with(", as it's down"))
   match words[1..] {
@@ -149,12 +152,18 @@ fn Audit.see(edit self, index: Int, line: Line) {
     ["starts", "check", check, "at", "commit", "position", position] => {
       expect check.starts_with("{@terms[node]}.") and not @checks.has(check)
       expect not @new_leaders.has(node)
-      @checks[check] = Check { leader: node, position: number(position), started: index }
+      @checks[check] = Check {
+        leader: node,
+        position: number(position),
+        started: index,
+        may_confirm: @probed_by(node),
+      }
     }
     ["has", "check", check, "confirmed", "by", ..] => {
       majority = words[6..]
       expect @checks[check].leader == node and @checks[check].majority is none
       expect majority.has(node) and Set.of(majority).size * 2 > @cluster_size
+      expect majority.all(member => @checks[check].may_confirm.has(member))
       @checks[check].majority = majority.join(" ")
     }
     [
@@ -176,6 +185,20 @@ fn Audit.see(edit self, index: Int, line: Line) {
     }
     else => panic("the timeline has a line that this audit doesn't know")
   }
+}
+
+fn Audit.see_probe_list(edit self, words: [Str]) {
+  @listed = if words is ["every", "node"] { none } else { words.map(word => copy word) }
+  for check in @checks.keys() {
+    probed = @probed_by(@checks[check].leader)
+    if @checks[check].majority is none { @checks[check].may_confirm.add_all(probed) }
+  }
+}
+
+fn Audit.probed_by(self, leader: Text) -> Set<Text> {
+  everyone = List.filled_by(@cluster_size, id => name(id))
+  nodes = Set.of((@listed else everyone) + [leader])
+  if nodes.size * 2 > @cluster_size { nodes } else { Set.of(everyone) }
 }
 
 fn Audit.see_crash(edit self, node: Str, at: Int) {
