@@ -1,6 +1,7 @@
 // A leader's majority checks. One runs at a time, and the lookups that arrive meanwhile share the
 // next one. No check is run for lookups that have all had one.
 import ./entries { Term }
+import ./probing { is_due, is_too_short, is_wanted }
 import ./quorum { NodeId, Quorum }
 
 // A node numbers its lookups from 1 as they arrive. So one ticket can stand for a whole batch: that
@@ -31,16 +32,38 @@ pub type ProbeList = all | only(List<NodeId>)
 
 // Returns the nodes that this check's probes go to now, in order. A leader is always on the list.
 pub fn Check.nodes_to_probe(self, leader: NodeId, list: ProbeList) -> List<NodeId> {
+  claim every node: NodeId {
+    result.has(node) == (node < @confirmations.has_agreed.size and is_due(node, self, leader, list))
+  }
+
   var wanted = copy @confirmations
   wanted.add(leader)
   if list is :only(nodes) {
-    for node in nodes { wanted.add(node) }
+    for done, node in nodes {
+      invariant wanted.has_agreed.size == @confirmations.has_agreed.size
+      invariant every id, is_in in wanted.has_agreed {
+        is_in == (@confirmations.has_agreed[id] or id == leader or nodes[..done].has(id))
+      }
+
+      wanted.add(node)
+    }
   }
 
   // A list that's too short for a majority would hold the lookups for good, even with no faults.
   probes_all = list is :all or not wanted.is_majority()
+  prove every node, is_in in wanted.has_agreed {
+    if list is :only(_) {
+      is_in == (@confirmations.has_agreed[node] or is_wanted(node, leader, list))
+    }
+  }
+
+  prove if list is :only(_) { probes_all == is_too_short(list, self, leader) }
   var silent = List<NodeId>()
   for node, has_confirmed in @confirmations.has_agreed {
+    invariant every id: NodeId {
+      silent.has(id) == (id < node and is_due(id, self, leader, list))
+    }
+
     if not has_confirmed and (probes_all or wanted.has_agreed[node]) { silent.push(node) }
   }
 

@@ -6,6 +6,7 @@ import ./checks { Check, CheckId, Checks, Grant, ProbeList, Ticket }
 import ./entries { Entry, Position, Registration, Term, position_at }
 import ./lookups { Batch, Lookup, Lookups, copies_in }
 import ./messages { Append, Body, Message }
+import ./probing { follows_list, has_probes, is_probing, probes_enough }
 import ./quorum { NodeId, Quorum, is_majority }
 import ./replica { Replica }
 import ./rules { Step, answers_to, is_allowed, spares_commits }
@@ -115,6 +116,14 @@ pub fn Node.handle(edit self, input: Input, probe_list: ProbeList = :all) -> Out
   // No reply's cost moves from the lookups to the log, or back, or from one check to another.
   claim if input is :receive(message) { are_counted_with(message, result.messages) }
 
+  // A check's probes follow the list, both when it starts and when they're sent again.
+  claim if is_probing(result) { follows_list(self, probe_list, result.messages) }
+
+  // No list strands a lookup by having its check ask too few nodes.
+  claim if is_probing(result) { probes_enough(self, result.messages) } by {
+    probing.following_is_enough(self, probe_list, result.messages)
+  }
+
   match input {
     :receive(message) => @receive(message)
     :election_timeout => @campaign()
@@ -140,6 +149,7 @@ fn Node.crash(edit self) -> Output {
 
 fn Node.heartbeat(edit self, probe_list: ProbeList) -> Output {
   claim is_allowed(Step { before: old self, input: :heartbeat, after: self, output: result })
+  claim if is_probing(result) { follows_list(self, probe_list, result.messages) }
 
   var output = Output {}
   @replicate(is_heartbeat: true, edit output)
@@ -150,6 +160,7 @@ fn Node.heartbeat(edit self, probe_list: ProbeList) -> Output {
 
 fn Node.flush(edit self, probe_list: ProbeList) -> Output {
   claim is_allowed(Step { before: old self, input: :flush, after: self, output: result })
+  claim if is_probing(result) { follows_list(self, probe_list, result.messages) }
 
   var output = Output {}
   @replicate(is_heartbeat: false, edit output)

@@ -51,6 +51,17 @@ fn Node.repeat_probes(edit self, probe_list: ProbeList, edit output: Output) {
 }
 
 fn Node.send_probes(self, probe_list: ProbeList, edit output: Output) {
+  claim if rules.running_check(self) is not none and not has_probes(old output.messages) {
+    follows_list(self, probe_list, output.messages)
+  }
+
+  claim every message in output.messages {
+    (old output.messages).has(message)
+      or (message.from == @id
+        and message.term == @term
+        and message.body == :probe(rules.checks_started(self)))
+  }
+
   :leader(leadership) = @role else return
   check = leadership.checks.running else return
   for to in check.nodes_to_probe(@id, probe_list) { @send(to, :probe(check.number), edit output) }
