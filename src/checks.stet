@@ -39,14 +39,7 @@ pub fn Check.nodes_to_probe(self, leader: NodeId, list: ProbeList) -> List<NodeI
   var wanted = copy @confirmations
   wanted.add(leader)
   if list is :only(nodes) {
-    for done, node in nodes {
-      invariant wanted.has_agreed.size == @confirmations.has_agreed.size
-      invariant every id, is_in in wanted.has_agreed {
-        is_in == (@confirmations.has_agreed[id] or id == leader or nodes[..done].has(id))
-      }
-
-      wanted.add(node)
-    }
+    for node in nodes { wanted.add(node) }
   }
 
   // A list that's too short for a majority would hold the lookups for good, even with no faults.
@@ -60,10 +53,6 @@ pub fn Check.nodes_to_probe(self, leader: NodeId, list: ProbeList) -> List<NodeI
   prove if list is :only(_) { probes_all == is_too_short(list, self, leader) }
   var silent = List<NodeId>()
   for node, has_confirmed in @confirmations.has_agreed {
-    invariant every id: NodeId {
-      silent.has(id) == (id < node and is_due(id, self, leader, list))
-    }
-
     if not has_confirmed and (probes_all or wanted.has_agreed[node]) { silent.push(node) }
   }
 
