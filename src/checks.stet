@@ -32,6 +32,7 @@ pub type ProbeList = all | only(List<NodeId>)
 
 // Returns the nodes that this check's probes go to now, in order. A leader is always on the list.
 pub fn Check.nodes_to_probe(self, leader: NodeId, list: ProbeList) -> List<NodeId> {
+  claim leader < @confirmations.has_agreed.size
   claim every node: NodeId {
     result.has(node) == (node < @confirmations.has_agreed.size and is_due(node, self, leader, list))
   }

@@ -39,7 +39,7 @@ pub spec fn is_probing(output: Output) -> Bool {
 // The probes go to just the nodes that are due one.
 pub spec fn follows_list(leader: Node, list: ProbeList, messages: [Message]) -> Bool {
   check = running_check(leader) else return false
-  every id in 0..leader.cluster_size {
+  leader.id < leader.cluster_size and every id in 0..leader.cluster_size {
     has_probe(messages, id) == is_due(id, check, leader.id, list)
   }
 }
@@ -52,7 +52,5 @@ pub spec fn probes_enough(leader: Node, messages: [Message]) -> Bool {
 
 // Either the list is enough, or every node that hasn't confirmed the check is probed.
 pub proof fn following_is_enough(leader: Node, list: ProbeList, messages: [Message]) {
-  claim if leader.cluster_size > 0 and follows_list(leader, list, messages) {
-    probes_enough(leader, messages)
-  }
+  claim if follows_list(leader, list, messages) { probes_enough(leader, messages) }
 }
