@@ -1,5 +1,5 @@
 import random
-import ./drawn { random_command, random_nodes, random_outage }
+import ./drawn { random_command, random_nodes, random_outage, random_probe }
 import ./simulation { Command, Simulation }
 
 fn run(commands: Str, size: Size = 5, seed: Int = 1) -> Simulation {
@@ -111,7 +111,7 @@ test "with the timeouts that README.md advises, a slow network wastes no message
 }
 
 // Asks for a burst of lookups in the middle of drawn faults, and for no others.
-fn burst_amid_faults(seed: Int, count: Size, has_crashes: Bool) -> Simulation {
+fn burst_amid_faults(seed: Int, count: Size, has_crashes: Bool, has_probes: Bool) -> Simulation {
   var rng = random.new(seed)
   size = rng.between(2, 6)
   var cluster = Simulation(size, seed)
@@ -121,6 +121,7 @@ fn burst_amid_faults(seed: Int, count: Size, has_crashes: Bool) -> Simulation {
       for outage in random_outage(edit rng, size) { cluster.run(outage) }
     }
 
+    if has_probes and rng.chance(0.1) { cluster.run(random_probe(edit rng, size)) }
     command = random_command(edit rng, size, step)
     if command is not :look_up(_, _, _) { cluster.run(command) }
   }
@@ -133,9 +134,9 @@ fn burst_amid_faults(seed: Int, count: Size, has_crashes: Bool) -> Simulation {
 // With the same seed, a lone lookup meets just the faults that the burst met. So its messages are
 // what each of the burst's lookups would really have cost.
 test "through any faults, a burst's saving is never overstated" (seed: Int) {
-  has_crashes = each(false, true)
-  burst = burst_amid_faults(seed, 10, has_crashes)
-  alone = burst_amid_faults(seed, 1, has_crashes)
+  (has_crashes, has_probes) = each((false, false), (true, false), (true, true))
+  burst = burst_amid_faults(seed, 10, has_crashes, has_probes)
+  alone = burst_amid_faults(seed, 1, has_crashes, has_probes)
   really_saved = 10 * sent(alone) - sent(burst)
   expect saved(alone) == 0 and saved(burst) <= really_saved
 
