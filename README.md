@@ -16,6 +16,7 @@ justified it, and the messages that batching saved.
     tmp/main --seed 7 < examples/waiting.txt  # a new leader and a slow follower hold lookups
     tmp/main examples/continents.txt          # a slow network, with timeouts to suit it
     tmp/main examples/power.txt               # every node crashes at once
+    tmp/main examples/site.txt                # checks that stay at the main site cost half as much
 
 The second prints this, among other lines. Check 2.1 is the first check of term 2.
 
@@ -65,6 +66,7 @@ comment, and elsewhere it's part of its word, as in `http://h/app#v2`. Time pass
 | `loss 10%`, `duplicate 10%` | Loses or repeats messages at random. |
 | `heartbeat 600ms` | Has heartbeats fall at each multiple of this time on the run's clock. The default is 50ms. |
 | `election 2s [to 4s]` | Sets the silence after which a node campaigns, and starts every node's timer again. Each timeout is drawn from the range. The default is 150ms to 300ms. |
+| `probe n1 n2 n3`, `probe all` | Has checks probe just these nodes, or every node, which is the default. |
 
 ### Crashes
 
@@ -98,6 +100,29 @@ other lines.
 The acknowledged address survives, as it must. The other was never acknowledged, but took effect all
 the same. Lost and refused lookups aren't listed as never answered, and save nothing.
 
+### Choosing the nodes to probe
+
+A check needs replies from only a majority. After `probe`, a leader sends its probes to the listed
+nodes, and still confirms its own check for free, listed or not. The others still vote, get entries
+and heartbeats, and borrow checks. The list outlasts crashes and changes of leader.
+
+examples/site.txt asks five nodes for 100 lookups, and does so again after `probe n1 n2 n3`. The
+second check takes 4 messages in place of 8.
+
+    Check  Leader  Position  Confirmed by  Messages  Lookups  Saved
+    1.1    n1             2  n1 n2 n3             8      100    990
+    1.2    n1             2  n1 n2 n3             4      100    594
+
+The list's saving shows under "Messages". "Saved" is still what batching saved, so it falls too.
+
+- The price is that a check may wait for a listed node that's down or cut off, though the other nodes
+  could have made a majority. Its lookups wait until that node is back, or the list is changed.
+- Each `probe` replaces the last, and sends nothing. A running check keeps its confirmations, and those
+  on their way, and uses the new list when its probes are next sent again.
+- If a list is too short to make a majority, even with the leader and the confirmations that a check
+  already has, that check probes every node. So on five nodes, `probe n1 n2` saves nothing while n1
+  leads, but is followed while n3 does.
+
 ### Choosing the timeouts
 
 The defaults suit delays of up to 8ms, and don't follow `delay`. For a slower network, start from its
@@ -125,7 +150,7 @@ address.
 
 src/node.stet is proved to obey the rules in src/rules.stet. From those, src/safety.stet proves the
 following for a cluster of any size, with any timing, any loss, repetition or reordering of messages,
-and any crashes, even of every node at once.
+any probe lists, and any crashes, even of every node at once.
 
 - Every answer is to a lookup that was asked at that node, for that service. A lookup that a node
   has taken is exactly one of these: answered once, lost once, or still waiting. It's lost just when
@@ -157,6 +182,11 @@ down just when it does so without crashing, and that a reply is counted with the
 it, apart from the grants that end a check. A crash sends nothing, keeps the term, the vote and the
 log, and leaves a follower that knows no leader and has committed nothing.
 
+When a check starts, and whenever its probes are sent again, they go to just those of the leader and
+the listed nodes that haven't confirmed it. If the list is too short, they go to every node that
+hasn't. Either way, the check has its majority if all that are probed confirm it. That a node is given
+the script's latest list, and when it repeats its probes, are only tested.
+
 These are true of every run of the command, whatever its script and seed. src/simulation.stet proves
 that a node gets only messages that were sent to it, changes only by handling its inputs, and gets
 none while it's down. Each lookup is refused if its node is down, and is otherwise taken by that node.
@@ -180,15 +210,17 @@ order, and that the counts of messages behind the report are exact.
 
 - Once every node is up and the faults end, every waiting lookup is answered, and the last leader
   acknowledges all that it took. This is tested on drawn runs of 1 to 6 nodes, with and without
-  crashes, which end with delays of at most 5ms and the default timeouts.
+  crashes and probe lists, which end with delays of at most 5ms and the default timeouts.
 - Nothing is acknowledged twice, though a restarted node applies its log again. This is tested on the
   same runs.
-- The report is true. On drawn runs with faults and crashes, the printed text is read back. Its
+- The report is true. On drawn runs with faults, crashes and probe lists, the text is read back. Its
   timeline, "asked at" times, order of lost lookups and two lists of unfinished work are checked
   against the script and the rules, and its table and totals against the timeline and the counts.
 - "Saved" is compared with real unbatched runs. It's exact on steady networks of 1 to 7 nodes with
   delays of up to 8ms, also with a minority cut off, or with a fixed delay and every message repeated.
   Through drawn faults, it's never overstated if all of a run's lookups come in one burst at one node.
+- On steady networks of 1 to 7 nodes with any one probe list, a check costs two messages for each
+  other node that it probes, and "Saved" is exact.
 - With timeouts chosen as above, a leader keeps its place, nothing is repeated for a lookup and "Saved"
   is exact. This is tested on drawn networks of 1 to 7 nodes, with delays of up to 200ms and no faults.
 - A leader that's asked again for lookups that it has granted sends its latest grant at once.
@@ -205,6 +237,6 @@ order, and that the counts of messages behind the report are exact.
 - src/network.stet and src/simulation.stet run the cluster, and src/traffic.stet counts its messages.
 - src/script.stet reads the input, and src/timeline.stet and src/savings.stet write the report.
 - src/rules.stet and src/rules/ say what a node may do. src/safety.stet has the theorems, and
-  src/safety/ has their lemmas.
+  src/safety/ has their lemmas. src/probing.stet says where a check's probes have to go.
 - src/drawn.tests draws runs with faults and crashes. src/audit.tests checks their events, and
   src/timeline_audit.tests and src/table_audit.tests check what's printed.

@@ -10,6 +10,7 @@ const continents: Str = embed "../examples/continents.txt"
 const deposed: Str = embed "../examples/deposed.txt"
 const deposed_report: Str = embed "../test/deposed.out"
 const power: Str = embed "../examples/power.txt"
+const site: Str = embed "../examples/site.txt"
 const waiting: Str = embed "../examples/waiting.txt"
 
 fn with_tool(scene: fn()) {
@@ -1087,4 +1088,11 @@ test "a list of two in five is enough for a leader that's not on it, and else al
   report = report_of("nodes 5\nprobe n1 n2\ncampaign {leader}\nwait 30ms\nlookup api")
   expect report.contains(" 40ms  {leader} answers api")
   expect read_report(report).table == [["1.1", leader, "1", majority, messages, "1", "0"]]
+}
+
+test "README.md's main site halves the messages of a check" {
+  expect read_report(report_of(site)).table == [
+    ["1.1", "n1", "2", "n1 n2 n3", "8", "100", "990"],
+    ["1.2", "n1", "2", "n1 n2 n3", "4", "100", "594"],
+  ]
 }
