@@ -148,63 +148,72 @@ address.
 
 ## What's proved
 
-src/node.stet is proved to obey the rules in src/rules.stet. From those, src/safety.stet proves the
-following for a cluster of any size, with any timing, any loss, repetition or reordering of messages,
-any probe lists, and any crashes, even of every node at once.
+These rules hold in every run of the command, whatever its script and seed. That means any number of
+nodes, any timing, any loss, repetition or reordering of messages, any probe lists, and any crashes,
+even of every node at once.
 
-- Every answer is to a lookup that was asked at that node, for that service. A lookup that a node
-  has taken is exactly one of these: answered once, lost once, or still waiting. It's lost just when
-  that node crashes while it's waiting.
+**Lookups**
+
 - A lookup reflects every registration that was acknowledged before it began. It gets that address
-  or one that was committed later, whichever node answers. It never gets an address that no client
-  registered for that service.
-- An answer comes from committed entries alone, and from at least as many as any answer that was
-  given before the lookup began. So an address that has been seen never goes back.
-- A lookup never relies on a check that started, or a confirmation that was sent, before it arrived.
-  That includes a lookup that's answered by a grant that was sent again, or is asked after a restart.
-- A leader starts a check only if it covers a lookup that no earlier check of that term covered. A
-  check can still answer nothing, if it fails, if its lookups are lost in a crash, or if its grant is
-  lost and a later one does its job.
+  or one that was committed later, whichever node answers.
+- Once an address has been given in an answer, no lookup that begins later gets an older one.
+- Every address that's given is committed, and is one that a client registered for that service.
+- Every answer is to a lookup that was asked at that node, for that service.
+- A node that's down refuses a lookup. Any other lookup is exactly one of these: answered once, lost
+  once, or still waiting. It's lost just when its node crashes while it's waiting.
+- Lookups and checks add nothing to the log.
+
+**Checks**
+
 - No lookup is answered until a majority has confirmed its check, and the node has applied the log
   as far as that check noted.
-- A check starts once, and the position that it reports is its leader's commit position. The nodes
-  that it reports are a majority, and each of them did confirm it.
-- A leader starts no check and answers no lookup until it has reported a commit in its own term,
-  of an entry that a majority has stored.
-- An acknowledged registration stays in the logs of a majority, of every leader of that term or a
-  later one, and of every node that has committed that far.
-- No term has two leaders, and no two nodes ever commit different entries at one position. A node
-  keeps every entry that it has committed, even once a crash has made it forget the commit. No message
-  asks it to overwrite one that it knows is committed, so the panic in `Replica.merge` can't happen.
+- A lookup never relies on a check that started, or a confirmation that was sent, before it arrived.
+  That holds even when messages are sent again, or the node has restarted.
+- A new leader starts no check and answers no lookup until it has committed an entry in its own term.
+- A leader starts a check only if it covers a lookup that no earlier check of that term covered. The
+  check may still answer nothing, as when it fails or its lookups are lost in a crash.
+- A check starts once, and notes its leader's commit position. The nodes that it names are a
+  majority, and each of them did confirm it.
+- A check probes just the listed nodes, or every node if the list is too short. It skips those that
+  have already confirmed it.
+- The nodes that are probed, with the leader and those that have confirmed, are always enough for a
+  majority. That counts nodes that are down or cut off, so a check may still wait.
 
-It's also proved of each node that lookups and checks add nothing to its log, that it reports stepping
-down just when it does so without crashing, and that a reply is counted with the message that caused
-it, apart from the grants that end a check. A crash sends nothing, keeps the term, the vote and the
-log, and leaves a follower that knows no leader and has committed nothing.
+**The log and its leaders**
 
-When a check starts, and whenever its probes are sent again, they go to just those of the leader and
-the listed nodes that haven't confirmed it. If the list is too short, they go to every node that
-hasn't. Either way, the check has its majority if all that are probed confirm it. That a node is given
-the script's latest list, and when it repeats its probes, are only tested.
+- An acknowledged registration is never lost. It stays in the logs of a majority, of every leader of
+  that term or a later one, and of every node that has committed that far.
+- No two nodes commit different entries at one position, and a node never loses or overwrites an
+  entry that it has committed.
+- No term has two leaders. A leader reports stepping down just when it does, unless it crashes.
+- A crash keeps a node's term, vote and log, and sends nothing. The node comes back as a follower
+  that knows neither the leader nor the commit position. It does nothing while it's down.
 
-These are true of every run of the command, whatever its script and seed. src/simulation.stet proves
-that a node gets only messages that were sent to it, changes only by handling its inputs, and gets
-none while it's down. Each lookup is refused if its node is down, and is otherwise taken by that node.
-It also proves that the history, from which the report is made, has exactly the nodes' events in
-order, and that the counts of messages behind the report are exact.
+**What the report is made from**
+
+- The run's history has exactly the nodes' events, in order.
+- Every message from one node to another is counted once: for its check, for borrowing or for the
+  log. A reply counts with the message that caused it, except that grants count as borrowing.
 
 ### Where the proofs stop
 
 - They say what never happens, and not that anything does. A cluster that never answered would meet
   them.
-- They start at a node's inputs, and end at the history and the counts. They cover neither the
-  reading of a script, nor the times in the history, nor the printed text and its arithmetic.
-- Disks never fail, a crash comes between two of a node's steps, and the membership is fixed. Another
-  driver would have to deliver only what was sent, as the simulator does.
-- A node's count of lookups also outlasts a crash, so that an old grant can't cover a new lookup. A
-  real node would have to keep that count on disk, or restart it above any that it may have used.
-- They cover the steps that finish. Overflow, and indexes that the compiler can't rule out, are
-  checked at run time. So is the report's finding of each answer's lookup and check in the history.
+- They start at what a node is told to do. Reading the script and carrying it out are only tested.
+  That includes sending a lookup to the right node, crashing the right node, and giving a leader the
+  latest probe list.
+- They end at the history and the counts. The times, the printed text and its arithmetic, such as
+  "Saved", are only tested.
+- They say which nodes are probed. When probes are repeated, and that a node gets just one each
+  time, are only tested.
+- They assume that disks never fail, that a crash comes between two of a node's steps, that the
+  membership is fixed, and that the network neither forges nor alters a message. All of that is so
+  in the simulator.
+- They assume that a node's count of lookups outlasts a crash, so that an old grant can't cover a new
+  lookup. A real node would have to keep that count on disk, or restart it above any that it may have
+  used.
+- They don't rule out the program stopping with an error. Overflow and some indexes are checked as it
+  runs, and so is the report's finding of each answer's lookup and check.
 
 ### What's only tested
 
@@ -236,7 +245,9 @@ order, and that the counts of messages behind the report are exact.
   node's waiting lookups.
 - src/network.stet and src/simulation.stet run the cluster, and src/traffic.stet counts its messages.
 - src/script.stet reads the input, and src/timeline.stet and src/savings.stet write the report.
-- src/rules.stet and src/rules/ say what a node may do. src/safety.stet has the theorems, and
-  src/safety/ has their lemmas. src/probing.stet says where a check's probes have to go.
+- src/rules.stet and src/rules/ say what a node may do, and src/probing.stet says where a check's
+  probes have to go. src/node.stet is proved to obey both.
+- src/safety.stet has the theorems that follow from the rules, and src/safety/ has their lemmas.
+  src/simulation.stet proves that they apply to every run of the command.
 - src/drawn.tests draws runs with faults and crashes. src/audit.tests checks their events, and
   src/timeline_audit.tests and src/table_audit.tests check what's printed.
