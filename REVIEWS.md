@@ -43,3 +43,47 @@ begin with `nodes 5`, `campaign n1` and `wait 30ms`.
    timeouts, but ends with the grant on its way. Should the last second grow with the delay?
 6. **A count can be far more than fits in memory.** `times 4294967295` is accepted, and would need
    about 1.6 TB, going by the run of 5 million. I didn't run it. Should there be a limit?
+
+## 2027-01-07, at ba5d1e8 (a second look at the same code)
+
+**No bug found.** The six questions above are still open.
+
+### What I tried
+- Two tickets' promise that a script without their commands prints what it did before. I built
+  96808be (before `probe`) and e5a0120 (before crashes), and each gave the same bytes as today's
+  program on 6,000 drawn scripts of 1 to 12 nodes. Adding `probe all`, or a list of every node,
+  changed no table or total.
+- Recovery where the tests don't go: 6,000 drawn runs of up to 25 nodes, with every fault and any
+  probe list, that end on a network with delays of up to 500ms and README.md's timeouts for it. Every
+  waiting lookup was answered, and every node then gave a newly registered address. The default
+  timeouts elected one lasting leader on 25 to 199 nodes.
+- Large runs in which two things meet: a follower catching up on 200,000 entries under reordering or
+  90% loss, 20,000 partitions under load, 100,000 lookups behind a listed node that's down, a delay
+  that drops from 100s to 1ms, and 1,001 nodes split in half. Each took under 4 s. The slowest was
+  3,000 restarts of the leader with a log of 100,000 entries (21 s).
+- The scripts in examples/, cut short at every byte and joined to themselves. Each ran, or was
+  refused as a mistake in the script.
+
+### For the owner to decide
+None of these gives an old address.
+
+7. **With a list, the seed decides whether lookups survive the leader's crash.** `nodes 5`,
+   `campaign n1`, `wait 30ms`, `probe n1 n2 n3`, `crash n1`, `wait 1s`, `lookup api`, `wait 60s` is
+   answered if n4 or n5 wins the election, as with the default seed. If n2 or n3 wins, as with
+   `--seed 2`, it never is. That was 105 of 200 seeds. The ticket allows the wait, but an operator who
+   tries it once may conclude that README.md's own list survives a crash. Should README.md say that
+   a list needs a spare node for that?
+8. **A follower's lookup can take longer than README.md's six delays.** It may first wait for that
+   follower's earlier request. With `delay 140ms`, `heartbeat 900ms`, `election 3s to 6s`,
+   `campaign n1`, `wait 1s`, `lookup api at n2`, `wait 1ms`, `lookup api at n2`, `wait 2s`, the second
+   lookup takes 1,119ms, where six delays are 840ms. Without the last `wait`, it's never answered, as
+   in question 5. Under load I saw nine delays. The advice on `heartbeat` is still right, since it
+   depends on the time for one request. Should README.md give the longer figure for a lookup?
+9. **A script that begins with `register` doesn't register anything.** `register api 10.0.0.1`,
+   `wait 1s`, `lookup api` answers that api isn't registered, as there was no leader at 0ms. One line
+   of the timeline says so, but no list or total does, and a long run can bury that line. NOTES.md
+   allows the refusal. Should the totals count refused registrations?
+10. **`campaign` on a leader changes later elections.** NOTES.md says that it does nothing, and the
+    leader is indeed unchanged. But `campaign n1`, `wait 30ms`, `wait 100ms`, `crash n1` elects n3,
+    and with a second `campaign n1` between the waits it elects n2, as another seed might. Should
+    such a line leave the rest of the run as it was?
