@@ -1096,3 +1096,60 @@ test "README.md's main site halves the messages of a check" {
     ["1.2", "n1", "2", "n1 n2 n3", "4", "100", "594"],
   ]
 }
+
+test "a check with a list that's too short isn't stuck on a listed node that's down" {
+  input = """
+    nodes 5
+    election 100s
+    campaign n1
+    wait 30ms
+    probe n1 n2
+    crash n2
+    partition n4 n5
+    lookup api
+    wait 1ms
+    heal
+    wait 60s
+    """
+  report = report_of(input)
+  expect report.contains(" 110ms  n1 answers api isn't registered [asked at 30ms,")
+  expect read_report(report).table == [["1.1", "n1", "1", "n1 n3 n4", "10", "1", "0"]]
+}
+
+test "a running check probes every node once its list becomes too short, without a word" {
+  input = """
+    nodes 5
+    election 100s
+    campaign n1
+    wait 30ms
+    probe n1 n2 n3
+    crash n3
+    lookup api
+    wait 20ms
+    probe n3
+    """
+  expect report_of(input) == """
+    Timeline
+         0ms  -- nodes campaign after 100000ms of silence
+         0ms  n1 campaigns for term 1
+        10ms  n1 leads term 1
+        20ms  n1 commits entry 1 in its own term, and may now answer
+        30ms  -- checks probe n1 n2 n3
+        30ms  -- n3 crashes
+        30ms  n1 is asked for api
+        30ms  n1 starts check 1.1 at commit position 1
+        50ms  -- checks probe n3
+       110ms  n1 has check 1.1 confirmed by n1 n2 n4
+       110ms  n1 answers api isn't registered [asked at 30ms, check 1.1, entry 1 applied]
+
+    Check  Leader  Position  Confirmed by  Messages  Lookups  Saved
+    1.1    n1             1  n1 n2 n4             8        1      0
+
+    Answered 1 lookup with 1 check.
+    Crashes cost 0 lookups (0 lost, 0 refused).
+    Lookups took 8 messages (8 for checks, 0 to borrow them).
+    Batching saved 0 of the 8 that they'd have taken.
+    Elections, entries and heartbeats took 164 messages.
+
+    """
+}
