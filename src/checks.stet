@@ -51,7 +51,10 @@ pub fn Check.nodes_to_probe(self, leader: NodeId, list: ProbeList) -> List<NodeI
     }
   }
 
-  prove if list is :only(_) { probes_all == is_too_short(list, self, leader) }
+  prove if list is :only(_) {
+    probes_all == is_too_short(list, leader, wanted.has_agreed.size)
+  }
+
   var silent = List<NodeId>()
   for node, has_confirmed in @confirmations.has_agreed {
     if not has_confirmed and (probes_all or wanted.has_agreed[node]) { silent.push(node) }

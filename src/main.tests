@@ -1,7 +1,9 @@
 // These tests run the real main on a simulated machine.
+import random
 import server/scenarios { CommandResult, run_command, start_command }
-import ./drawn { random_script }
+import ./drawn { random_nodes, random_script }
 import ./printout { read_report }
+import ./simulation { Command }
 import ./table_audit { audit_table }
 import ./timeline_audit { audit_timeline }
 
@@ -90,6 +92,23 @@ test "through crashes too, the printed report agrees with the script and the rul
 
 test "with probe lists too, the printed report agrees with the script and the rules" (seed: Int) {
   audit_report(random_script(seed, has_crashes: true, has_probes: true), seed)
+}
+
+test "through any faults, a list that's too short gives the run that `probe all` does" (seed: Int) {
+  var rng = random.new(seed)
+  drawn = random_script(seed, has_crashes: true)
+  cluster_size = max(drawn.cluster_size, rng.between(4, 7))
+
+  // These make no majority, whichever node leads.
+  var nodes = random_nodes(edit rng, cluster_size)
+  nodes.truncate(cluster_size / 2 - 1)
+  probe = Command.set_probe_list(:only(nodes))
+  short = run(Script { cluster_size, commands: [probe] + drawn.commands }, seed)
+  all = run(
+    Script { cluster_size, commands: [Command.set_probe_list(:all)] + drawn.commands },
+    seed,
+  )
+  expect short.replace("probe {timeline.node_names(nodes)}\n", "probe every node\n") == all
 }
 
 fn audit_report(scenario: Script, seed: Int) {

@@ -13,14 +13,14 @@ pub spec fn is_wanted(node: Int, leader: Int, list: ProbeList) -> Bool {
     }
 }
 
-pub spec fn is_too_short(list: ProbeList, check: Check, leader: Int) -> Bool {
-  cluster_size = check.confirmations.has_agreed.size
-  not most_nodes(cluster_size, id => has_confirmed(check, id) or is_wanted(id, leader, list))
+pub spec fn is_too_short(list: ProbeList, leader: Int, cluster_size: Int) -> Bool {
+  not most_nodes(cluster_size, id => is_wanted(id, leader, list))
 }
 
 pub spec fn is_due(node: Int, check: Check, leader: Int, list: ProbeList) -> Bool {
+  cluster_size = check.confirmations.has_agreed.size
   not has_confirmed(check, node)
-    and (is_wanted(node, leader, list) or is_too_short(list, check, leader))
+    and (is_wanted(node, leader, list) or is_too_short(list, leader, cluster_size))
 }
 
 pub spec fn has_probe(messages: [Message], to: Int) -> Bool {

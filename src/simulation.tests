@@ -1,5 +1,5 @@
 import ./audit { audit }
-import ./drawn { random_command, random_outage, random_probe, random_timeout }
+import ./drawn { random_command, random_nodes, random_outage, random_probe, random_timeout }
 import ./entries { Entry }
 
 fn Simulation.events(self) -> List<(NodeId, Event)> {
@@ -63,6 +63,32 @@ test "the rules hold whichever nodes are listed, and the end of the faults bring
   }
 
   simulation.recover_and_audit()
+}
+
+// The check begins amid heavy losses and under any list, so it may have any confirmations so far.
+test "with a list that's too short, any majority that's up brings the answer" (seed: Int) {
+  var rng = random.new(seed)
+  cluster_size = rng.between(4, 7)
+  var simulation = Simulation(cluster_size, seed)
+  no_elections = Command.set_election(Delay { shortest: 100_000, longest: 100_000 })
+  for command in [no_elections, :campaign(0), :wait(30)] { simulation.run(command) }
+  for _ in 0..(cluster_size - 1) / 2 { simulation.run(:crash(rng.between(1, cluster_size - 1))) }
+
+  var short_list = random_nodes(edit rng, cluster_size)
+  short_list.truncate(cluster_size / 2 - Int(not short_list.has(0)))
+  for command in [
+    random_probe(edit rng, cluster_size),
+    :set(:loss(rng.below(60))),
+    :look_up("api", 0, 1),
+    :wait(rng.below(100)),
+    :set_probe_list(:only(short_list)),
+    :set(:loss(0)),
+    :wait(200),
+  ] {
+    simulation.run(command)
+  }
+
+  expect audit(simulation.history, cluster_size).unanswered == 0
 }
 
 // Followers restart while their requests and grants are on the way, under a leader that stays.
