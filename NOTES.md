@@ -1,10 +1,7 @@
 # Notes
 
 ## Open questions about the spec
-- What should a `probe` list that's too short for a majority do, such as `probe n1 n2` on five nodes
-  while n1 leads? Probing only those nodes would leave every lookup waiting for good, with no fault,
-  and that breaks rule 10. For now the rule wins, and such a check probes every node. The script could
-  be refused instead, but the same list is enough while n3 leads.
+None.
 
 ## Rules that must always hold
 They hold whichever nodes crash, even all at once, and whichever nodes `probe` lists.
@@ -27,6 +24,7 @@ They hold whichever nodes crash, even all at once, and whichever nodes `probe` l
    messages are the ones that were really sent for it.
 9. A leader starts a check only if it covers a lookup that no earlier check of that term covered.
 10. Once every node is up and the faults end, every waiting lookup is answered.
+11. While the `probe` list is too short, a check sends just the probes that it would after `probe all`.
 
 ## Other rules that a user would notice
 - A cluster starts with no leader. A node campaigns after an election timeout without hearing from
@@ -59,8 +57,7 @@ They hold whichever nodes crash, even all at once, and whichever nodes `probe` l
 - A request that's unanswered for a whole heartbeat interval is sent again. So are a check's probes,
   to the nodes that are listed by then and haven't confirmed it. Messages are counted when they're
   sent, even if they're lost, and a node's messages to itself are free.
-- A `probe` list is too short for a check if the listed nodes, the leader and the nodes that have
-  already confirmed it make no majority. That's judged each time its probes are sent, and prints no
+- Whether a `probe` list is too short is judged each time a check's probes are sent, and prints no
   line. A listed node counts even if it's down or cut off.
 - `probe` prints its line even if the list is the same as before, and names the nodes even if it
   lists them all.

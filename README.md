@@ -119,8 +119,9 @@ The list's saving shows under "Messages". "Saved" is still what batching saved, 
   could have made a majority. Its lookups wait until that node is back, or the list is changed.
 - Each `probe` replaces the last, and sends nothing. A running check keeps its confirmations, and those
   on their way, and uses the new list when its probes are next sent again.
-- If a list is too short to make a majority, even with the leader and the confirmations that a check
-  already has, that check probes every node. So on five nodes, `probe n1 n2` saves nothing while n1
+- A list is too short if the listed nodes and the leader make no majority, whatever confirmations a
+  check already has. It isn't refused. While it's too short, probes go to every node that hasn't
+  confirmed the check, as after `probe all`. So on five nodes, `probe n1 n2` saves nothing while n1
   leads, but is followed while n3 does.
 
 ### Choosing the timeouts
@@ -220,6 +221,8 @@ even of every node at once.
 - Once every node is up and the faults end, every waiting lookup is answered, and the last leader
   acknowledges all that it took. This is tested on drawn runs of 1 to 6 nodes, with and without
   crashes and probe lists, which end with delays of at most 5ms and the default timeouts.
+- With a list that's too short, a run is the one that `probe all` gives, and a leader's lookup is
+  answered once any majority can reply. Both are tested on drawn runs of 4 to 7 nodes.
 - Nothing is acknowledged twice, though a restarted node applies its log again. This is tested on the
   same runs.
 - The report is true. On drawn runs with faults, crashes and probe lists, the text is read back. Its

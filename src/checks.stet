@@ -37,7 +37,7 @@ pub fn Check.nodes_to_probe(self, leader: NodeId, list: ProbeList) -> List<NodeI
     result.has(node) == (node < @confirmations.has_agreed.size and is_due(node, self, leader, list))
   }
 
-  var wanted = copy @confirmations
+  var wanted = Quorum(@confirmations.has_agreed.size)
   wanted.add(leader)
   if list is :only(nodes) {
     for node in nodes { wanted.add(node) }
@@ -46,9 +46,7 @@ pub fn Check.nodes_to_probe(self, leader: NodeId, list: ProbeList) -> List<NodeI
   // A list that's too short for a majority would hold the lookups for good, even with no faults.
   probes_all = list is :all or not wanted.is_majority()
   prove every node, is_in in wanted.has_agreed {
-    if list is :only(_) {
-      is_in == (@confirmations.has_agreed[node] or is_wanted(node, leader, list))
-    }
+    if list is :only(_) { is_in == is_wanted(node, leader, list) }
   }
 
   prove if list is :only(_) {

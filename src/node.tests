@@ -268,10 +268,10 @@ test "a list that can't make a majority with the leader gives way to every node"
   expect bench.answers() == ["0: old by 1.1"]
 }
 
-test "a short list is followed if it's enough with the confirmations that a check already has" {
+test "a list is too short even if it's enough with the confirmations that a check already has" {
   var bench = with_two_confirmations()
   bench.probe_list = :only([4])
-  expect bench.probed_after([:heartbeat, :heartbeat]) == [4]
+  expect bench.probed_after([:heartbeat, :heartbeat]) == [2, 3, 4]
   bench.probe_list = :only([1])
   expect bench.probed_after([:heartbeat]) == [2, 3, 4]
 }
