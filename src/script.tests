@@ -49,10 +49,12 @@ test "a name and an address are read as written, whatever comment follows" (
   }
 }
 
-fn problem_in(text: Str) -> Problem? {
-  _ = parse(text) catch mistake { return mistake.problem }
+fn mistake_in(text: Str) -> Mistake? {
+  _ = parse(text) catch mistake { return mistake }
   none
 }
+
+fn problem_in(text: Str) -> Problem? { mistake_in(text)?.problem }
 
 test "a mistake is reported with its line" {
   expect parse("heal\n\nnodes 3") fails Mistake { line_number: 3, problem: :late_nodes }
@@ -99,4 +101,17 @@ test "`probe` needs `all` alone, or known nodes with none of them twice" {
   expect problem_in("probe {words}") == :probe_usage
   expect problem_in(each("probe n1 n4", "probe n0", "probe n1 | n2")) == :unknown_node
   expect problem_in("probe all\nnodes 5") == :late_nodes
+}
+
+test "a script is refused at the line that first goes over a limit, which the message gives" {
+  lookups = "campaign n1\nlookup api times 6000000\nlookup db at n2 times 4000000\nlookup api\n"
+  (text, line_number, limit) = each(
+    ("nodes 10002", 1, "10,001 nodes"),
+    ("nodes 4294967295", 1, "10,001 nodes"),
+    ("lookup a times 4294967295", 1, "10,000,000 lookups"),
+    (lookups, 4, "10,000,000 lookups"),
+  )
+  expect mistake_in(text) is some(mistake)
+    and mistake.line_number == line_number
+    and mistake.problem.message.contains(limit)
 }
