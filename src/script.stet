@@ -33,7 +33,16 @@ pub table Problem   | message: Str {
 
 pub fn node_name(id: NodeId) -> Text { "n{id + 1}" }
 
+spec fn lookups_in(commands: [Command]) -> Int {
+  commands.sum(command => if command is :look_up(_, _, count) { count } else { 0 })
+}
+
 pub fn parse(text: Str) -> Script {
+  // No script that's over a limit gets to run.
+  claim if succeeds {
+    result.cluster_size <= 10_001 and lookups_in(result.commands) <= 10_000_000
+  }
+
   var script = Script {}, is_first = true
   for index, line in text.lines() {
     words = words_before_comment(line)

@@ -115,3 +115,22 @@ test "a script is refused at the line that first goes over a limit, which the me
     and mistake.line_number == line_number
     and mistake.problem.message.contains(limit)
 }
+
+type Share = Int where 1 <= it <= 5_000_000
+
+test "lookups may add up to their limit and no further, however they're shared out" (
+  shares: List<Share>,
+) {
+  var text = "crash n2\n", total = 0, line_number = 1
+  for share in shares {
+    if total + share >= 10_000_000 { continue }
+    text.add("lookup api at n{1 + share % 3} times {share}\nregister api a # lookup api\n")
+    total += share
+    line_number += 2
+  }
+
+  rest = 10_000_000 - total
+  expect mistake_in("{text}lookup db times {rest}\nwait 1s") is none
+  expect mistake_in("{text}lookup db times {rest + 1}\nlookup db")?.line_number == line_number + 1
+  expect mistake_in("{text}lookup db times {rest}\nlookup db")?.line_number == line_number + 2
+}
