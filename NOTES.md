@@ -25,6 +25,7 @@ They hold whichever nodes crash, even all at once, and whichever nodes `probe` l
 9. A leader starts a check only if it covers a lookup that no earlier check of that term covered.
 10. Once every node is up and the faults end, every waiting lookup is answered.
 11. While the `probe` list is too short, a check sends just the probes that it would after `probe all`.
+12. A script that's over the limit on nodes or on lookups prints no report, and exits with 1.
 
 ## Other rules that a user would notice
 - A cluster starts with no leader. A node campaigns after an election timeout without hearing from
@@ -66,5 +67,4 @@ They hold whichever nodes crash, even all at once, and whichever nodes `probe` l
   message to borrow, and prints no line. Any other request waits for the next check.
 - A check's messages are its probes and the replies to them, whether those confirm it or reject it.
 - Only ASCII white space separates words, so a `#` after a no-break space starts no comment.
-- A number in a script has to fit in 32 bits, and nothing else limits a run. It's kept in memory, at
-  about 400 bytes a lookup, and every millisecond of a `wait` is simulated.
+- The number in a time has to fit in 32 bits, and every millisecond of a `wait` is simulated.

@@ -42,7 +42,8 @@ time between heartbeats (8ms by default), it's an estimate, and can be out eithe
   brief partition catches only the shared check, ten lookups can show 72 saved, and really save 32.
 
 The same script and seed always give the same run. The exit code is 1 for a mistake in the script, 2
-for a wrong option or a file that can't be read, and 3 if output was lost. A closed pipe gives 141.
+for a wrong option or a file that can't be read, 3 if output was lost, and 102 if memory ran out. A
+closed pipe gives 141.
 
 ## Scripts
 
@@ -67,6 +68,17 @@ comment, and elsewhere it's part of its word, as in `http://h/app#v2`. Time pass
 | `heartbeat 600ms` | Has heartbeats fall at each multiple of this time on the run's clock. The default is 50ms. |
 | `election 2s [to 4s]` | Sets the silence after which a node campaigns, and starts every node's timer again. Each timeout is drawn from the range. The default is 150ms to 300ms. |
 | `probe n1 n2 n3`, `probe all` | Has checks probe just these nodes, or every node, which is the default. |
+
+### Limits
+
+A cluster may have at most 10,001 nodes. A script may ask for at most 10,000,000 lookups in all,
+counting every `lookup` line, whatever becomes of it. More is a mistake in the script, so nothing
+runs, and the message names the limit and the line that first goes over it.
+
+A run within the limits can still run out of memory, since all of it is kept there. Ten million
+lookups take about 4 GB, and so can thousands of nodes that campaign at once. The command then prints
+no report. It prints "The program ran out of memory" and a stack trace on standard error, and exits
+with 102, unless the operating system kills it first.
 
 ### Crashes
 
@@ -196,13 +208,17 @@ even of every node at once.
 - Every message from one node to another is counted once: for its check, for borrowing or for the
   log. A reply counts with the message that caused it, except that grants count as borrowing.
 
+**Scripts**
+
+- No script that's accepted has more than 10,001 nodes or 10,000,000 lookups.
+
 ### Where the proofs stop
 
 - They say what never happens, and not that anything does. A cluster that never answered would meet
   them.
-- They start at what a node is told to do. Reading the script and carrying it out are only tested.
-  That includes sending a lookup to the right node, crashing the right node, and giving a leader the
-  latest probe list.
+- Apart from the limits, they start at what a node is told to do. Reading the script and carrying it
+  out are only tested. That includes accepting a script that's within the limits, sending a lookup to
+  the right node, crashing the right node, and giving a leader the latest probe list.
 - They end at the history and the counts. The times, the printed text and its arithmetic, such as
   "Saved", are only tested.
 - They say which nodes are probed. When probes are repeated, and that a node gets just one each

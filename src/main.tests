@@ -1172,3 +1172,17 @@ test "a running check probes every node once its list becomes too short, without
 
     """
 }
+
+test "a script that's over a limit is refused before anything runs" with scenarios {
+  (input, message) = each(
+    (
+      "campaign n1\nlookup api times 6000000\nlookup db at n2 times 4000000\nlookup api\n",
+      "line 4: a script may ask for at most 10,000,000 lookups in all",
+    ),
+    ("nodes 10002\n", "line 1: a cluster may have at most 10,001 nodes"),
+  )
+  with_tool(() => {
+    expect run_command("", input: input)
+      == CommandResult { exit_code: 1, stderr: "readindex: {message}\n" }
+  })
+}

@@ -5,6 +5,10 @@ import ./network { Delay, Millis, Percent }
 import ./quorum { NodeId }
 import ./simulation { Command, Interval }
 
+// A whole run is kept in memory, so a script may only ask for so much.
+const max_nodes = 10_001
+const max_lookups = 10_000_000
+
 pub data Script { cluster_size: Size = 3, commands: List<Command> = [] }
 
 pub data Mistake { line_number: Int, problem: Problem }
@@ -25,7 +29,9 @@ pub table Problem   | message: Str {
   one_node          | "expected one node, such as n1"
   unknown_node      | "no such node: they're named n1, n2 and so on, up to the size of the cluster"
   repeated_node     | "a partition can only name a node once"
-  bad_count         | "a count is a whole number from 1 to 4294967295"
+  bad_count         | "a count is a whole number from 1 up"
+  too_many_nodes    | "a cluster may have at most 10,001 nodes"
+  too_many_lookups  | "a script may ask for at most 10,000,000 lookups in all"
   bad_time          | "a time is a whole number up to 4294967295 with a unit, such as 50ms or 2s"
   bad_percent       | "expected one percentage, from 0% to 100%"
   control_character | "a name or an address can't have a control character in it"
@@ -43,11 +49,14 @@ pub fn parse(text: Str) -> Script {
     result.cluster_size <= 10_001 and lookups_in(result.commands) <= 10_000_000
   }
 
-  var script = Script {}, is_first = true
+  var script = Script {}, is_first = true, lookups = 0
   for index, line in text.lines() {
+    invariant script.cluster_size <= max_nodes
+    invariant lookups == lookups_in(script.commands) and lookups <= max_lookups
+
     words = words_before_comment(line)
     if words.is_empty() { continue }
-    script.add(words[0], words[1..], is_first) catch problem {
+    script.add(words[0], words[1..], is_first, edit lookups) catch problem {
       fail Mistake { line_number: index + 1, problem }
     }
 
@@ -64,13 +73,18 @@ fn words_before_comment(line: Str) -> List<Str> {
   words
 }
 
-fn Script.add(edit self, verb: Str, words: [Str], is_first: Bool) {
+// `lookups` counts those that the script has asked for so far.
+fn Script.add(edit self, verb: Str, words: [Str], is_first: Bool, edit lookups: Int) {
   if verb == "nodes" {
     if not is_first { fail Problem.late_nodes }
     [count] = words else fail Problem.nodes_usage
     @cluster_size = parse_count(count)
+    if @cluster_size > max_nodes { fail Problem.too_many_nodes }
   } else {
-    @commands.push(@parse_command(verb, words))
+    command = @parse_command(verb, words)
+    if command is :look_up(_, _, count) { lookups += count }
+    if lookups > max_lookups { fail Problem.too_many_lookups }
+    @commands.push(command)
   }
 }
 
@@ -179,8 +193,9 @@ fn parse_time(word: Str) -> Millis {
   number_between("", word, "ms") else fail Problem.bad_time
 }
 
+// A count that's too large for a Size is still read, so that it's refused for going over its limit.
 fn parse_count(word: Str) -> Size {
-  if number_between("", word, "") is some(count) and count > 0 { return count }
+  if word.parse_size_clamped() is some(count) and count > 0 { return count }
   fail Problem.bad_count
 }
 

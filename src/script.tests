@@ -59,7 +59,8 @@ fn problem_in(text: Str) -> Problem? { mistake_in(text)?.problem }
 test "a mistake is reported with its line" {
   expect parse("heal\n\nnodes 3") fails Mistake { line_number: 3, problem: :late_nodes }
   expect problem_in("find api") == :unknown_command
-  expect problem_in(each("nodes 0", "nodes -1", "lookup a times 4294967296")) == :bad_count
+  expect problem_in(each("nodes 0", "nodes -1", "lookup a times 0", "lookup a times 1e3"))
+    == :bad_count
   expect problem_in(each("register api", "register api a b", "register api a at"))
     == :register_usage
   expect problem_in(each("lookup", "lookup a n1", "lookup a times")) == :lookup_usage
@@ -108,7 +109,10 @@ test "a script is refused at the line that first goes over a limit, which the me
   (text, line_number, limit) = each(
     ("nodes 10002", 1, "10,001 nodes"),
     ("nodes 4294967295", 1, "10,001 nodes"),
+    ("nodes 99999999999999999999", 1, "10,001 nodes"),
     ("lookup a times 4294967295", 1, "10,000,000 lookups"),
+    ("lookup a times 4294967296", 1, "10,000,000 lookups"),
+    ("lookup a\nlookup a times 99999999999999999999", 2, "10,000,000 lookups"),
     (lookups, 4, "10,000,000 lookups"),
   )
   expect mistake_in(text) is some(mistake)
