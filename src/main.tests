@@ -1130,9 +1130,31 @@ test "a check with a list that's too short isn't stuck on a listed node that's d
     heal
     wait 60s
     """
-  report = report_of(input)
-  expect report.contains(" 110ms  n1 answers api isn't registered [asked at 30ms,")
-  expect read_report(report).table == [["1.1", "n1", "1", "n1 n3 n4", "10", "1", "0"]]
+  expect report_of(input) == """
+    Timeline
+         0ms  -- nodes campaign after 100000ms of silence
+         0ms  n1 campaigns for term 1
+        10ms  n1 leads term 1
+        20ms  n1 commits entry 1 in its own term, and may now answer
+        30ms  -- checks probe n1 n2
+        30ms  -- n2 crashes
+        30ms  -- a partition isolates n4 n5
+        30ms  n1 is asked for api
+        30ms  n1 starts check 1.1 at commit position 1, and probes every node, as the list is too short
+        31ms  -- the network heals
+       110ms  n1 has check 1.1 confirmed by n1 n3 n4
+       110ms  n1 answers api isn't registered [asked at 30ms, check 1.1, entry 1 applied]
+
+    Check  Leader  Position  Confirmed by  Messages  Lookups  Saved
+    1.1    n1             1  n1 n3 n4            10        1      0
+
+    Answered 1 lookup with 1 check.
+    Crashes cost 0 lookups (0 lost, 0 refused).
+    Lookups took 10 messages (10 for checks, 0 to borrow them).
+    Batching saved 0 of the 10 that they'd have taken.
+    Elections, entries and heartbeats took 8,564 messages.
+
+    """
 }
 
 test "a running check probes every node once its list becomes too short, without a word" {
@@ -1185,4 +1207,49 @@ test "a script that's over a limit is refused before anything runs" with scenari
     expect run_command("", input: input)
       == CommandResult { exit_code: 1, stderr: "readindex: {message}\n" }
   })
+}
+
+test "a check says that its list is too short, and one whose leader makes it enough doesn't" {
+  input = """
+    nodes 5
+    election 100s
+    campaign n1
+    wait 30ms
+    probe n1 n2
+    lookup api
+    wait 30ms
+    campaign n3
+    wait 30ms
+    lookup api
+    """
+  expect report_of(input) == """
+    Timeline
+         0ms  -- nodes campaign after 100000ms of silence
+         0ms  n1 campaigns for term 1
+        10ms  n1 leads term 1
+        20ms  n1 commits entry 1 in its own term, and may now answer
+        30ms  -- checks probe n1 n2
+        30ms  n1 is asked for api
+        30ms  n1 starts check 1.1 at commit position 1, and probes every node, as the list is too short
+        40ms  n1 has check 1.1 confirmed by n1 n2 n3
+        40ms  n1 answers api isn't registered [asked at 30ms, check 1.1, entry 1 applied]
+        60ms  n3 campaigns for term 2
+        65ms  n1 learns that term 1 is over, and steps down
+        70ms  n3 leads term 2
+        80ms  n3 commits entry 2 in its own term, and may now answer
+        90ms  n3 is asked for api
+        90ms  n3 starts check 2.1 at commit position 2
+       100ms  n3 has check 2.1 confirmed by n1 n2 n3
+       100ms  n3 answers api isn't registered [asked at 90ms, check 2.1, entry 2 applied]
+
+    Check  Leader  Position  Confirmed by  Messages  Lookups  Saved
+    1.1    n1             1  n1 n2 n3             8        1      0
+    2.1    n3             2  n1 n2 n3             4        1      0
+
+    Answered 2 lookups with 2 checks.
+    Lookups took 12 messages (12 for checks, 0 to borrow them).
+    Batching saved 0 of the 12 that they'd have taken.
+    Elections, entries and heartbeats took 216 messages.
+
+    """
 }
