@@ -108,7 +108,8 @@ test "through any faults, a list that's too short gives the run that `probe all`
     Script { cluster_size, commands: [Command.set_probe_list(:all)] + drawn.commands },
     seed,
   )
-  expect short.replace("probe {timeline.node_names(nodes)}\n", "probe every node\n") == all
+  unremarked = short.replace(", and probes every node, as the list is too short\n", "\n")
+  expect unremarked.replace("probe {timeline.node_names(nodes)}\n", "probe every node\n") == all
 }
 
 fn audit_report(scenario: Script, seed: Int) {

@@ -149,7 +149,11 @@ fn Audit.see(edit self, index: Int, line: Line) {
       @requests.push(request)
       @waiting.push(Arrival { request, line: index, acknowledged_entry: @acknowledged(service) })
     }
-    ["starts", "check", check, "at", "commit", "position", position] => {
+    ["starts", "check", check, "at", "commit", "position", position, ..] => {
+      remark = ", and probes every node, as the list is too short"
+      expect line.text.ends_with(
+        " position {position}{if @is_too_short(node) { remark } else { "" }}"
+      )
       expect check.starts_with("{@terms[node]}.") and not @checks.has(check)
       expect not @new_leaders.has(node)
       @checks[check] = Check {
@@ -195,10 +199,13 @@ fn Audit.see_probe_list(edit self, words: [Str]) {
   }
 }
 
+fn Audit.is_too_short(self, leader: Text) -> Bool {
+  @listed is some(nodes) and Set.of(nodes + [leader]).size * 2 <= @cluster_size
+}
+
 fn Audit.probed_by(self, leader: Text) -> Set<Text> {
-  everyone = List.filled_by(@cluster_size, id => name(id))
-  nodes = Set.of((@listed else everyone) + [leader])
-  if nodes.size * 2 > @cluster_size { nodes } else { Set.of(everyone) }
+  if @listed is some(nodes) and not @is_too_short(leader) { return Set.of(nodes + [leader]) }
+  Set.of(List.filled_by(@cluster_size, id => name(id)))
 }
 
 fn Audit.see_crash(edit self, node: Str, at: Int) {
