@@ -58,8 +58,8 @@ They hold whichever nodes crash, even all at once, and whichever nodes `probe` l
 - A request that's unanswered for a whole heartbeat interval is sent again. So are a check's probes,
   to the nodes that are listed by then and haven't confirmed it. Messages are counted when they're
   sent, even if they're lost, and a node's messages to itself are free.
-- Whether a `probe` list is too short is judged each time a check's probes are sent, and prints no
-  line. A listed node counts even if it's down or cut off.
+- Whether a `probe` list is too short is judged each time a check's probes are sent. A listed node
+  counts even if it's down or cut off.
 - `probe` prints its line even if the list is the same as before, and names the nodes even if it
   lists them all.
 - A leader ignores a request whose lookups its running check all covers. Otherwise, if it has granted

@@ -136,6 +136,11 @@ The list's saving shows under "Messages". "Saved" is still what batching saved, 
   confirmed the check, as after `probe all`. So on five nodes, `probe n1 n2` saves nothing while n1
   leads, but is followed while n3 does.
 
+A check that starts while the list is too short says so. Nothing more is printed for a check if the
+list changes while it runs.
+
+        30ms  n1 starts check 1.1 at commit position 1, and probes every node, as the list is too short
+
 ### Choosing the timeouts
 
 The defaults suit delays of up to 8ms, and don't follow `delay`. For a slower network, start from its
@@ -187,8 +192,9 @@ even of every node at once.
   check may still answer nothing, as when it fails or its lookups are lost in a crash.
 - A check starts once, and notes its leader's commit position. The nodes that it names are a
   majority, and each of them did confirm it.
-- A check probes just the listed nodes, or every node if the list is too short. It skips those that
-  have already confirmed it.
+- A check probes just the listed nodes, or every node if they and the leader make no majority. It
+  skips those that have already confirmed it.
+- A check that starts reports that the list is too short just when it is.
 - The nodes that are probed, with the leader and those that have confirmed, are always enough for a
   majority. That counts nodes that are down or cut off, so a check may still wait.
 

@@ -63,7 +63,7 @@ fn Audit.see(edit self, step: Int, id: NodeId, event: Event) {
       seen_index = @seen.get(lookup.service) else 0
       @waiting[(id, lookup.ticket)] = Arrival { step, acknowledged_index, seen_index }
     }
-    :check_started(check, _) => @started[check] = step
+    :check_started(check, _, _) => @started[check] = step
     :check_confirmed(check, majority) => {
       expect Set.of(majority).size * 2 > @cluster_size
       @confirmed.add(check)

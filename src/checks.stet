@@ -30,29 +30,40 @@ pub fn Check.grant_for(self, node: NodeId, id: CheckId) -> Grant? {
 // The nodes that a cluster's checks are to probe.
 pub type ProbeList = all | only(List<NodeId>)
 
-// Returns the nodes that this check's probes go to now, in order. A leader is always on the list.
+// A leader is always on the list.
+fn ProbeList.with_leader(self, leader: NodeId, cluster_size: Size) -> Quorum {
+  claim leader < cluster_size and result.has_agreed.size == cluster_size
+  claim every node, is_in in result.has_agreed {
+    if self is :only(_) { is_in == is_wanted(node, leader, self) }
+  }
+
+  var wanted = Quorum(cluster_size)
+  wanted.add(leader)
+  if self is :only(nodes) {
+    for node in nodes { wanted.add(node) }
+  }
+
+  wanted
+}
+
+// Following a list that's too short would hold the lookups for good, even with no faults.
+pub fn ProbeList.is_too_short(self, leader: NodeId, cluster_size: Size) -> Bool {
+  require leader < cluster_size
+  claim result == is_too_short(self, leader, cluster_size)
+
+  self is :only(_) and not @with_leader(leader, cluster_size).is_majority()
+}
+
+// Returns the nodes that this check's probes go to now, in order.
 pub fn Check.nodes_to_probe(self, leader: NodeId, list: ProbeList) -> List<NodeId> {
   claim leader < @confirmations.has_agreed.size
   claim every node: NodeId {
     result.has(node) == (node < @confirmations.has_agreed.size and is_due(node, self, leader, list))
   }
 
-  var wanted = Quorum(@confirmations.has_agreed.size)
-  wanted.add(leader)
-  if list is :only(nodes) {
-    for node in nodes { wanted.add(node) }
-  }
-
-  // A list that's too short for a majority would hold the lookups for good, even with no faults.
-  probes_all = list is :all or not wanted.is_majority()
-  prove every node, is_in in wanted.has_agreed {
-    if list is :only(_) { is_in == is_wanted(node, leader, list) }
-  }
-
-  prove if list is :only(_) {
-    probes_all == is_too_short(list, leader, wanted.has_agreed.size)
-  }
-
+  cluster_size = @confirmations.has_agreed.size
+  wanted = list.with_leader(leader, cluster_size)
+  probes_all = list is :all or list.is_too_short(leader, cluster_size)
   var silent = List<NodeId>()
   for node, has_confirmed in @confirmations.has_agreed {
     if not has_confirmed and (probes_all or wanted.has_agreed[node]) { silent.push(node) }

@@ -6,7 +6,7 @@ import ./checks { Check, CheckId, Checks, Grant, ProbeList, Ticket }
 import ./entries { Entry, Position, Registration, Term, position_at }
 import ./lookups { Batch, Lookup, Lookups, copies_in }
 import ./messages { Append, Body, Message }
-import ./probing { follows_list, has_probes, is_probing, probes_enough }
+import ./probing { follows_list, has_probes, is_probing, probes_enough, reports_list }
 import ./quorum { NodeId, Quorum, is_majority }
 import ./replica { Replica }
 import ./rules { Step, answers_to, is_allowed, spares_commits }
@@ -68,7 +68,7 @@ pub type Event =
   | acknowledged(Position, Registration)
   | refused(Registration)
   | asked(Lookup)
-  | check_started(CheckId, index: Size)
+  | check_started(CheckId, index: Size, is_list_too_short: Bool)
   | check_confirmed(CheckId, majority: List<NodeId>)
   | answered(Answer)
   | lost(Lookup)
@@ -118,6 +118,9 @@ pub fn Node.handle(edit self, input: Input, probe_list: ProbeList = :all) -> Out
 
   // A check's probes follow the list, both when it starts and when they're sent again.
   claim if is_probing(result) { follows_list(self, probe_list, result.messages) }
+
+  // A check that starts says that the list is set aside just when it is.
+  claim reports_list(self, probe_list, result.events)
 
   // No list strands a lookup by having its check ask too few nodes.
   claim if is_probing(result) { probes_enough(self, result.messages) } by {

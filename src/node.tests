@@ -192,7 +192,7 @@ test "a new leader starts no check until it has committed in its own term" {
   bench.elect(1, [1, 2])
   bench.give(1, :look_up("api"))
   bench.settle([1])
-  expect not bench.events.any(((_, event)) => event is :check_started(_, _))
+  expect not bench.events.any(((_, event)) => event is :check_started(_, _, _))
   bench.settle([1, 2])
   expect bench.answers() == ["1: new by 2.1"]
 }
@@ -333,7 +333,9 @@ fn Bench.replies_to_request(edit self, through: Ticket) -> List<Body> {
   @nodes[0].handle(:receive(request)).messages.map(message => message.body)
 }
 
-fn Bench.check_count(self) -> Int { @events.count(((_, event)) => event is :check_started(_, _)) }
+fn Bench.check_count(self) -> Int {
+  @events.count(((_, event)) => event is :check_started(_, _, _))
+}
 
 // Node 0 leads, and has granted node 1's two lookups with a check each.
 fn with_two_grants() -> Bench {

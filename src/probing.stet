@@ -2,7 +2,7 @@
 // don't need it, so they hold whatever the list is.
 import ./checks { Check, ProbeList }
 import ./messages { Message }
-import ./node { Node, Output }
+import ./node { Event, Node, Output }
 import ./rules { has_confirmed, most_nodes, running_check }
 
 // Whether the list has a leader probe this node.
@@ -33,7 +33,7 @@ pub spec fn has_probes(messages: [Message]) -> Bool {
 
 // Whether a step with this output starts a check or sends any probe.
 pub spec fn is_probing(output: Output) -> Bool {
-  has_probes(output.messages) or any event in output.events { event is :check_started(_, _) }
+  has_probes(output.messages) or any event in output.events { event is :check_started(_, _, _) }
 }
 
 // The probes go to just the nodes that are due one.
@@ -41,6 +41,15 @@ pub spec fn follows_list(leader: Node, list: ProbeList, messages: [Message]) -> 
   check = running_check(leader) else return false
   leader.id < leader.cluster_size and every id in 0..leader.cluster_size {
     has_probe(messages, id) == is_due(id, check, leader.id, list)
+  }
+}
+
+// A check that starts says whether the list is too short.
+pub spec fn reports_list(leader: Node, list: ProbeList, events: [Event]) -> Bool {
+  every event in events {
+    if event is :check_started(_, _, says_too_short) {
+      says_too_short == is_too_short(list, leader.id, leader.cluster_size)
+    }
   }
 }
 

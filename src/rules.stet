@@ -80,7 +80,7 @@ pub spec fn Step.may_report(self, event: Event) -> Bool {
       and position.index <= @before.replica.committed
       and has_registration(@before.replica.log, position, registration)
     :asked(lookup) => @brings(lookup)
-    :check_started(id, index) => @may_announce(id, index)
+    :check_started(id, index, _) => @may_announce(id, index)
     :check_confirmed(id, majority) => @may_conclude(id, majority)
     :answered(answer) => may_answer(@before, answer)
     :lost(_) => @input is :crash

@@ -82,6 +82,11 @@ pub spec fn happens(run: [Step], time: Size, event: Event) -> Bool {
   time < run.size and run[time].output.events.has(event)
 }
 
+// Step number `time` reports that this check starts, at this commit position.
+pub spec fn check_starts(run: [Step], time: Size, check: CheckId, index: Size) -> Bool {
+  time < run.size and run[time].reports_start(check, index)
+}
+
 // A lookup arrives at a node in step `asked`, and that node gives this answer in step `answered`.
 pub spec fn is_lookup(run: [Step], asked: Size, answered: Size, answer: Answer) -> Bool {
   asked <= answered
@@ -277,15 +282,15 @@ pub proof fn checks_start_once(
   again: Size,
   other_index: Size,
 ) {
-  require is_run(size, run), happens(run, started, :check_started(check, index))
+  require is_run(size, run), check_starts(run, started, check, index)
 
   spec leader = run[started].before
   claim is_established(leader) and check.term == leader.term and index == leader.replica.committed
-  claim if happens(run, again, :check_started(check, other_index)) {
+  claim if check_starts(run, again, check, other_index) {
     again == started and other_index == index
   }
 
-  if happens(run, again, :check_started(check, other_index)) {
+  if check_starts(run, again, check, other_index) {
     never_restarts(size, run, check, started, again)
     never_restarts(size, run, check, again, started)
   }
@@ -299,7 +304,7 @@ pub proof fn checks_are_needed(
   check: CheckId,
   index: Size,
 ) {
-  require is_run(size, run), happens(run, started, :check_started(check, index))
+  require is_run(size, run), check_starts(run, started, check, index)
   claim any reader in 0..size {
     ticket = checking(run[started].after, reader)
     1 <= ticket <= world_at(size, run, started).arrived(reader)
@@ -359,7 +364,7 @@ pub proof fn answers_are_checked(size: Size, run: [Step], time: Size, answer: An
 }
 
 pub spec fn was_started(run: [Step], time: Int, check: CheckId, index: Size) -> Bool {
-  any started in 0..min(time, run.size) { happens(run, started, :check_started(check, index)) }
+  any started in 0..min(time, run.size) { check_starts(run, started, check, index) }
 }
 
 pub spec fn was_concluded(run: [Step], time: Int, check: CheckId) -> Bool {
@@ -381,14 +386,14 @@ pub proof fn checks_follow_lookups(
 
   spec check = answer.grant.check
   claim not world_at(size, run, asked).has_started(check.term, check.number)
-  claim if happens(run, started, :check_started(check, index)) { asked < started }
+  claim if check_starts(run, started, check, index) { asked < started }
   claim every id in 0..size {
     not world_at(size, run, asked).confirmed(id, check.term, check.number)
   }
 
   always_sound(size, run, asked)
   answer_is_fresh(size, run, asked, answered, answer)
-  if started < asked and happens(run, started, :check_started(check, index)) {
+  if started < asked and check_starts(run, started, check, index) {
     stays_started(size, run, check, started, asked)
   }
 }
@@ -398,7 +403,7 @@ pub proof fn new_leaders_wait(size: Size, run: [Step], time: Size, event: Event)
   require is_run(size, run), happens(run, time, event)
 
   spec node = run[time].before
-  claim if leads(node) and event is :check_started(_, _) | :answered(_) {
+  claim if leads(node) and event is :check_started(_, _, _) | :answered(_) {
     was_established(run, time, node.id, node.term)
   }
 

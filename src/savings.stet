@@ -37,7 +37,7 @@ fn tally(history: [Record], traffic: Traffic) -> Map<CheckId, Tally> {
   for record in history {
     :event(node, event) = record.what else continue
     match event {
-      :check_started(check, index) => {
+      :check_started(check, index, _) => {
         messages = traffic.by_check.get(check) else 0  // A cluster of one sends none.
         tallies[check] = Tally { leader: node, index, messages }
       }

@@ -230,7 +230,7 @@ test "however slow the network is, each check answers a lookup" (seed: Int) {
 
   simulation.run(:wait(1000))
   expect audit(simulation.history, cluster_size).unanswered == 0
-  expect simulation.events().count(((_, event)) => event is :check_started(_, _)) == bursts
+  expect simulation.events().count(((_, event)) => event is :check_started(_, _, _)) == bursts
 }
 
 test "every node's timeout is drawn anew from the range, with both of its ends" {

@@ -97,7 +97,14 @@ fn Timeline.tell_event(edit self, node: NodeId, event: Event, at: Millis) -> Tex
       @lookups[(node, lookup.ticket)] = Pending { at, node, subject: lookup.service }
       "is asked for {lookup.service}"
     }
-    :check_started(check, index) => "starts check {check_name(check)} at commit position {index}"
+    :check_started(check, index, is_list_too_short) => {
+      line = "starts check {check_name(check)} at commit position {index}"
+      if is_list_too_short {
+        "{line}, and probes every node, as the list is too short"
+      } else {
+        line
+      }
+    }
     :check_confirmed(check, majority) =>
       "has check {check_name(check)} confirmed by {node_names(majority)}"
     :answered(answer) => describe_answer(answer, @end_lookup(node, answer.lookup.ticket))

@@ -38,7 +38,9 @@ inline fn Node.start_check(edit self, probe_list: ProbeList, edit output: Output
   if not @lookups.unchecked.is_empty() { @note_request(@id, @lookups.arrived, edit output) }
   :leader(leadership) = edit @role else return
   number = leadership.checks.start(@replica.committed) else return
-  output.events.push(:check_started(CheckId { term: @term, number }, @replica.committed))
+  id = CheckId { term: @term, number }
+  is_list_too_short = probe_list.is_too_short(@id, @cluster_size)
+  output.events.push(:check_started(id, @replica.committed, is_list_too_short))
   @send_probes(probe_list, edit output)
 }
 

@@ -64,8 +64,7 @@ pub spec fn obeys_checking(step: Step) -> Bool {
   (if leads(step.after) { checks_started(step.after) >= checks_started(step.before) })
     and if running_check(step.after) is some(check) {
       step.continues(check)
-        or (step.starts(check)
-          and step.output.events.has(:check_started(id_of(check, step.after), check.index)))
+        or (step.starts(check) and step.reports_start(id_of(check, step.after), check.index))
     }
 }
 
@@ -88,6 +87,12 @@ pub spec fn Step.may_announce(self, id: CheckId, index: Int) -> Bool {
     and id == id_of(check, @after)
     and index == check.index
     and any reader in 0..@before.cluster_size { covered(check, reader) > checked(@before, reader) }
+}
+
+pub spec fn Step.reports_start(self, id: CheckId, index: Int) -> Bool {
+  any event in @output.events {
+    event is :check_started(check, at, _) and check == id and at == index
+  }
 }
 
 // A running check only gathers confirmations that bear its number.
