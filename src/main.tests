@@ -1254,3 +1254,30 @@ test "a check says that its list is too short, and one whose leader makes it eno
 
     """
 }
+
+test "`campaign` on a leader doesn't change who wins the next election" {
+  input = """
+    campaign n1
+    wait 30ms
+    campaign n1
+    wait 100ms
+    crash n1
+    """
+  expect report_of(input) == """
+    Timeline
+         0ms  n1 campaigns for term 1
+        10ms  n1 leads term 1
+        20ms  n1 commits entry 1 in its own term, and may now answer
+       130ms  -- n1 crashes
+       345ms  n3 campaigns for term 2
+       355ms  n3 leads term 2
+       365ms  n3 commits entry 2 in its own term, and may now answer
+
+    Answered 0 lookups with 0 checks.
+    Crashes cost 0 lookups (0 lost, 0 refused).
+    Lookups took 0 messages (0 for checks, 0 to borrow them).
+    Batching saved 0 of the 0 that they'd have taken.
+    Elections, entries and heartbeats took 74 messages.
+
+    """
+}
