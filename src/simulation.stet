@@ -103,6 +103,15 @@ spec fn Simulation.has_only_asked(self, before: Simulation, id: NodeId, service:
     and lookup.service == service
 }
 
+// The commands that are said to do nothing.
+spec fn Simulation.ignores(self, command: Command) -> Bool {
+  match command {
+    :campaign(id) => @hosts.get(id) is some(host) and (host.is_down or rules.leads(host.node))
+    :crash(id) => not @is_up(id)
+    else => false
+  }
+}
+
 pub fn Simulation.new(cluster_size: Size, seed: Int) -> Simulation {
   require cluster_size > 0
 
@@ -119,6 +128,9 @@ pub fn Simulation.new(cluster_size: Size, seed: Int) -> Simulation {
 }
 
 pub fn Simulation.run(edit self, command: Command) {
+  // Even drawing a timeout would change the rest of the run.
+  claim if (old self).ignores(command) { identical(self, old self) }
+
   match command {
     :register(registration, at) => @register(at else @latest_leader(), registration)
     :look_up(service, at, count) => {

@@ -1,5 +1,7 @@
 import ./audit { audit }
-import ./drawn { random_command, random_nodes, random_outage, random_probe, random_timeout }
+import ./drawn {
+  random_command, random_nodes, random_outage, random_probe, random_script, random_timeout,
+}
 import ./entries { Entry }
 
 fn Simulation.events(self) -> List<(NodeId, Event)> {
@@ -199,6 +201,22 @@ test "a node that's down does nothing, and `crash` and `campaign` don't even dra
   before = copy simulation
   for command in [Command.crash(0), :campaign(0), :wait(1000)] { simulation.run(command) }
   expect simulation.history == before.history and simulation.hosts == before.hosts
+}
+
+// A leader that's been cut off still thinks that it leads, so there may be several.
+test "`campaign` on any leader, at any point, leaves the rest of a run as it was" (seed: Int) {
+  script = random_script(seed, has_crashes: true, has_probes: true)
+  var plain = Simulation(script.cluster_size, seed), prodded = Simulation(script.cluster_size, seed)
+  for command in script.commands + [Command.wait(1000)] {
+    for id in 0..script.cluster_size {
+      if prodded.hosts[id].node.role is :leader(_) { prodded.run(:campaign(id)) }
+    }
+
+    plain.run(command)
+    prodded.run(command)
+  }
+
+  expect prodded.history == plain.history and prodded.traffic == plain.traffic
 }
 
 test "a burst of lookups costs as many messages as one does" {
