@@ -34,7 +34,9 @@ They hold whichever nodes crash, even all at once, and whichever nodes `probe` l
 - `heartbeat` doesn't restart anything: heartbeats fall at the multiples of its time on the run's
   clock. `election` starts every node's timer again, even if the range is the same as before.
 - A leader that's cut off steps down only when it hears of a later term. A follower that's cut off
-  keeps campaigning, so its return forces an election. `campaign` does nothing to a leader.
+  keeps campaigning, so its return forces an election.
+- `campaign` does nothing to a leader, even one that's cut off. With any seed, a script prints the
+  same with such a line as without it.
 - A lookup never times out. One that's still waiting at the end is listed as never answered, and the
   exit code is still 0.
 - "Isn't registered" is an answer like any other, and needs a check.

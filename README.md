@@ -59,7 +59,7 @@ comment, and elsewhere it's part of its word, as in `http://h/app#v2`. Time pass
 | `wait 20ms`, `wait 2s` | Lets the cluster run. |
 | `partition n1 n2 \| n3` | Cuts these groups off. The nodes that aren't named make one more group. |
 | `heal` | Ends the partition. |
-| `campaign n3` | Has a node stand for election now, without waiting for its timeout. |
+| `campaign n3` | Has a node stand for election now, without waiting for its timeout. It does nothing to a leader. |
 | `pause n2`, `resume n2` | Stops a node from applying committed entries, or lets it go on. |
 | `crash n2` | Takes a node down, and loses the lookups that are waiting there. |
 | `restart n2` | Brings a node back as a follower. One that's up crashes first. |
@@ -217,14 +217,16 @@ even of every node at once.
 **Scripts**
 
 - No script that's accepted has more than 10,001 nodes or 10,000,000 lookups.
+- `campaign` changes nothing if its node leads or is down, and nor does `crash` if its node is down.
 
 ### Where the proofs stop
 
 - They say what never happens, and not that anything does. A cluster that never answered would meet
   them.
-- Apart from the limits, they start at what a node is told to do. Reading the script and carrying it
-  out are only tested. That includes accepting a script that's within the limits, sending a lookup to
-  the right node, crashing the right node, and giving a leader the latest probe list.
+- Apart from the two rules on scripts, they start at what a node is told to do. Reading the script
+  and carrying it out are only tested. That includes accepting a script that's within the limits,
+  sending a lookup to the right node, crashing the right node, and giving a leader the latest probe
+  list.
 - They end at the history and the counts. The times, the printed text and its arithmetic, such as
   "Saved", are only tested.
 - They say which nodes are probed. When probes are repeated, and that a node gets just one each

@@ -137,7 +137,9 @@ pub fn Simulation.run(edit self, command: Command) {
       id = at else @latest_leader()
       for _ in 0..count { @look_up(id, service) }
     }
-    :campaign(id) => if not @hosts[id].is_down { @time_out(id) }
+    :campaign(id) => if not @hosts[id].is_down and @hosts[id].node.role is not :leader(_) {
+      @time_out(id)
+    }
     :pause(id) => {
       @hosts[id].is_paused = true
       @record(:paused(id))
