@@ -1281,3 +1281,57 @@ test "`campaign` on a leader doesn't change who wins the next election" {
 
     """
 }
+
+test "a follower's lookup that waits for an earlier request takes nearly twelve delays" {
+  input = """
+    delay 100ms
+    heartbeat 600ms
+    election 2s to 4s
+    campaign n1
+    wait 1s
+    lookup api at n2
+    wait 1ms
+    lookup db at n2
+    wait 98ms
+    lookup api at n1
+    wait 599ms
+    lookup api at n1
+    """
+  expect report_of(input) == """
+    Timeline
+         0ms  -- messages take 100ms
+         0ms  -- heartbeats come every 600ms
+         0ms  -- nodes campaign after 2000ms to 4000ms of silence
+         0ms  n1 campaigns for term 1
+       200ms  n1 leads term 1
+       400ms  n1 commits entry 1 in its own term, and may now answer
+      1000ms  n2 is asked for api
+      1001ms  n2 is asked for db
+      1099ms  n1 is asked for api
+      1099ms  n1 starts check 1.1 at commit position 1
+      1299ms  n1 has check 1.1 confirmed by n1 n2
+      1299ms  n1 starts check 1.2 at commit position 1
+      1299ms  n1 answers api isn't registered [asked at 1099ms, check 1.1, entry 1 applied]
+      1499ms  n1 has check 1.2 confirmed by n1 n2
+      1599ms  n2 answers api isn't registered [asked at 1000ms, check 1.2, entry 1 applied]
+      1698ms  n1 is asked for api
+      1698ms  n1 starts check 1.3 at commit position 1
+      1898ms  n1 has check 1.3 confirmed by n1 n2
+      1898ms  n1 starts check 1.4 at commit position 1
+      1898ms  n1 answers api isn't registered [asked at 1698ms, check 1.3, entry 1 applied]
+      2098ms  n1 has check 1.4 confirmed by n1 n2
+      2198ms  n2 answers db isn't registered [asked at 1001ms, check 1.4, entry 1 applied]
+
+    Check  Leader  Position  Confirmed by  Messages  Lookups  Saved
+    1.1    n1             1  n1 n2                4        1      0
+    1.2    n1             1  n1 n2                4        1      0
+    1.3    n1             1  n1 n2                4        1      0
+    1.4    n1             1  n1 n2                4        1      0
+
+    Answered 4 lookups with 4 checks.
+    Lookups took 20 messages (16 for checks, 4 to borrow them).
+    Batching saved 0 of the 20 that they'd have taken.
+    Elections, entries and heartbeats took 28 messages.
+
+    """
+}

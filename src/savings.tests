@@ -110,6 +110,34 @@ test "with the timeouts that README.md advises, a slow network wastes no message
   expect sent(run(apart, size, seed)) == needed
 }
 
+test "on a steady network, a lookup takes at most twelve delays, or four at the leader" (
+  seed: Int,
+) {
+  var rng = random.new(seed)
+  (size, delay, count) = (rng.between(2, 7), rng.between(1, 100), rng.between(2, 40))
+  shortest = if rng.chance(0.5) { delay } else { 1 }
+  var commands = "delay {shortest}ms to {delay}ms\nheartbeat {6 * delay}ms\n"
+  commands.add("election {18 * delay}ms to {36 * delay}ms\n")
+  for step in 0..count {
+    if rng.chance(0.3) { commands.add("register api address{step}\n") }
+    commands.add("lookup api at {node_name(rng.below(size))}\nwait {rng.below(2 * delay)}ms\n")
+  }
+
+  cluster = run("{commands}wait {12 * delay}ms\n", size, seed)
+  expect answered(cluster) == count
+  var asked_at = Map<(NodeId, Int), Int>()
+  for record in cluster.history {
+    match record.what {
+      :event(id, :asked(lookup)) => asked_at[(id, lookup.ticket)] = record.at
+      :event(id, :answered(answer)) => {
+        delays = if id == 0 { 4 } else { 12 }
+        expect record.at - asked_at[(id, answer.lookup.ticket)] <= delays * delay
+      }
+      else => {}
+    }
+  }
+}
+
 // Asks for a burst of lookups in the middle of drawn faults, and for no others.
 fn burst_amid_faults(seed: Int, count: Size, has_crashes: Bool, has_probes: Bool) -> Simulation {
   var rng = random.new(seed)
