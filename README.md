@@ -146,8 +146,8 @@ list changes while it runs.
 The defaults suit delays of up to 8ms, and don't follow `delay`. For a slower network, start from its
 longest delay.
 
-- Make `heartbeat` at least six times that delay. A follower's lookup can take that long: one delay
-  for its request, two for a check that's already running, two for its own and one for the grant.
+- Make `heartbeat` at least six times that delay. A follower's request can take that long: one delay
+  to reach the leader, two for a check that's already running, two for its own and one for the grant.
   With less, probes and requests may be repeated though they weren't lost.
 - Make the shortest `election` time at least three heartbeats, so that one lost heartbeat doesn't
   start an election. Make the longest twice the shortest, so that nodes seldom campaign together.
@@ -159,10 +159,13 @@ examples/continents.txt answers its lookups in 560ms, with these settings:
     heartbeat 900ms
     election 3s to 6s
 
-Use `campaign` to get a first leader without waiting for a timeout. The run still stops one second
-after the last line, so end with a `wait` if the answers need longer. Settings that work badly
-together are allowed. They can waste messages or leave lookups unanswered, but never give an old
-address.
+A follower's lookup can take up to twelve delays, even with no faults and a leader in place. A
+follower has one request out at a time, so a lookup may wait six delays for an earlier request, and six
+more for its own. A leader's lookup can take four. The run still stops one second after the last
+line, so end with a `wait` if the answers need longer.
+
+Use `campaign` to get a first leader without waiting for a timeout. Settings that work badly together
+are allowed. They can waste messages or leave lookups unanswered, but never give an old address.
 
 ## What's proved
 
@@ -259,6 +262,8 @@ even of every node at once.
   other node that it probes, and "Saved" is exact.
 - With timeouts chosen as above, a leader keeps its place, nothing is repeated for a lookup and "Saved"
   is exact. This is tested on drawn networks of 1 to 7 nodes, with delays of up to 200ms and no faults.
+- With the same timeouts and a leader in place, a lookup takes at most twelve delays, or four at the
+  leader. This is tested on drawn networks of 2 to 7 nodes, with delays of up to 100ms and no faults.
 - A leader that's asked again for lookups that it has granted sends its latest grant at once.
 - Work that's waiting doesn't slow a run down, and a follower that's behind is sent one copy of what
   it missed, unless more is lost or reordered. One that has restarted may be sent the whole log.
