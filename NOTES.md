@@ -30,7 +30,7 @@ They hold whichever nodes crash, even all at once, and whichever nodes `probe` l
 ## Other rules that a user would notice
 - A cluster starts with no leader. A node campaigns after an election timeout without hearing from
   one. Only `heartbeat` and `election` change the timeouts, and they allow settings that work badly
-  together.
+  together, with no warning.
 - `heartbeat` doesn't restart anything: heartbeats fall at the multiples of its time on the run's
   clock. `election` starts every node's timer again, even if the range is the same as before.
 - A leader that's cut off steps down only when it hears of a later term. A follower that's cut off
@@ -41,7 +41,7 @@ They hold whichever nodes crash, even all at once, and whichever nodes `probe` l
   exit code is still 0.
 - "Isn't registered" is an answer like any other, and needs a check.
 - Rule 3 also holds back a lookup that was granted before its node became the leader.
-- A node that doesn't lead refuses a registration, and doesn't forward it.
+- A node that doesn't lead refuses a registration, and doesn't forward it. That's in no list or total.
 - A registration is acknowledged when the leader that took it applies it. If that leader is deposed
   or crashes first, it's listed as never acknowledged, and may or may not have taken effect.
 - With no `at` and no leader that's up, a command goes to the lowest-numbered node that's up, or

@@ -1,5 +1,8 @@
 # Reviews
 
+The owner has settled all ten questions below. 1, 2, 6, 8 and 10 were fixed, and the others stay as
+the program stands.
+
 ## 2027-01-07, at b8c2e6b (after probe lists)
 
 **No bug found.**
