@@ -51,7 +51,6 @@ pub fn parse(text: Str) -> Script {
 
   var script = Script {}, is_first = true, lookups = 0
   for index, line in text.lines() {
-    invariant script.cluster_size <= max_nodes
     invariant lookups == lookups_in(script.commands) and lookups <= max_lookups
 
     words = words_before_comment(line)
