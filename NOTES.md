@@ -58,8 +58,9 @@ They hold whichever nodes crash, even all at once, and whichever nodes `probe` l
 - A partition replaces the one before it, and also drops messages that were already on their way,
   even if it ends before they're due.
 - A request that's unanswered for a whole heartbeat interval is sent again. So are a check's probes,
-  to the nodes that are listed by then and haven't confirmed it. Messages are counted when they're
-  sent, even if they're lost, and a node's messages to itself are free.
+  to the nodes that haven't confirmed it and are listed by then, or to all of those that haven't if
+  the list is too short. Messages are counted when they're sent, even if they're lost, and a node's
+  messages to itself are free.
 - Whether a `probe` list is too short is judged each time a check's probes are sent. A listed node
   counts even if it's down or cut off.
 - `probe` prints its line even if the list is the same as before, and names the nodes even if it
