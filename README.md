@@ -248,11 +248,11 @@ even of every node at once.
 - Once every node is up and the faults end, every waiting lookup is answered, and the last leader
   acknowledges all that it took. This is tested on drawn runs of 1 to 6 nodes, with and without
   crashes and probe lists, which end with delays of at most 5ms and the default timeouts.
+- Nothing is acknowledged twice, though a restarted node applies its log again. This is tested on the
+  same runs.
 - A list that's too short for every leader gives the same checks, answers and costs as `probe all`.
   While a list is too short, a leader's lookup is answered once any majority can reply. Both are
   tested on drawn runs of 4 to 7 nodes.
-- Nothing is acknowledged twice, though a restarted node applies its log again. This is tested on the
-  same runs.
 - The report is true. On drawn runs with faults, crashes and probe lists, the text is read back. Its
   timeline, "asked at" times, order of lost lookups and two lists of unfinished work are checked
   against the script and the rules, and its table and totals against the timeline and the counts.
