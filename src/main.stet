@@ -5,14 +5,8 @@
 import cli
 import io
 import system
-import ./network { Millis }
-import ./savings
-import ./script { Script }
-import ./simulation { Simulation }
-import ./timeline
-
-// The cluster runs on after the last command, so that a script needn't end with a wait.
-const closing_time: Millis = 1000
+import ./report
+import ./script
 
 // Runs a script of registrations, lookups and partitions on a simulated service directory.
 data Options {
@@ -21,19 +15,6 @@ data Options {
 }
 
 Options is cli.Cli { file as "SCRIPT" }
-
-fn run(scenario: Script, seed: Int) -> Text { render(play(scenario, seed)) }
-
-fn play(scenario: Script, seed: Int) -> Simulation {
-  var cluster = Simulation(scenario.cluster_size, seed)
-  for command in scenario.commands { cluster.run(command) }
-  cluster.run(:wait(closing_time))
-  cluster
-}
-
-fn render(cluster: Simulation) -> Text {
-  timeline.render(cluster.history) + savings.render(cluster.history, cluster.traffic)
-}
 
 fn report_error(exit_code: u8, message: Str) -> u8 {
   io.report(exit_code, "readindex: {system.unquoted_line(message)}")
@@ -50,7 +31,7 @@ fn main() -> u8 {
     return report_error(1, "line {mistake.line_number}: {mistake.problem.message}")
   }
 
-  io.with_stdout(add => add(run(scenario, options.seed))) catch e {
+  io.with_stdout(add => add(report.run(scenario, options.seed))) catch e {
     return report_error(3, "the output is incomplete: {e}")
   }
 

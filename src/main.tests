@@ -1,11 +1,7 @@
 // These tests run the real main on a simulated machine.
-import random
 import server/scenarios { CommandResult, run_command, start_command }
-import ./drawn { random_nodes, random_script }
 import ./printout { read_report }
-import ./simulation { Command }
-import ./table_audit { audit_table }
-import ./timeline_audit { audit_timeline }
+import ./report { report_of }
 
 const batching: Str = embed "../examples/batching.txt"
 const continents: Str = embed "../examples/continents.txt"
@@ -18,8 +14,6 @@ const waiting: Str = embed "../examples/waiting.txt"
 fn with_tool(scene: fn()) {
   scenarios.run(main, autostart: false, files: [("deposed", deposed)], scene)
 }
-
-fn report_of(text: Str) -> Text { run(script.parse(text), seed: 1) }
 
 test "a deposed leader waits, and then gives the new address" with scenarios {
   with_tool(() => {
@@ -80,57 +74,6 @@ test "what a minority was asked is listed as unfinished" {
   report = report_of("campaign n1\nwait 30ms\npartition n1\nlookup api times 2\nregister api a")
   expect report.contains("Never answered\n    30ms  api at n1 (2 times)\n\n")
   expect report.contains("Never acknowledged\n    30ms  api = a at n1\n\n")
-}
-
-test "through any faults, the printed report agrees with the script and the rules" (seed: Int) {
-  audit_report(random_script(seed), seed)
-}
-
-test "through crashes too, the printed report agrees with the script and the rules" (seed: Int) {
-  audit_report(random_script(seed, has_crashes: true), seed)
-}
-
-test "with probe lists too, the printed report agrees with the script and the rules" (seed: Int) {
-  audit_report(random_script(seed, has_crashes: true, has_probes: true), seed)
-}
-
-test "through any faults, a list that's too short gives the run that `probe all` does" (seed: Int) {
-  var rng = random.new(seed)
-  drawn = random_script(seed, has_crashes: true)
-  cluster_size = max(drawn.cluster_size, rng.between(4, 7))
-
-  // These make no majority, whichever node leads.
-  var nodes = random_nodes(edit rng, cluster_size)
-  nodes.truncate(cluster_size / 2 - 1)
-  probe = Command.set_probe_list(:only(nodes))
-  short = run(Script { cluster_size, commands: [probe] + drawn.commands }, seed)
-  all = run(
-    Script { cluster_size, commands: [Command.set_probe_list(:all)] + drawn.commands },
-    seed,
-  )
-  unremarked = short.replace(", and probes every node, as the list is too short\n", "\n")
-  expect unremarked.replace("probe {timeline.node_names(nodes)}\n", "probe every node\n") == all
-}
-
-fn audit_report(scenario: Script, seed: Int) {
-  cluster = play(scenario, seed)
-  printout = read_report(render(cluster))
-  audit_table(printout, audit_timeline(printout, scenario), cluster.traffic)
-}
-
-test "most drawn scripts with crashes lose, refuse, answer and acknowledge something" {
-  reports = List.filled_by(100, seed => run(random_script(seed, has_crashes: true), seed))
-  for words in [" loses a lookup ", " refuses a lookup ", " answers ", " acknowledges "] {
-    expect reports.count(report => report.contains(words)) >= 50
-  }
-}
-
-test "drawn scripts leave work unfinished, and have checks that fail or are shared" {
-  printouts = List.filled_by(10, seed => read_report(run(random_script(seed), seed)))
-  expect printouts.any(printout => not printout.unanswered.is_empty())
-  expect printouts.any(printout => not printout.unacknowledged.is_empty())
-  rows = printouts.flat_map(printout => printout.table)
-  expect rows.any(row => row.has("no majority")) and rows.any(row => row.last() != "0")
 }
 
 test "a seed repeats a run, and another seed changes it" with scenarios {
