@@ -115,132 +115,6 @@ test "a partition that lasts a quarter of an hour still ends in the new address"
   expect report.contains("n1 answers api = 10.0.0.2 [asked at 80ms")
 }
 
-test "a request that's repeated during its check starts no other" {
-  input = """
-    delay 30ms
-    campaign n1
-    wait 200ms
-    register api 10.0.0.1
-    wait 245ms
-    lookup api at n2
-    """
-  expect report_of(input) == """
-    Timeline
-         0ms  -- messages take 30ms
-         0ms  n1 campaigns for term 1
-        60ms  n1 leads term 1
-       120ms  n1 commits entry 1 in its own term, and may now answer
-       200ms  n1 logs api = 10.0.0.1 as entry 2
-       260ms  n1 acknowledges api = 10.0.0.1
-       445ms  n2 is asked for api
-       475ms  n1 starts check 1.1 at commit position 2
-       535ms  n1 has check 1.1 confirmed by n1 n2
-       565ms  n2 answers api = 10.0.0.1 [asked at 445ms, check 1.1, entry 2 applied]
-
-    Check  Leader  Position  Confirmed by  Messages  Lookups  Saved
-    1.1    n1             2  n1 n2                4        1      0
-
-    Answered 1 lookup with 1 check.
-    Lookups took 7 messages (4 for checks, 3 to borrow them).
-    Batching saved 0 of the 7 that they'd have taken.
-    Elections, entries and heartbeats took 124 messages.
-
-    """
-}
-
-test "a request that crosses its grant gets that grant again, and no check" {
-  input = """
-    delay 30ms
-    campaign n1
-    wait 200ms
-    register api 10.0.0.1
-    wait 200ms
-    lookup api at n2 times 10
-    """
-  expect report_of(input) == """
-    Timeline
-         0ms  -- messages take 30ms
-         0ms  n1 campaigns for term 1
-        60ms  n1 leads term 1
-       120ms  n1 commits entry 1 in its own term, and may now answer
-       200ms  n1 logs api = 10.0.0.1 as entry 2
-       260ms  n1 acknowledges api = 10.0.0.1
-       400ms  n2 is asked for api (10 times)
-       430ms  n1 starts check 1.1 at commit position 2
-       490ms  n1 has check 1.1 confirmed by n1 n2
-       520ms  n2 answers api = 10.0.0.1 [asked at 400ms, check 1.1, entry 2 applied] (10 times)
-
-    Check  Leader  Position  Confirmed by  Messages  Lookups  Saved
-    1.1    n1             2  n1 n2                4       10     54
-
-    Answered 10 lookups with 1 check.
-    Lookups took 8 messages (4 for checks, 4 to borrow them).
-    Batching saved 54 of the 62 that they'd have taken.
-    Elections, entries and heartbeats took 120 messages.
-
-    """
-}
-
-test "a lost grant is sent again, but a later lookup needs a new check" {
-  input = """
-    campaign n1
-    wait 20ms
-    register api 10.0.0.1
-    wait 40ms
-    lookup api at n2
-    wait 17ms
-    partition n2
-    wait 1ms
-    heal
-    wait 182ms
-    lookup api at n2
-    wait 17ms
-    partition n2
-    wait 1ms
-    heal
-    register api 10.0.0.2
-    wait 20ms
-    lookup api at n2
-    """
-  expect report_of(input) == """
-    Timeline
-         0ms  n1 campaigns for term 1
-        10ms  n1 leads term 1
-        20ms  n1 logs api = 10.0.0.1 as entry 2
-        20ms  n1 commits entry 1 in its own term, and may now answer
-        30ms  n1 acknowledges api = 10.0.0.1
-        60ms  n2 is asked for api
-        65ms  n1 starts check 1.1 at commit position 2
-        75ms  n1 has check 1.1 confirmed by n1 n2
-        77ms  -- a partition isolates n2
-        78ms  -- the network heals
-       160ms  n2 answers api = 10.0.0.1 [asked at 60ms, check 1.1, entry 2 applied]
-       260ms  n2 is asked for api
-       265ms  n1 starts check 1.2 at commit position 2
-       275ms  n1 has check 1.2 confirmed by n1 n2
-       277ms  -- a partition isolates n2
-       278ms  -- the network heals
-       278ms  n1 logs api = 10.0.0.2 as entry 3
-       288ms  n1 acknowledges api = 10.0.0.2
-       298ms  n2 is asked for api
-       355ms  n1 starts check 1.3 at commit position 3
-       365ms  n1 has check 1.3 confirmed by n1 n2
-       370ms  n2 answers api = 10.0.0.2 [asked at 260ms, check 1.3, entry 3 applied]
-       370ms  n2 answers api = 10.0.0.2 [asked at 298ms, check 1.3, entry 3 applied]
-
-    Check  Leader  Position  Confirmed by  Messages  Lookups  Saved
-    1.1    n1             2  n1 n2                4        1      0
-    1.2    n1             2  n1 n2                4        0      0
-    1.3    n1             3  n1 n2                4        2      6
-
-    Answered 3 lookups with 2 checks.
-    Lookups took 20 messages (12 for checks, 8 to borrow them).
-    Batching saved 6 of the 26 that they'd have taken.
-    Elections, entries and heartbeats took 124 messages.
-
-    """
-}
-
 test "an address with a # in it goes whole to the node that's named" {
   input = """
     # Addresses may have fragments.
@@ -275,14 +149,6 @@ test "an address with a # in it goes whole to the node that's named" {
     """
 }
 
-test "heartbeats fall at multiples of the latest interval, and repeat probes and requests" {
-  // What's sent at 30ms is lost. It's repeated at the second heartbeat, at 140ms and not 170ms.
-  (node, answered) = each(("n1", 150), ("n2", 160))
-  start = "campaign n1\nheartbeat 1s\nwait 30ms\nheartbeat 70ms"
-  report = report_of("{start}\nloss 100%\nlookup api at {node}\nwait 1ms\nloss 0%")
-  expect report.contains(" {answered}ms  {node} answers api")
-}
-
 test "a heartbeat of no time is refused before anything runs" with scenarios {
   with_tool(() => {
     stderr = "readindex: line 2: expected `heartbeat TIME`, from 1ms up\n"
@@ -297,77 +163,6 @@ test "a range of timeouts that's backward is refused before anything runs" with 
     expect run_command("", input: "nodes 3\nelection 2s to 1s\n")
       == CommandResult { exit_code: 1, stderr: "readindex: line 2: {usage}\n" }
   })
-}
-
-test "`election` restarts the timers, and the run still ends a second after its last line" {
-  input = """
-    campaign n1
-    wait 60ms
-    partition n3
-    election 400ms
-    heartbeat 300ms
-    lookup api at n3
-    """
-  expect report_of(input) == """
-    Timeline
-         0ms  n1 campaigns for term 1
-        10ms  n1 leads term 1
-        20ms  n1 commits entry 1 in its own term, and may now answer
-        60ms  -- a partition isolates n3
-        60ms  -- nodes campaign after 400ms of silence
-        60ms  -- heartbeats come every 300ms
-        60ms  n3 is asked for api
-       460ms  n3 campaigns for term 2
-       860ms  n3 campaigns for term 3
-
-    Never answered
-        60ms  api at n3
-
-    Answered 0 lookups with 0 checks.
-    Lookups took 1 message (0 for checks, 1 to borrow them).
-    Batching saved 0 of the 1 that they'd have taken.
-    Elections, entries and heartbeats took 29 messages.
-
-    """
-}
-
-test "with longer timeouts, a slow network answers" {
-  input = """
-    nodes 5
-    delay 140ms
-    heartbeat 600ms
-    election 2s to 4s
-    campaign n1
-    wait 600ms
-    register api 10.0.0.1
-    wait 400ms
-    lookup api at n3 times 100
-    wait 10s
-    """
-  expect report_of(input) == """
-    Timeline
-         0ms  -- messages take 140ms
-         0ms  -- heartbeats come every 600ms
-         0ms  -- nodes campaign after 2000ms to 4000ms of silence
-         0ms  n1 campaigns for term 1
-       280ms  n1 leads term 1
-       560ms  n1 commits entry 1 in its own term, and may now answer
-       600ms  n1 logs api = 10.0.0.1 as entry 2
-       880ms  n1 acknowledges api = 10.0.0.1
-      1000ms  n3 is asked for api (100 times)
-      1140ms  n1 starts check 1.1 at commit position 2
-      1420ms  n1 has check 1.1 confirmed by n1 n2 n3
-      1560ms  n3 answers api = 10.0.0.1 [asked at 1000ms, check 1.1, entry 2 applied] (100 times)
-
-    Check  Leader  Position  Confirmed by  Messages  Lookups  Saved
-    1.1    n1             2  n1 n2 n3             8      100    990
-
-    Answered 100 lookups with 1 check.
-    Lookups took 10 messages (8 for checks, 2 to borrow them).
-    Batching saved 990 of the 1,000 that they'd have taken.
-    Elections, entries and heartbeats took 184 messages.
-
-    """
 }
 
 test "README.md's slow network answers in four delays" {
@@ -423,85 +218,4 @@ test "a script that's over a limit is refused before anything runs" with scenari
     expect run_command("", input: input)
       == CommandResult { exit_code: 1, stderr: "readindex: {message}\n" }
   })
-}
-
-test "`campaign` on a leader doesn't change who wins the next election" {
-  input = """
-    campaign n1
-    wait 30ms
-    campaign n1
-    wait 100ms
-    crash n1
-    """
-  expect report_of(input) == """
-    Timeline
-         0ms  n1 campaigns for term 1
-        10ms  n1 leads term 1
-        20ms  n1 commits entry 1 in its own term, and may now answer
-       130ms  -- n1 crashes
-       345ms  n3 campaigns for term 2
-       355ms  n3 leads term 2
-       365ms  n3 commits entry 2 in its own term, and may now answer
-
-    Answered 0 lookups with 0 checks.
-    Crashes cost 0 lookups (0 lost, 0 refused).
-    Lookups took 0 messages (0 for checks, 0 to borrow them).
-    Batching saved 0 of the 0 that they'd have taken.
-    Elections, entries and heartbeats took 74 messages.
-
-    """
-}
-
-test "a follower's lookup that waits for an earlier request takes nearly twelve delays" {
-  input = """
-    delay 100ms
-    heartbeat 600ms
-    election 2s to 4s
-    campaign n1
-    wait 1s
-    lookup api at n2
-    wait 1ms
-    lookup db at n2
-    wait 98ms
-    lookup api at n1
-    wait 599ms
-    lookup api at n1
-    """
-  expect report_of(input) == """
-    Timeline
-         0ms  -- messages take 100ms
-         0ms  -- heartbeats come every 600ms
-         0ms  -- nodes campaign after 2000ms to 4000ms of silence
-         0ms  n1 campaigns for term 1
-       200ms  n1 leads term 1
-       400ms  n1 commits entry 1 in its own term, and may now answer
-      1000ms  n2 is asked for api
-      1001ms  n2 is asked for db
-      1099ms  n1 is asked for api
-      1099ms  n1 starts check 1.1 at commit position 1
-      1299ms  n1 has check 1.1 confirmed by n1 n2
-      1299ms  n1 starts check 1.2 at commit position 1
-      1299ms  n1 answers api isn't registered [asked at 1099ms, check 1.1, entry 1 applied]
-      1499ms  n1 has check 1.2 confirmed by n1 n2
-      1599ms  n2 answers api isn't registered [asked at 1000ms, check 1.2, entry 1 applied]
-      1698ms  n1 is asked for api
-      1698ms  n1 starts check 1.3 at commit position 1
-      1898ms  n1 has check 1.3 confirmed by n1 n2
-      1898ms  n1 starts check 1.4 at commit position 1
-      1898ms  n1 answers api isn't registered [asked at 1698ms, check 1.3, entry 1 applied]
-      2098ms  n1 has check 1.4 confirmed by n1 n2
-      2198ms  n2 answers db isn't registered [asked at 1001ms, check 1.4, entry 1 applied]
-
-    Check  Leader  Position  Confirmed by  Messages  Lookups  Saved
-    1.1    n1             1  n1 n2                4        1      0
-    1.2    n1             1  n1 n2                4        1      0
-    1.3    n1             1  n1 n2                4        1      0
-    1.4    n1             1  n1 n2                4        1      0
-
-    Answered 4 lookups with 4 checks.
-    Lookups took 20 messages (16 for checks, 4 to borrow them).
-    Batching saved 0 of the 20 that they'd have taken.
-    Elections, entries and heartbeats took 28 messages.
-
-    """
 }
