@@ -42,45 +42,24 @@ test "each kind of mistake has its exit code" with scenarios {
   })
 }
 
-test "a reader that goes away ends the tool with 141" with scenarios {
-  with_tool(() => {
-    process = start_command("deposed")
-    process.close_output()
-    expect process.wait_for_exit(1m) == 141
-  })
-}
-
-test "a heartbeat of no time is refused before anything runs" with scenarios {
-  with_tool(() => {
-    stderr = "readindex: line 2: expected `heartbeat TIME`, from 1ms up\n"
-    expect run_command("", input: "nodes 3\nheartbeat 0ms\n")
-      == CommandResult { exit_code: 1, stderr }
-  })
-}
-
-test "a range of timeouts that's backward is refused before anything runs" with scenarios {
-  with_tool(() => {
-    usage = "expected `election TIME [to TIME]`, from 1ms up and with the shorter first"
-    expect run_command("", input: "nodes 3\nelection 2s to 1s\n")
-      == CommandResult { exit_code: 1, stderr: "readindex: line 2: {usage}\n" }
-  })
-}
-
-test "a crash of two nodes on one line is refused before anything runs" with scenarios {
-  with_tool(() => {
-    stderr = "readindex: line 2: expected one node, such as n1\n"
-    expect run_command("", input: "nodes 3\ncrash n1 n2\n")
-      == CommandResult { exit_code: 1, stderr }
-  })
-}
-
-test "a mistake in `probe` is refused before anything runs" with scenarios {
+test "a script with a mistake is refused before anything runs" with scenarios {
   (input, message) = each(
+    ("nodes 3\nheartbeat 0ms\n", "line 2: expected `heartbeat TIME`, from 1ms up"),
+    (
+      "nodes 3\nelection 2s to 1s\n",
+      "line 2: expected `election TIME [to TIME]`, from 1ms up and with the shorter first",
+    ),
+    ("nodes 3\ncrash n1 n2\n", "line 2: expected one node, such as n1"),
     ("nodes 3\nprobe n1 n2 n4\n", "line 2: {script.Problem.unknown_node.message}"),
     (
       "nodes 3\nwait 5ms\nprobe\n",
       "line 3: expected `probe NODE...` with each node once, or `probe all`",
     ),
+    ("nodes 10002\n", "line 1: a cluster may have at most 10,001 nodes"),
+    (
+      "campaign n1\nlookup api times 6000000\nlookup db at n2 times 4000000\nlookup api\n",
+      "line 4: a script may ask for at most 10,000,000 lookups in all",
+    ),
   )
   with_tool(() => {
     expect run_command("", input: input)
@@ -88,16 +67,10 @@ test "a mistake in `probe` is refused before anything runs" with scenarios {
   })
 }
 
-test "a script that's over a limit is refused before anything runs" with scenarios {
-  (input, message) = each(
-    (
-      "campaign n1\nlookup api times 6000000\nlookup db at n2 times 4000000\nlookup api\n",
-      "line 4: a script may ask for at most 10,000,000 lookups in all",
-    ),
-    ("nodes 10002\n", "line 1: a cluster may have at most 10,001 nodes"),
-  )
+test "a reader that goes away ends the tool with 141" with scenarios {
   with_tool(() => {
-    expect run_command("", input: input)
-      == CommandResult { exit_code: 1, stderr: "readindex: {message}\n" }
+    process = start_command("deposed")
+    process.close_output()
+    expect process.wait_for_exit(1m) == 141
   })
 }

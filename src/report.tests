@@ -8,19 +8,11 @@ import ./timeline_audit { audit_timeline }
 
 pub fn report_of(text: Str) -> Text { run(script.parse(text), seed: 1) }
 
-test "through any faults, the printed report agrees with the script and the rules" (seed: Int) {
-  audit_report(random_script(seed), seed)
-}
-
-test "through crashes too, the printed report agrees with the script and the rules" (seed: Int) {
-  audit_report(random_script(seed, has_crashes: true), seed)
-}
-
-test "with probe lists too, the printed report agrees with the script and the rules" (seed: Int) {
-  audit_report(random_script(seed, has_crashes: true, has_probes: true), seed)
-}
-
-fn audit_report(scenario: Script, seed: Int) {
+// A test this slow is given only a few hundred inputs, so each input stands for eight seeds.
+test "through any faults, the printed report agrees with the script and the rules" (input: Int) {
+  seed = input *% 8 +% each(0..8)
+  (has_crashes, has_probes) = each((false, false), (true, false), (true, true))
+  scenario = random_script(seed, has_crashes, has_probes)
   cluster = play(scenario, seed)
   printout = read_report(render(cluster))
   audit_table(printout, audit_timeline(printout, scenario), cluster.traffic)
