@@ -53,3 +53,38 @@ test "an address with a # in it goes whole to the node that's named" {
 
     """
 }
+
+test "before the first election, a registration is refused and a lookup waits" {
+  input = """
+    register api 10.0.0.1
+    lookup api at n2
+    campaign n1
+    wait 12ms
+    register api 10.0.0.2
+    lookup api
+    """
+  expect report_of(input) == """
+    Timeline
+         0ms  n1 refuses api = 10.0.0.1, as it doesn't lead
+         0ms  n2 is asked for api
+         0ms  n1 campaigns for term 1
+        10ms  n1 leads term 1
+        12ms  n1 logs api = 10.0.0.2 as entry 2
+        12ms  n1 is asked for api
+        20ms  n1 commits entry 1 in its own term, and may now answer
+        20ms  n1 starts check 1.1 at commit position 1
+        22ms  n1 acknowledges api = 10.0.0.2
+        30ms  n1 has check 1.1 confirmed by n1 n2
+        30ms  n1 answers api = 10.0.0.2 [asked at 12ms, check 1.1, entry 2 applied]
+        35ms  n2 answers api = 10.0.0.2 [asked at 0ms, check 1.1, entry 2 applied]
+
+    Check  Leader  Position  Confirmed by  Messages  Lookups  Saved
+    1.1    n1             1  n1 n2                4        2      4
+
+    Answered 2 lookups with 1 check.
+    Lookups took 6 messages (4 for checks, 2 to borrow them).
+    Batching saved 4 of the 10 that they'd have taken.
+    Elections, entries and heartbeats took 100 messages.
+
+    """
+}

@@ -175,6 +175,45 @@ test "a check waits for a listed node that's down" {
     """
 }
 
+test "with a spare node on the list, lookups go on while a listed node is down" {
+  input = """
+    nodes 5
+    election 100s
+    campaign n1
+    wait 20ms
+    register api 10.0.0.1
+    wait 20ms
+    probe n1 n2 n3 n4
+    crash n2
+    lookup api at n5 times 10
+    """
+  expect report_of(input) == """
+    Timeline
+         0ms  -- nodes campaign after 100000ms of silence
+         0ms  n1 campaigns for term 1
+        10ms  n1 leads term 1
+        20ms  n1 logs api = 10.0.0.1 as entry 2
+        20ms  n1 commits entry 1 in its own term, and may now answer
+        30ms  n1 acknowledges api = 10.0.0.1
+        40ms  -- checks probe n1 n2 n3 n4
+        40ms  -- n2 crashes
+        40ms  n5 is asked for api (10 times)
+        45ms  n1 starts check 1.1 at commit position 2
+        55ms  n1 has check 1.1 confirmed by n1 n3 n4
+        60ms  n5 answers api = 10.0.0.1 [asked at 40ms, check 1.1, entry 2 applied] (10 times)
+
+    Check  Leader  Position  Confirmed by  Messages  Lookups  Saved
+    1.1    n1             2  n1 n3 n4             5       10     63
+
+    Answered 10 lookups with 1 check.
+    Crashes cost 0 lookups (0 lost, 0 refused).
+    Lookups took 7 messages (5 for checks, 2 to borrow them).
+    Batching saved 63 of the 70 that they'd have taken.
+    Elections, entries and heartbeats took 172 messages.
+
+    """
+}
+
 test "a running check keeps its confirmations, and repeats its probes to the new list" {
   input = """
     nodes 5
