@@ -6,7 +6,38 @@ import ./quorum { NodeId }
 import ./script { Script }
 import ./simulation { Command }
 
-pub fn random_command(edit rng: random.Rng, cluster_size: Size, step: Int) -> Command {
+// Every drawn run has partitions, pauses and an unreliable network. These are the other faults,
+// each with its chance of coming before a step.
+pub data Faults { outages: F64 = 0.0, timeouts: F64 = 0.0, probe_lists: F64 = 0.0 }
+
+// This is only ever looked up at a node that's down.
+pub const refused_service = "refused"
+
+// The last faults are left in place, so that some work is never finished.
+pub fn random_script(seed: Int, faults: Faults = Faults {}, steps: Size = 120) -> Script {
+  var rng = random.new(seed)
+  cluster_size = rng.between(1, 6)
+  Script { cluster_size, commands: random_commands(edit rng, cluster_size, faults, steps) }
+}
+
+pub fn random_commands(
+  edit rng: random.Rng,
+  cluster_size: Size,
+  faults: Faults,
+  steps: Size,
+) -> List<Command> {
+  var commands = List<Command>()
+  for step in 0..steps {
+    if rng.chance(faults.outages) { commands.extend(random_outage(edit rng, cluster_size)) }
+    if rng.chance(faults.timeouts) { commands.push(random_timeout(edit rng)) }
+    if rng.chance(faults.probe_lists) { commands.push(random_probe(edit rng, cluster_size)) }
+    commands.push(random_command(edit rng, cluster_size, step))
+  }
+
+  commands
+}
+
+fn random_command(edit rng: random.Rng, cluster_size: Size, step: Int) -> Command {
   (id, service) = (rng.below(cluster_size), "service{rng.below(2)}")
   at: NodeId? = if rng.chance(0.7) { id } else { none }
   match rng.below(40) {
@@ -26,7 +57,7 @@ pub fn random_command(edit rng: random.Rng, cluster_size: Size, step: Int) -> Co
 }
 
 // Many of these are far too short or too long for the network, or for each other.
-pub fn random_timeout(edit rng: random.Rng) -> Command {
+fn random_timeout(edit rng: random.Rng) -> Command {
   scale = [3, 60, 600][rng.below(3)]
   shortest = rng.between(1, scale)
   if rng.chance(0.5) { return :set_heartbeat(shortest) }
@@ -35,7 +66,7 @@ pub fn random_timeout(edit rng: random.Rng) -> Command {
 
 // One node goes down, or all do. Most outages are brief, and an election often follows, so that
 // work gets done between them.
-pub fn random_outage(edit rng: random.Rng, cluster_size: Size) -> List<Command> {
+fn random_outage(edit rng: random.Rng, cluster_size: Size) -> List<Command> {
   id = rng.below(cluster_size)
   if rng.chance(0.3) {
     return [if rng.chance(0.3) { :crash(id) } else { :restart(id) }]
@@ -44,7 +75,7 @@ pub fn random_outage(edit rng: random.Rng, cluster_size: Size) -> List<Command> 
   everyone: List<NodeId> = List.filled_by(cluster_size, node => node)
   victims: List<NodeId> = if rng.chance(0.3) { everyone } else { [id] }
   var commands = victims.map(victim => Command.crash(victim))
-  commands.extend([:look_up("service0", id, 1), :wait(rng.below(30))])
+  commands.extend([:look_up(refused_service, id, 1), :wait(rng.below(30))])
   for victim in victims { commands.push(:restart(victim)) }
   if rng.chance(0.3) { return commands }
   commands + [Command.campaign(rng.below(cluster_size)), :wait(rng.below(100))]
@@ -60,23 +91,4 @@ pub fn random_nodes(edit rng: random.Rng, cluster_size: Size) -> List<NodeId> {
 
 pub fn random_probe(edit rng: random.Rng, cluster_size: Size) -> Command {
   :set_probe_list(if rng.chance(0.1) { :all } else { :only(random_nodes(edit rng, cluster_size)) })
-}
-
-// The last faults are left in place, so that some work is never finished.
-pub fn random_script(seed: Int, has_crashes: Bool = false, has_probes: Bool = false) -> Script {
-  var rng = random.new(seed)
-  var script = Script { cluster_size: rng.between(1, 6) }
-  for step in 0..120 {
-    if has_crashes and rng.chance(0.1) {
-      script.commands.extend(random_outage(edit rng, script.cluster_size))
-    }
-
-    if has_probes and rng.chance(0.05) {
-      script.commands.push(random_probe(edit rng, script.cluster_size))
-    }
-
-    script.commands.push(random_command(edit rng, script.cluster_size, step))
-  }
-
-  script
 }

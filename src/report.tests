@@ -1,18 +1,20 @@
 // Checks the reports of drawn scripts. Those of scripts that are written out are in src/reports/.
 import random
-import ./drawn { random_nodes, random_script }
+import ./drawn { Faults, random_nodes, random_script }
 import ./printout { read_report }
 import ./simulation { Command }
 import ./table_audit { audit_table }
 import ./timeline_audit { audit_timeline }
+
+const crashes = Faults { outages: 0.1 }
 
 pub fn report_of(text: Str) -> Text { run(script.parse(text), seed: 1) }
 
 // A test this slow is given only a few hundred inputs, so each input stands for eight seeds.
 test "through any faults, the printed report agrees with the script and the rules" (input: Int) {
   seed = input *% 8 +% each(0..8)
-  (has_crashes, has_probes) = each((false, false), (true, false), (true, true))
-  scenario = random_script(seed, has_crashes, has_probes)
+  faults = each(Faults {}, crashes, Faults { ..crashes, probe_lists: 0.05 })
+  scenario = random_script(seed, faults)
   cluster = play(scenario, seed)
   printout = read_report(render(cluster))
   audit_table(printout, audit_timeline(printout, scenario), cluster.traffic)
@@ -20,7 +22,7 @@ test "through any faults, the printed report agrees with the script and the rule
 
 test "through any faults, a list that's too short gives the run that `probe all` does" (seed: Int) {
   var rng = random.new(seed)
-  drawn = random_script(seed, has_crashes: true)
+  drawn = random_script(seed, crashes)
   cluster_size = max(drawn.cluster_size, rng.between(4, 7))
 
   // These make no majority, whichever node leads.
@@ -37,7 +39,7 @@ test "through any faults, a list that's too short gives the run that `probe all`
 }
 
 test "most drawn scripts with crashes lose, refuse, answer and acknowledge something" {
-  reports = List.filled_by(100, seed => run(random_script(seed, has_crashes: true), seed))
+  reports = List.filled_by(100, seed => run(random_script(seed, crashes), seed))
   for words in [" loses a lookup ", " refuses a lookup ", " answers ", " acknowledges "] {
     expect reports.count(report => report.contains(words)) >= 50
   }

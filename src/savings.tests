@@ -1,5 +1,5 @@
 import random
-import ./drawn { random_command, random_nodes, random_outage, random_probe }
+import ./drawn { Faults, random_commands, random_nodes, refused_service }
 import ./simulation { Command, Simulation }
 
 fn run(commands: Str, size: Size = 5, seed: Int = 1) -> Simulation {
@@ -138,33 +138,30 @@ test "on a steady network, a lookup takes at most twelve delays, or four at the 
   }
 }
 
-// Asks for a burst of lookups in the middle of drawn faults, and for no others.
-fn burst_amid_faults(seed: Int, count: Size, has_crashes: Bool, has_probes: Bool) -> Simulation {
+// Asks for a burst of lookups in the middle of drawn faults. Any others are refused.
+fn burst_amid_faults(seed: Int, count: Size, faults: Faults) -> Simulation {
   var rng = random.new(seed)
   size = rng.between(2, 6)
+  before = random_commands(edit rng, size, faults, 60).filter(asks_nothing)
+  burst = Command.look_up("api", rng.below(size), count)
+  after = random_commands(edit rng, size, faults, 20).filter(asks_nothing)
+
   var cluster = Simulation(size, seed)
-  for step in 0..80 {
-    if step == 60 { cluster.run(:look_up("api", rng.below(size), count)) }
-    if has_crashes and rng.chance(0.05) {
-      for outage in random_outage(edit rng, size) { cluster.run(outage) }
-    }
-
-    if has_probes and rng.chance(0.1) { cluster.run(random_probe(edit rng, size)) }
-    command = random_command(edit rng, size, step)
-    if command is not :look_up(_, _, _) { cluster.run(command) }
-  }
-
+  for command in before + [burst] + after { cluster.run(command) }
   for id in 0..size { cluster.run(:resume(id)) }
   for command in [Command.set(:heal), :wait(1000)] { cluster.run(command) }
   cluster
 }
 
+fn asks_nothing(command: Command) -> Bool {
+  if command is :look_up(service, _, _) { service == refused_service } else { true }
+}
+
 // With the same seed, a lone lookup meets just the faults that the burst met. So its messages are
 // what each of the burst's lookups would really have cost.
 test "through any faults, a burst's saving is never overstated" (seed: Int) {
-  (has_crashes, has_probes) = each((false, false), (true, false), (true, true))
-  burst = burst_amid_faults(seed, 10, has_crashes, has_probes)
-  alone = burst_amid_faults(seed, 1, has_crashes, has_probes)
+  faults = each(Faults {}, Faults { outages: 0.05 }, Faults { outages: 0.05, probe_lists: 0.1 })
+  (burst, alone) = (burst_amid_faults(seed, 10, faults), burst_amid_faults(seed, 1, faults))
   really_saved = 10 * sent(alone) - sent(burst)
   expect saved(alone) == 0 and saved(burst) <= really_saved
 

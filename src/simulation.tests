@@ -1,50 +1,36 @@
 import ./audit { audit }
-import ./drawn {
-  random_command, random_nodes, random_outage, random_probe, random_script, random_timeout,
-}
+import ./drawn { Faults, random_nodes, random_probe, random_script }
 import ./entries { Entry }
 
 fn Simulation.events(self) -> List<(NodeId, Event)> {
   @history.filter_map(record => if record.what is :event(id, event) { (id, event) } else { none })
 }
 
+// Plays a drawn script, and then puts back the default timeouts if it may have changed them.
+fn after_faults(seed: Int, faults: Faults) -> Simulation {
+  script = random_script(seed, faults, steps: 150)
+  var simulation = Simulation(script.cluster_size, seed)
+  for command in script.commands { simulation.run(command) }
+  if faults.timeouts > 0.0 {
+    simulation.run(:set_heartbeat(50))
+    simulation.run(:set_election(Delay { shortest: 150, longest: 300 }))
+  }
+
+  simulation
+}
+
 test "the rules hold through faults, and every lookup is answered once they end" (seed: Int) {
-  var rng = random.new(seed)
-  cluster_size = rng.between(1, 6)
-  var simulation = Simulation(cluster_size, seed)
-  for step in 0..150 { simulation.run(random_command(edit rng, cluster_size, step)) }
+  var simulation = after_faults(seed, Faults {})
   simulation.recover_and_audit()
 }
 
 test "the rules hold whatever the timeouts are, and sound ones bring the answers" (seed: Int) {
-  var rng = random.new(seed)
-  cluster_size = rng.between(1, 6)
-  var simulation = Simulation(cluster_size, seed)
-  for step in 0..150 {
-    if rng.chance(0.1) { simulation.run(random_timeout(edit rng)) }
-    simulation.run(random_command(edit rng, cluster_size, step))
-  }
-
-  simulation.run(:set_heartbeat(50))
-  simulation.run(:set_election(Delay { shortest: 150, longest: 300 }))
+  var simulation = after_faults(seed, Faults { timeouts: 0.1 })
   simulation.recover_and_audit()
 }
 
 test "the rules hold whichever nodes crash, and restarts bring the answers" (seed: Int) {
-  var rng = random.new(seed)
-  (cluster_size, crash_rate) = (rng.between(1, 6), [0.03, 0.1, 0.3][rng.below(3)])
-  var simulation = Simulation(cluster_size, seed)
-  for step in 0..150 {
-    if rng.chance(crash_rate) {
-      for command in random_outage(edit rng, cluster_size) { simulation.run(command) }
-    }
-
-    if rng.chance(0.02) { simulation.run(random_timeout(edit rng)) }
-    simulation.run(random_command(edit rng, cluster_size, step))
-  }
-
-  simulation.run(:set_heartbeat(50))
-  simulation.run(:set_election(Delay { shortest: 150, longest: 300 }))
+  var simulation = after_faults(seed, Faults { outages: each(0.03, 0.1, 0.3), timeouts: 0.02 })
   simulation.recover_and_audit()
 }
 
@@ -52,18 +38,7 @@ test "the rules hold whichever nodes crash, and restarts bring the answers" (see
 test "the rules hold whichever nodes are listed, and the end of the faults brings the answers" (
   seed: Int,
 ) {
-  var rng = random.new(seed)
-  cluster_size = rng.between(1, 6)
-  var simulation = Simulation(cluster_size, seed)
-  for step in 0..150 {
-    if rng.chance(0.1) { simulation.run(random_probe(edit rng, cluster_size)) }
-    if rng.chance(0.05) {
-      for command in random_outage(edit rng, cluster_size) { simulation.run(command) }
-    }
-
-    simulation.run(random_command(edit rng, cluster_size, step))
-  }
-
+  var simulation = after_faults(seed, Faults { outages: 0.05, probe_lists: 0.1 })
   simulation.recover_and_audit()
 }
 
@@ -205,7 +180,7 @@ test "a node that's down does nothing, and `crash` and `campaign` don't even dra
 
 // A leader that's been cut off still thinks that it leads, so there may be several.
 test "`campaign` on any leader, at any point, leaves the rest of a run as it was" (seed: Int) {
-  script = random_script(seed, has_crashes: true, has_probes: true)
+  script = random_script(seed, Faults { outages: 0.1, probe_lists: 0.05 })
   var plain = Simulation(script.cluster_size, seed), prodded = Simulation(script.cluster_size, seed)
   for command in script.commands + [Command.wait(1000)] {
     for id in 0..script.cluster_size {
