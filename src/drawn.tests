@@ -92,3 +92,11 @@ pub fn random_nodes(edit rng: random.Rng, cluster_size: Size) -> List<NodeId> {
 pub fn random_probe(edit rng: random.Rng, cluster_size: Size) -> Command {
   :set_probe_list(if rng.chance(0.1) { :all } else { :only(random_nodes(edit rng, cluster_size)) })
 }
+
+// The lines of a script for a network with no faults, and the timeouts that README.md advises.
+pub fn random_steady_network(edit rng: random.Rng, longest_delay: Size) -> Text {
+  shortest = if rng.chance(0.5) { longest_delay } else { 1 }
+  heartbeat = 6 * longest_delay
+  "delay {shortest}ms to {longest_delay}ms\nheartbeat {heartbeat}ms\n"
+    + "election {3 * heartbeat}ms to {6 * heartbeat}ms\n"
+}

@@ -1,5 +1,5 @@
 import random
-import ./drawn { Faults, random_commands, random_nodes, refused_service }
+import ./drawn { Faults, random_commands, random_nodes, random_steady_network, refused_service }
 import ./simulation { Command, Simulation }
 
 fn run(commands: Str, size: Size = 5, seed: Int = 1) -> Simulation {
@@ -25,46 +25,59 @@ fn answered(cluster: Simulation) -> Int {
   tally(cluster.history, cluster.traffic).values().sum(Tally.lookups)
 }
 
-type NodeNumber = Int where 1 <= it <= 5
+// A lookup at a node, and the time until the next one.
+data Arrival { node: NodeId, gap: Size }
 
-test "the saving is what the same lookups really cost when they come one by one" (
-  lookups: List<(NodeNumber, Bool)>,
-) {
-  var together = "", apart = ""
-  for (number, has_gap) in lookups {
-    together.add("lookup api at n{number}\nwait {if has_gap { 3 } else { 0 }}ms\n")
-    apart.add("lookup api at n{number}\nwait 30ms\n")
+fn random_arrivals(edit rng: random.Rng, count: Size, nodes: Size, gaps: Size) -> List<Arrival> {
+  List.filled_by(count, _ => Arrival { node: rng.below(nodes), gap: rng.below(gaps) })
+}
+
+// Runs the lookups together, as they arrive, and then so far apart that none can share a check.
+// Expects the saving to be just the difference, and returns the first run.
+fn expect_exact_saving(
+  settings: Str,
+  arrivals: [Arrival],
+  size: Size = 5,
+  seed: Int = 1,
+  wide_gap: Size = 40,
+  last_wait: Size = 100,
+) -> ignorable Simulation {
+  var together = copy settings, apart = copy settings
+  for arrival in arrivals {
+    lookup = "lookup api at {node_name(arrival.node)}\n"
+    together.add("{lookup}wait {arrival.gap}ms\n")
+    apart.add("{lookup}wait {wide_gap}ms\n")
   }
 
-  (batched, unbatched) = (run(together + "wait 100ms\n"), run(apart))
-  expect saved(unbatched) == 0
-  expect sent(batched) + saved(batched) == sent(unbatched)
+  batched = run("{together}wait {last_wait}ms\n", size, seed)
+  unbatched = run(apart, size, seed)
+  expect answered(batched) == arrivals.size and answered(unbatched) == arrivals.size
+  expect saved(unbatched) == 0 and sent(batched) + saved(batched) == sent(unbatched)
+  batched
+}
+
+type OneOfFive = Int where 0 <= it <= 4
+
+test "the saving is what the same lookups really cost when they come one by one" (
+  lookups: List<(OneOfFive, Bool)>,
+) {
+  arrivals = lookups.map(((node, has_gap)) => Arrival { node, gap: if has_gap { 3 } else { 0 } })
+  expect_exact_saving("", arrivals, wide_gap: 30)
 }
 
 // Nothing has to be sent again on these networks, so each check costs the same, whenever it runs.
 test "the saving is also exact with other sizes and delays, a partition or duplicates" (seed: Int) {
   var rng = random.new(seed)
-  size = rng.between(1, 7)
+  (size, longest, count) = (rng.between(1, 7), rng.between(1, 8), rng.between(2, 20))
   reachable = rng.between(size / 2 + 1, size)
-  var together = "partition {node_names(List.filled_by(reachable, id => id))}\n"
-  longest = rng.between(1, 8)
+  var settings = "partition {node_names(List.filled_by(reachable, id => id))}\n"
   if rng.chance(0.5) {
-    together.add("delay 1ms to {longest}ms\n")
+    settings.add("delay 1ms to {longest}ms\n")
   } else {
-    together.add("delay {longest}ms\nduplicate 100%\n")
+    settings.add("delay {longest}ms\nduplicate 100%\n")
   }
 
-  var apart = copy together
-  count = rng.between(2, 20)
-  for _ in 0..count {
-    lookup = "lookup api at {node_name(rng.below(reachable))}\n"
-    together.add("{lookup}wait {rng.below(4)}ms\n")
-    apart.add("{lookup}wait 40ms\n")
-  }
-
-  (batched, unbatched) = (run(together + "wait 100ms\n", size, seed), run(apart, size, seed))
-  expect answered(batched) == count and answered(unbatched) == count and saved(unbatched) == 0
-  expect sent(batched) + saved(batched) == sent(unbatched)
+  expect_exact_saving(settings, random_arrivals(edit rng, count, reachable, gaps: 4), size, seed)
 }
 
 test "a check costs two messages for each other listed node, and the saving is still exact" (
@@ -73,17 +86,9 @@ test "a check costs two messages for each other listed node, and the saving is s
   var rng = random.new(seed)
   (size, count) = (rng.between(1, 7), rng.between(2, 20))
   listed = random_nodes(edit rng, size)
-  var together = "probe {node_names(listed)}\ndelay 1ms to {rng.between(1, 8)}ms\n"
-  var apart = copy together
-  for _ in 0..count {
-    lookup = "lookup api at {node_name(rng.below(size))}\n"
-    together.add("{lookup}wait {rng.below(4)}ms\n")
-    apart.add("{lookup}wait 40ms\n")
-  }
-
-  (batched, unbatched) = (run(together + "wait 100ms\n", size, seed), run(apart, size, seed))
-  expect answered(batched) == count and answered(unbatched) == count and saved(unbatched) == 0
-  expect sent(batched) + saved(batched) == sent(unbatched)
+  settings = "probe {node_names(listed)}\ndelay 1ms to {rng.between(1, 8)}ms\n"
+  arrivals = random_arrivals(edit rng, count, size, gaps: 4)
+  batched = expect_exact_saving(settings, arrivals, size, seed)
 
   others = listed.count(id => id != 0)
   probed = if 2 * (others + 1) > size { others } else { size - 1 }
@@ -93,49 +98,14 @@ test "a check costs two messages for each other listed node, and the saving is s
 test "with the timeouts that README.md advises, a slow network wastes no message" (seed: Int) {
   var rng = random.new(seed)
   (size, delay, count) = (rng.between(1, 7), rng.between(1, 200), rng.between(2, 8))
-  shortest = if rng.chance(0.5) { delay } else { 1 }
-  var together = "delay {shortest}ms to {delay}ms\nheartbeat {6 * delay}ms\n"
-  together.add("election {18 * delay}ms to {36 * delay}ms\n")
-  var apart = copy together, needed = 0
-  for _ in 0..count {
-    id = rng.below(size)
-    together.add("lookup api at {node_name(id)}\nwait {rng.below(2 * delay)}ms\n")
-    apart.add("lookup api at {node_name(id)}\nwait {5 * delay}ms\n")
-    needed += 2 * (size - 1) + if id == 0 { 0 } else { 2 }
-  }
+  settings = random_steady_network(edit rng, delay)
+  arrivals = random_arrivals(edit rng, count, size, gaps: 2 * delay)
+  batched =
+    expect_exact_saving(settings, arrivals, size, seed, wide_gap: 5 * delay, last_wait: 40 * delay)
 
-  batched = run("{together}wait {40 * delay}ms\n", size, seed)
+  needed = arrivals.sum(arrival => 2 * (size - 1) + if arrival.node == 0 { 0 } else { 2 })
+  expect sent(batched) + saved(batched) == needed
   expect batched.history.count(record => record.what is :event(_, :campaigned(_))) == 1
-  expect answered(batched) == count and sent(batched) + saved(batched) == needed
-  expect sent(run(apart, size, seed)) == needed
-}
-
-test "on a steady network, a lookup takes at most twelve delays, or four at the leader" (
-  seed: Int,
-) {
-  var rng = random.new(seed)
-  (size, delay, count) = (rng.between(2, 7), rng.between(1, 100), rng.between(2, 40))
-  shortest = if rng.chance(0.5) { delay } else { 1 }
-  var commands = "delay {shortest}ms to {delay}ms\nheartbeat {6 * delay}ms\n"
-  commands.add("election {18 * delay}ms to {36 * delay}ms\n")
-  for step in 0..count {
-    if rng.chance(0.3) { commands.add("register api address{step}\n") }
-    commands.add("lookup api at {node_name(rng.below(size))}\nwait {rng.below(2 * delay)}ms\n")
-  }
-
-  cluster = run("{commands}wait {12 * delay}ms\n", size, seed)
-  expect answered(cluster) == count
-  var asked_at = Map<(NodeId, Int), Int>()
-  for record in cluster.history {
-    match record.what {
-      :event(id, :asked(lookup)) => asked_at[(id, lookup.ticket)] = record.at
-      :event(id, :answered(answer)) => {
-        delays = if id == 0 { 4 } else { 12 }
-        expect record.at - asked_at[(id, answer.lookup.ticket)] <= delays * delay
-      }
-      else => {}
-    }
-  }
 }
 
 // Asks for a burst of lookups in the middle of drawn faults. Any others are refused.

@@ -1,5 +1,6 @@
 import ./audit { audit }
-import ./drawn { Faults, random_nodes, random_probe, random_script }
+import ./drawn { Faults, random_nodes, random_probe, random_script, random_steady_network }
+import ./script
 import ./entries { Entry }
 
 fn Simulation.events(self) -> List<(NodeId, Event)> {
@@ -224,6 +225,34 @@ test "however slow the network is, each check answers a lookup" (seed: Int) {
   simulation.run(:wait(1000))
   expect audit(simulation.history, cluster_size).unanswered == 0
   expect simulation.events().count(((_, event)) => event is :check_started(_, _, _)) == bursts
+}
+
+test "on a steady network, a lookup takes at most twelve delays, or four at the leader" (
+  seed: Int,
+) {
+  var rng = random.new(seed)
+  (size, delay, count) = (rng.between(2, 7), rng.between(1, 100), rng.between(2, 40))
+  var text = "nodes {size}\ncampaign n1\nwait 30ms\n{random_steady_network(edit rng, delay)}"
+  for step in 0..count {
+    if rng.chance(0.3) { text.add("register api address{step}\n") }
+    text.add("lookup api at n{rng.between(1, size)}\nwait {rng.below(2 * delay)}ms\n")
+  }
+
+  var simulation = Simulation(size, seed)
+  for command in script.parse(text).commands { simulation.run(command) }
+  simulation.run(:wait(12 * delay + 40))
+  expect simulation.events().count(((_, event)) => event is :answered(_)) == count
+  var asked_at = Map<(NodeId, Int), Int>()
+  for record in simulation.history {
+    match record.what {
+      :event(id, :asked(lookup)) => asked_at[(id, lookup.ticket)] = record.at
+      :event(id, :answered(answer)) => {
+        delays = if id == 0 { 4 } else { 12 }
+        expect record.at - asked_at[(id, answer.lookup.ticket)] <= delays * delay
+      }
+      else => {}
+    }
+  }
 }
 
 test "every node's timeout is drawn anew from the range, with both of its ends" {
