@@ -2,6 +2,7 @@
 # Work that can't go on yet mustn't slow down the rest of a run. Each run here takes a second or so,
 # but would take minutes if the waiting work were looked at in every simulated millisecond.
 set -eu
+. "$(dirname "$0")/helpers.sh"
 
 # Causes a fault, repeats some work 100,000 times, ends the fault and expects every answer.
 run_with_backlog() {
@@ -11,7 +12,7 @@ run_with_backlog() {
     print cure "\nwait 2s"
   }' > script
 
-  timeout 30 "$PROGRAM" script > out || { echo "failed or took too long after: $1"; exit 1; }
+  run "a backlog after: $1" 30
   grep -q '^Answered 100,000 lookups' out
 }
 
@@ -33,5 +34,5 @@ wait 400s
 lookup api at n2 times 1000000
 wait 400s
 END
-timeout 30 "$PROGRAM" script > out || { echo "failed or took too long with repeated grants"; exit 1; }
+run "repeated grants" 30
 grep -q '^Answered 1,000,001 lookups with 2 checks' out

@@ -1,27 +1,20 @@
 #!/bin/sh
 # Runs large scripts with crashes through the built program.
 set -eu
-
-run() {
-  timeout 60 "$PROGRAM" script > out || { echo "failed or took too long with $1"; exit 1; }
-}
+. "$(dirname "$0")/helpers.sh"
 
 # Prints the numbers in the report's line that starts with these words.
 numbers() { grep "^$1" out | tr -d , | tr -c '0-9' ' '; }
 
 # A million lookups and 50,000 registrations, while nodes go down in turn and the power fails.
-awk 'BEGIN {
-  print "nodes 5\ndelay 1ms to 9ms\nloss 2%\nduplicate 2%\nwait 1s"
-  for (i = 0; i < 50000; i++) {
-    node = "n" (1 + int(i / 1000) % 5)
-    if (i % 1000 == 200) print "crash " node
-    if (i % 1000 == 600) print "restart " node
-    if (i % 10000 == 9900) for (n = 1; n <= 5; n++) print "restart n" n
-    print "register service" i % 100, "address" i
-    print "lookup service" i % 97, "at n" (1 + i % 5), "times 20\nwait 1ms"
-  }
-  print "wait 2s"
-}' > script
+million_lookups '
+  node = "n" (1 + int(i / 1000) % 5)
+  if (i % 1000 == 200) print "crash " node
+  if (i % 1000 == 600) print "restart " node
+  if (i % 10000 == 9900) for (n = 1; n <= 5; n++) print "restart n" n
+  register()
+' > script
+echo 'wait 2s' >> script
 run "nodes that go down in turn"
 set -- $(numbers Answered) $(numbers 'Crashes cost')
 answered=$1 lost=$4 refused=$5

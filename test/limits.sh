@@ -1,13 +1,10 @@
 #!/bin/sh
 # Runs scripts that are just within the limits through the built program.
 set -eu
-
-run() {
-  timeout 120 "$PROGRAM" script > out || { echo "failed or took too long with $1"; exit 1; }
-}
+. "$(dirname "$0")/helpers.sh"
 
 printf 'nodes 10001\nelection 100s\n' > script
-run "the most nodes"
+run "the most nodes" 120
 diff - out <<END
 Timeline
      0ms  -- nodes campaign after 100000ms of silence
@@ -25,5 +22,5 @@ campaign n1
 lookup api times 6000000
 lookup db at n10001 times 4000000
 END
-run "the most nodes and the most lookups"
+run "the most nodes and the most lookups" 120
 grep -q '^Answered 10,000,000 lookups' out

@@ -1,24 +1,16 @@
 #!/bin/sh
 # Runs large scripts with probe lists through the built program.
 set -eu
-
-run() {
-  timeout 60 "$PROGRAM" script > out || { echo "failed or took too long with $1"; exit 1; }
-}
+. "$(dirname "$0")/helpers.sh"
 
 # A million lookups through faults, while the list keeps changing and is often too short.
-awk 'BEGIN {
-  print "nodes 5\ndelay 1ms to 9ms\nloss 2%\nduplicate 2%\nwait 1s"
-  for (i = 0; i < 50000; i++) {
-    if (i % 5000 == 1000) print "partition n" (1 + int(i / 5000) % 5)
-    if (i % 5000 == 4000) print "heal"
-    list = ""
-    for (n = 0; n < 5; n++) if (int((1 + i % 31) / 2 ^ n) % 2) list = list " n" (n + 1)
-    print "probe" list
-    print "lookup service" i % 97, "at n" (1 + i % 5), "times 20\nwait 1ms"
-  }
-  print "probe n1\nwait 2s"
-}' > script
+million_lookups '
+  partition_in_turn()
+  list = ""
+  for (n = 0; n < 5; n++) if (int((1 + i % 31) / 2 ^ n) % 2) list = list " n" (n + 1)
+  print "probe" list
+' > script
+printf 'probe n1\nwait 2s\n' >> script
 run "a list that keeps changing"
 grep -q '^Answered 1,000,000 lookups' out
 
