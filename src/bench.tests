@@ -1,8 +1,8 @@
 // A cluster whose messages are delivered by hand, for tests that need an exact order.
-import ./checks { ProbeList }
 import ./entries { Registration }
 import ./messages { Message }
 import ./node { Event, Input, Node }
+import ./probe_list { ProbeList }
 import ./quorum { NodeId }
 
 pub data Bench {

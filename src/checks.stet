@@ -1,7 +1,6 @@
 // A leader's majority checks. One runs at a time, and the lookups that arrive meanwhile share the
 // next one. No check is run for lookups that have all had one.
 import ./entries { Term }
-import ./probing { is_due, is_too_short, is_wanted }
 import ./quorum { NodeId, Quorum }
 
 // A node numbers its lookups from 1 as they arrive. So one ticket can stand for a whole batch: that
@@ -25,51 +24,6 @@ pub data Grant { through: Ticket, check: CheckId, index: Size }
 pub fn Check.grant_for(self, node: NodeId, id: CheckId) -> Grant? {
   through = try @covers.get(node)
   if through > 0 { Grant { through, check: id, index: @index } } else { none }
-}
-
-// The nodes that a cluster's checks are to probe.
-pub type ProbeList = all | only(List<NodeId>)
-
-// A leader is always on the list.
-fn ProbeList.with_leader(self, leader: NodeId, cluster_size: Size) -> Quorum {
-  claim leader < cluster_size and result.has_agreed.size == cluster_size
-  claim every node, is_in in result.has_agreed {
-    if self is :only(_) { is_in == is_wanted(node, leader, self) }
-  }
-
-  var wanted = Quorum(cluster_size)
-  wanted.add(leader)
-  if self is :only(nodes) {
-    for node in nodes { wanted.add(node) }
-  }
-
-  wanted
-}
-
-// Following a list that's too short would hold the lookups for good, even with no faults.
-pub fn ProbeList.is_too_short(self, leader: NodeId, cluster_size: Size) -> Bool {
-  require leader < cluster_size
-  claim result == is_too_short(self, leader, cluster_size)
-
-  self is :only(_) and not @with_leader(leader, cluster_size).is_majority()
-}
-
-// Returns the nodes that this check's probes go to now, in order.
-pub fn Check.nodes_to_probe(self, leader: NodeId, list: ProbeList) -> List<NodeId> {
-  claim leader < @confirmations.has_agreed.size
-  claim every node: NodeId {
-    result.has(node) == (node < @confirmations.has_agreed.size and is_due(node, self, leader, list))
-  }
-
-  cluster_size = @confirmations.has_agreed.size
-  wanted = list.with_leader(leader, cluster_size)
-  probes_all = list is :all or list.is_too_short(leader, cluster_size)
-  var silent = List<NodeId>()
-  for node, has_confirmed in @confirmations.has_agreed {
-    if not has_confirmed and (probes_all or wanted.has_agreed[node]) { silent.push(node) }
-  }
-
-  silent
 }
 
 pub type Checks {

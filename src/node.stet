@@ -2,10 +2,11 @@
 // it one input at a time, and delivers the messages that come out.
 part node/elections, node/replication, node/reads
 
-import ./checks { Check, CheckId, Checks, Grant, ProbeList, Ticket }
+import ./checks { Check, CheckId, Checks, Grant, Ticket }
 import ./entries { Entry, Position, Registration, Term, position_at }
 import ./lookups { Batch, Lookup, Lookups, copies_in }
 import ./messages { Append, Body, Message }
+import ./probe_list { ProbeList, Targets }
 import ./probing { follows_list, has_probes, is_probing, probes_enough, reports_list }
 import ./quorum { NodeId, Quorum, is_majority }
 import ./replica { Replica }
@@ -85,7 +86,7 @@ pub data Output {
 pub fn Node.new(id: NodeId, cluster_size: Size) -> Node { Node { id, cluster_size } }
 
 // The probe list belongs to the whole cluster, so the driver keeps it, and no crash can lose it.
-pub fn Node.handle(edit self, input: Input, probe_list: ProbeList = :all) -> Output {
+pub fn Node.handle(edit self, input: Input, probe_list: ProbeList) -> Output {
   // No correct leader asks a node to overwrite a committed entry, and its driver has to show that.
   proved require if input is :receive(message) { spares_commits(self, message) }
 
@@ -168,7 +169,7 @@ fn Node.flush(edit self, probe_list: ProbeList) -> Output {
   var output = Output {}
   @replicate(is_heartbeat: false, edit output)
   @request_check(edit output)
-  @start_check(probe_list, edit output)
+  if @may_start_check() { @start_check(probe_list, edit output) }
   @answer_lookups(edit output)
   output
 }

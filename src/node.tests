@@ -330,7 +330,7 @@ test "a lost request is made again" {
 // What node 0 sends at once when it gets this request from node 1.
 fn Bench.replies_to_request(edit self, through: Ticket) -> List<Body> {
   request = Message { from: 1, to: 0, term: @nodes[0].term, body: :check_request(through) }
-  @nodes[0].handle(:receive(request)).messages.map(message => message.body)
+  @nodes[0].handle(:receive(request), :all).messages.map(message => message.body)
 }
 
 fn Bench.check_count(self) -> Int {
@@ -423,7 +423,7 @@ test "a crash leaves a node its term, its vote and even an entry that it sent to
   var bench = Bench.running(3)
   bench.register(0, "unsent")
   before = copy bench.nodes[0]
-  expect bench.nodes[0].handle(:crash) == Output {}
+  expect bench.nodes[0].handle(:crash, :all) == Output {}
   after = bench.nodes[0]
   expect after.term == 1 and after.voted_for == 0 and after.replica.log == before.replica.log
   expect after.role is :follower(none) and after.replica.committed == 0
@@ -475,7 +475,7 @@ test "a crash loses each waiting lookup, granted or not, in the order they arriv
   bench.give(1, :look_up("b"))
   expect bench.nodes[1].lookups.granted.size == 2
   lost = [(1, "c"), (2, "a"), (3, "b")].map(((ticket, service)) => Lookup { ticket, service })
-  expect bench.nodes[1].handle(:crash).events == lost.map(lookup => Event.lost(lookup))
+  expect bench.nodes[1].handle(:crash, :all).events == lost.map(lookup => Event.lost(lookup))
   bench.give(0, :heartbeat)
   bench.settle([0, 1, 2])
   expect bench.nodes[1].replica.applied == 3 and bench.answers().is_empty()

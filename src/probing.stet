@@ -1,8 +1,9 @@
 // Where a leader's probes have to go. `Node.handle` claims this. The theorems in src/safety.stet
 // don't need it, so they hold whatever the list is.
-import ./checks { Check, ProbeList }
+import ./checks { Check }
 import ./messages { Message }
 import ./node { Event, Node, Output }
+import ./probe_list { ProbeList }
 import ./rules { has_confirmed, most_nodes, running_check }
 
 // Whether the list has a leader probe this node.

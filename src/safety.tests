@@ -35,7 +35,7 @@ fn play() -> List<Step> {
     var queue = Deque.of([first])
     while queue.pop_front() is some((id, input)) {
       before = copy nodes[id]
-      output = nodes[id].handle(input)
+      output = nodes[id].handle(input, :all)
       for message in output.messages { queue.push_back((message.to, :receive(message))) }
       run.push(Step { before, input, after: nodes[id], output })
     }

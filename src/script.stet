@@ -1,7 +1,7 @@
 // Reads a script, which has one command on each line. README.md lists the commands.
-import ./checks { ProbeList }
 import ./entries { Registration }
 import ./network { Delay, Millis, Percent }
+import ./probe_list { ProbeList }
 import ./quorum { NodeId }
 import ./simulation { Command, Interval }
 

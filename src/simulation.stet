@@ -1,10 +1,10 @@
 // Runs a cluster on the simulated network, a millisecond at a time, and records what happens.
 import random
-import ./checks { ProbeList }
 import ./entries { Registration, Term }
 import ./messages { Message }
 import ./network { Condition, Delay, Millis, Network }
 import ./node { Event, Input, Node, Output }
+import ./probe_list { ProbeList }
 import ./quorum { NodeId }
 import ./rules { Step }
 import ./safety { is_run, messages_spare_commits, run_goes_on, world_after }

@@ -32,16 +32,24 @@ fn Node.note_request(edit self, reader: NodeId, through: Ticket, edit output: Ou
   @send(reader, :grant(grant), edit output)
 }
 
-inline fn Node.start_check(edit self, probe_list: ProbeList, edit output: Output) {
-  is_idle = @role is :leader(leader) and leader.checks.running is none
-  if not is_idle or @is_new_leader() { return }
+fn Node.may_start_check(self) -> Bool {
+  @role is :leader(leadership) and leadership.checks.running is none and @has_committed_in_term()
+}
+
+// Starts a check if any node has asked for one. The leader asks for its own lookups at this last
+// moment, as a follower would.
+fn Node.start_check(edit self, probe_list: ProbeList, edit output: Output) {
+  claim if is_probing(output) and not is_probing(old output) {
+    follows_list(self, probe_list, output.messages)
+  }
+
   if not @lookups.unchecked.is_empty() { @note_request(@id, @lookups.arrived, edit output) }
   :leader(leadership) = edit @role else return
   number = leadership.checks.start(@replica.committed) else return
   id = CheckId { term: @term, number }
-  is_list_too_short = probe_list.is_too_short(@id, @cluster_size)
-  output.events.push(:check_started(id, @replica.committed, is_list_too_short))
-  @send_probes(probe_list, edit output)
+  targets = probe_list.targets(@id, @cluster_size)
+  output.events.push(:check_started(id, @replica.committed, targets.is_list_too_short))
+  @send_probes(targets, edit output)
 }
 
 // Probes the silent nodes again if a check has lasted from one heartbeat to the next.
@@ -49,12 +57,15 @@ fn Node.repeat_probes(edit self, probe_list: ProbeList, edit output: Output) {
   :leader(leadership) = edit @role else return
   check = leadership.checks.running else return
   if replace(edit leadership.check_at_heartbeat, check.number) != check.number { return }
-  @send_probes(probe_list, edit output)
+  @send_probes(probe_list.targets(@id, @cluster_size), edit output)
 }
 
-fn Node.send_probes(self, probe_list: ProbeList, edit output: Output) {
-  claim if rules.running_check(self) is not none and not has_probes(old output.messages) {
-    follows_list(self, probe_list, output.messages)
+// Probes the targets that haven't confirmed the running check.
+fn Node.send_probes(self, targets: Targets, edit output: Output) {
+  claim if rules.running_check(self) is some(check) and not has_probes(old output.messages) {
+    every id, is_probed in targets.is_probed {
+      probing.has_probe(output.messages, id) == (is_probed and not rules.has_confirmed(check, id))
+    }
   }
 
   claim every message in output.messages {
@@ -66,7 +77,11 @@ fn Node.send_probes(self, probe_list: ProbeList, edit output: Output) {
 
   :leader(leadership) = @role else return
   check = leadership.checks.running else return
-  for to in check.nodes_to_probe(@id, probe_list) { @send(to, :probe(check.number), edit output) }
+  for to, is_probed in targets.is_probed {
+    if is_probed and not check.confirmations.has_agreed[to] {
+      @send(to, :probe(check.number), edit output)
+    }
+  }
 }
 
 fn Node.confirm(edit self, leader: NodeId, number: Size, edit output: Output) {
