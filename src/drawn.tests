@@ -1,7 +1,7 @@
 // Draws commands and scripts with every kind of fault. Each registration has an address of its own.
 import random
+import ./durations { TimeRange }
 import ./entries { Registration }
-import ./network { Delay }
 import ./quorum { NodeId }
 import ./script { Script }
 import ./simulation { Command }
@@ -48,7 +48,7 @@ fn random_command(edit rng: random.Rng, cluster_size: Size, step: Int) -> Comman
     21..=22 => :resume(id)
     23..=24 => :set(:partition([[id, (id + rng.below(2)) % cluster_size]]))
     25 => :set(:heal)
-    26 => :set(:delay(Delay { shortest: 1, longest: rng.between(1, 80) }))
+    26 => :set(:delay(TimeRange { shortest: 1, longest: rng.between(1, 80) }))
     27 => :set(:loss(rng.below(30)))
     28 => :set(:duplication(rng.below(50)))
     29 => :wait(rng.below(400))
@@ -61,7 +61,7 @@ fn random_timeout(edit rng: random.Rng) -> Command {
   scale = [3, 60, 600][rng.below(3)]
   shortest = rng.between(1, scale)
   if rng.chance(0.5) { return :set_heartbeat(shortest) }
-  :set_election(Delay { shortest, longest: shortest + rng.below(scale) })
+  :set_election(TimeRange { shortest, longest: shortest + rng.below(scale) })
 }
 
 // One node goes down, or all do. Most outages are brief, and an election often follows, so that

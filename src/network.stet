@@ -1,28 +1,22 @@
 // A simulated network, which delays, reorders, loses and repeats messages, and can be partitioned.
 import random
+import ./durations { Millis, TimeRange }
 import ./messages { Message }
 import ./quorum { NodeId }
 
-// Simulated time moves in whole milliseconds.
-pub type Millis = Size
-
 pub type Percent = Int where 0 <= it <= 100
-
-pub data Delay { shortest: Millis, longest: Millis } where 1 <= shortest <= longest
-
-pub fn Delay.draw(self, edit rng: random.Rng) -> Millis { rng.between(@shortest, @longest) }
 
 pub type Condition =
   | partition(sides: List<List<NodeId>>)  // the nodes that aren't listed make one more side
   | heal
-  | delay(Delay)
+  | delay(TimeRange)
   | loss(Percent)
   | duplication(Percent)
 
 pub type Network {
   rng: random.Rng,
   side_of: Map<NodeId, Size> = Map(),
-  delay: Delay = Delay { shortest: 5, longest: 5 },
+  delay: TimeRange = TimeRange { shortest: 5, longest: 5 },
   loss: Percent = 0,
   duplication: Percent = 0,
   arrivals: Map<Millis, List<Message>> = Map(),

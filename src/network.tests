@@ -82,7 +82,7 @@ test "messages can be lost or repeated" {
 }
 
 test "a range of delays reorders messages" {
-  var network = network_with([:delay(Delay { shortest: 1, longest: 50 })])
+  var network = network_with([:delay(TimeRange { shortest: 1, longest: 50 })])
   sent = List.filled_by(20, number => probe(0, 1, number))
   for message in sent { network.send(message, 0) }
   received = network.drain()

@@ -1,5 +1,5 @@
 // Plays a script on a simulated cluster, and writes the report of that run.
-import ./network { Millis }
+import ./durations { Millis }
 import ./savings
 import ./script { Script }
 import ./simulation { Simulation }

@@ -1,9 +1,10 @@
 // Reads a script, which has one command on each line. README.md lists the commands.
+import ./durations { Interval, Millis, TimeRange }
 import ./entries { Registration }
-import ./network { Delay, Millis, Percent }
+import ./network { Percent }
 import ./probe_list { ProbeList }
 import ./quorum { NodeId }
-import ./simulation { Command, Interval }
+import ./simulation { Command }
 
 // A whole run is kept in memory, so a script may only ask for so much.
 const max_nodes = 10_001
@@ -110,11 +111,11 @@ fn Script.parse_command(self, verb: Str, words: [Str]) -> Command {
     "resume" => :resume(@parse_one_node(words))
     "crash" => :crash(@parse_one_node(words))
     "restart" => :restart(@parse_one_node(words))
-    "delay" => :set(:delay(parse_delay(words, :delay_usage)))
+    "delay" => :set(:delay(parse_time_range(words, :delay_usage)))
     "loss" => :set(:loss(parse_percent(words)))
     "duplicate" => :set(:duplication(parse_percent(words)))
     "heartbeat" => :set_heartbeat(parse_interval(words))
-    "election" => :set_election(parse_delay(words, :election_usage))
+    "election" => :set_election(parse_time_range(words, :election_usage))
     "probe" => :set_probe_list(@parse_probe_list(words))
     else => fail Problem.unknown_command
   }
@@ -166,14 +167,14 @@ fn parse_name(word: Str) -> Text {
   word
 }
 
-fn parse_delay(words: [Str], usage: Problem) -> Delay {
+fn parse_time_range(words: [Str], usage: Problem) -> TimeRange {
   (shortest, longest) = match words {
     [time] => (parse_time(time), parse_time(time))
     [from, "to", to] => (parse_time(from), parse_time(to))
     else => fail usage
   }
 
-  if 1 <= shortest <= longest { Delay { shortest, longest } } else { fail usage }
+  if 1 <= shortest <= longest { TimeRange { shortest, longest } } else { fail usage }
 }
 
 fn parse_interval(words: [Str]) -> Interval {

@@ -20,13 +20,13 @@ test "each command is read" {
   expect command("resume n1") == :resume(0)
   expect command("crash n2") == :crash(1)
   expect command("restart n3") == :restart(2)
-  expect command("delay 3ms") == :set(:delay(Delay { shortest: 3, longest: 3 }))
-  expect command("delay 3ms to 1s") == :set(:delay(Delay { shortest: 3, longest: 1000 }))
+  expect command("delay 3ms") == :set(:delay(TimeRange { shortest: 3, longest: 3 }))
+  expect command("delay 3ms to 1s") == :set(:delay(TimeRange { shortest: 3, longest: 1000 }))
   expect command("loss 100%") == :set(:loss(100))
   expect command("duplicate 0%") == :set(:duplication(0))
   expect command("heartbeat 1ms") == :set_heartbeat(1)
-  expect command("election 1ms") == :set_election(Delay { shortest: 1, longest: 1 })
-  expect command("election 2s to 4s") == :set_election(Delay { shortest: 2000, longest: 4000 })
+  expect command("election 1ms") == :set_election(TimeRange { shortest: 1, longest: 1 })
+  expect command("election 2s to 4s") == :set_election(TimeRange { shortest: 2000, longest: 4000 })
 }
 
 type Printable = u8 where '!' <= it <= '~'

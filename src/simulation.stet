@@ -1,8 +1,9 @@
 // Runs a cluster on the simulated network, a millisecond at a time, and records what happens.
 import random
+import ./durations { Interval, Millis, TimeRange }
 import ./entries { Registration, Term }
 import ./messages { Message }
-import ./network { Condition, Delay, Millis, Network }
+import ./network { Condition, Network }
 import ./node { Event, Input, Node, Output }
 import ./probe_list { ProbeList }
 import ./quorum { NodeId }
@@ -10,9 +11,7 @@ import ./rules { Step }
 import ./safety { is_run, messages_spare_commits, run_goes_on, world_after }
 import ./traffic { Traffic }
 
-const default_election_delay = Delay { shortest: 150, longest: 300 }
-
-pub type Interval = Millis where it >= 1
+const default_election_timeouts = TimeRange { shortest: 150, longest: 300 }
 
 // With no node, a client goes to the latest leader that's up.
 pub type Command =
@@ -25,7 +24,7 @@ pub type Command =
   | restart(NodeId)  // crashes the node first if it's up
   | set(Condition)
   | set_heartbeat(Interval)
-  | set_election(Delay)
+  | set_election(TimeRange)
   | set_probe_list(ProbeList)
   | wait(Millis)
 
@@ -41,7 +40,7 @@ pub type Happening =
   | refused_lookup(NodeId, service: Text)
   | set(Condition)
   | set_heartbeat(Interval)
-  | set_election(Delay)
+  | set_election(TimeRange)
   | set_probe_list(ProbeList)
 
 type Host { node: Node, election_deadline: Millis, is_paused: Bool = false, is_down: Bool = false }
@@ -52,7 +51,8 @@ pub type Simulation {
   rng: random.Rng,
   now: Millis = 0,
   heartbeat_interval: Interval = 50,
-  election_delay: Delay = default_election_delay,  // the silence after which a node campaigns
+  // the silence after which a node campaigns
+  election_timeouts: TimeRange = default_election_timeouts,
   probe_list: ProbeList = :all,
   pub readonly history: List<Record> = [],
   pub readonly traffic: Traffic = Traffic {},
@@ -120,7 +120,7 @@ pub fn Simulation.new(cluster_size: Size, seed: Int) -> Simulation {
     invariant hosts.size == id
       and every i, host in hosts { identical(host.node, Node(i, cluster_size)) }
 
-    election_deadline = default_election_delay.draw(edit rng)
+    election_deadline = default_election_timeouts.draw(edit rng)
     hosts.push(Host { node: Node(id, cluster_size), election_deadline })
   }
 
@@ -159,7 +159,7 @@ pub fn Simulation.run(edit self, command: Command) {
       @record(:set_heartbeat(interval))
     }
     :set_election(delay) => {
-      @election_delay = delay
+      @election_timeouts = delay
       for id in 0..@hosts.size { @restart_election_timer(id) }
       @record(:set_election(delay))
     }
@@ -243,7 +243,7 @@ fn Simulation.time_out(edit self, id: NodeId) {
 }
 
 fn Simulation.restart_election_timer(edit self, id: NodeId) {
-  @hosts[id].election_deadline = @now + @election_delay.draw(edit @rng)
+  @hosts[id].election_deadline = @now + @election_timeouts.draw(edit @rng)
 }
 
 // What a node tells itself during a flush can give it more to apply or to answer.

@@ -14,7 +14,7 @@ fn after_faults(seed: Int, faults: Faults) -> Simulation {
   for command in script.commands { simulation.run(command) }
   if faults.timeouts > 0.0 {
     simulation.run(:set_heartbeat(50))
-    simulation.run(:set_election(Delay { shortest: 150, longest: 300 }))
+    simulation.run(:set_election(TimeRange { shortest: 150, longest: 300 }))
   }
 
   simulation
@@ -48,7 +48,7 @@ test "with a list that's too short, any majority that's up brings the answer" (s
   var rng = random.new(seed)
   cluster_size = rng.between(4, 7)
   var simulation = Simulation(cluster_size, seed)
-  no_elections = Command.set_election(Delay { shortest: 100_000, longest: 100_000 })
+  no_elections = Command.set_election(TimeRange { shortest: 100_000, longest: 100_000 })
   for command in [no_elections, :campaign(0), :wait(30)] { simulation.run(command) }
   for _ in 0..(cluster_size - 1) / 2 { simulation.run(:crash(rng.between(1, cluster_size - 1))) }
 
@@ -73,7 +73,7 @@ test "with a list that's too short, any majority that's up brings the answer" (s
 test "a lookup after a restart gets a check, whatever is left from before it" (seed: Int) {
   var rng = random.new(seed)
   var simulation = Simulation(3, seed)
-  delay = Delay { shortest: 1, longest: rng.between(1, 60) }
+  delay = TimeRange { shortest: 1, longest: rng.between(1, 60) }
   for command in [Command.campaign(0), :wait(30), :set(:delay(delay)), :set(:duplication(30))] {
     simulation.run(command)
   }
@@ -98,7 +98,7 @@ fn Simulation.recover_and_audit(edit self) {
     if @hosts[id].is_down { @run(:restart(id)) }
   }
 
-  for condition in [Condition.heal, :loss(0), :delay(Delay { shortest: 1, longest: 5 })] {
+  for condition in [Condition.heal, :loss(0), :delay(TimeRange { shortest: 1, longest: 5 })] {
     @run(:set(condition))
   }
 
@@ -210,7 +210,7 @@ test "however slow the network is, each check answers a lookup" (seed: Int) {
   cluster_size = rng.between(2, 6)
   var simulation = Simulation(cluster_size, seed)
   longest = rng.between(1, 90)
-  delay = Delay { shortest: rng.between(1, longest), longest }
+  delay = TimeRange { shortest: rng.between(1, longest), longest }
   for command in [Command.campaign(0), :wait(30), :set(:delay(delay)), :set(:duplication(30))] {
     simulation.run(command)
   }
@@ -260,7 +260,7 @@ test "every node's timeout is drawn anew from the range, with both of its ends" 
   for command in [
     Command.set(:loss(100)),
     :wait(100),
-    :set_election(Delay { shortest: 400, longest: 402 }),
+    :set_election(TimeRange { shortest: 400, longest: 402 }),
     :wait(500),
   ] {
     simulation.run(command)

@@ -1,7 +1,8 @@
 // Tells the story of a run: each answer and the check behind it, and what was left waiting.
 import ./checks { CheckId, Ticket }
+import ./durations { Millis, TimeRange }
 import ./entries { Position, Registration }
-import ./network { Condition, Delay, Millis }
+import ./network { Condition }
 import ./node { Answer, Event }
 import ./quorum { NodeId }
 import ./script { node_name }
@@ -71,7 +72,7 @@ fn Timeline.tell(edit self, happening: Happening, at: Millis) -> Text {
       "{node_name(node)} refuses a lookup for {service}, as it's down"
     :set(condition) => "-- {describe_condition(condition)}"
     :set_heartbeat(interval) => "-- heartbeats come every {interval}ms"
-    :set_election(delay) => "-- nodes campaign after {describe_delay(delay)} of silence"
+    :set_election(delay) => "-- nodes campaign after {describe_range(delay)} of silence"
     :set_probe_list(:all) => "-- checks probe every node"
     :set_probe_list(:only(nodes)) => "-- checks probe {node_names(nodes)}"
   }
@@ -134,14 +135,14 @@ fn describe_condition(condition: Condition) -> Text {
   match condition {
     :partition(sides) => "a partition isolates {sides.map(side => node_names(side)).join(" | ")}"
     :heal => "the network heals"
-    :delay(delay) => "messages take {describe_delay(delay)}"
+    :delay(delay) => "messages take {describe_range(delay)}"
     :loss(percent) => "{percent}% of messages are lost"
     :duplication(percent) => "{percent}% of messages arrive twice"
   }
 }
 
-fn describe_delay(delay: Delay) -> Text {
-  Delay { shortest, longest } = delay
+fn describe_range(range: TimeRange) -> Text {
+  TimeRange { shortest, longest } = range
   if shortest == longest { "{shortest}ms" } else { "{shortest}ms to {longest}ms" }
 }
 
