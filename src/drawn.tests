@@ -46,11 +46,11 @@ fn random_command(edit rng: random.Rng, cluster_size: Size, step: Int) -> Comman
     19 => :campaign(id)
     20 => :pause(id)
     21..=22 => :resume(id)
-    23..=24 => :set(:partition([[id, (id + rng.below(2)) % cluster_size]]))
-    25 => :set(:heal)
-    26 => :set(:delay(TimeRange { shortest: 1, longest: rng.between(1, 80) }))
-    27 => :set(:loss(rng.below(30)))
-    28 => :set(:duplication(rng.below(50)))
+    23..=24 => :set(:network(:partition([[id, (id + rng.below(2)) % cluster_size]])))
+    25 => :set(:network(:heal))
+    26 => :set(:network(:delay(TimeRange { shortest: 1, longest: rng.between(1, 80) })))
+    27 => :set(:network(:loss(rng.below(30))))
+    28 => :set(:network(:duplication(rng.below(50))))
     29 => :wait(rng.below(400))
     else => :wait(rng.below(25))
   }
@@ -60,8 +60,8 @@ fn random_command(edit rng: random.Rng, cluster_size: Size, step: Int) -> Comman
 fn random_timeout(edit rng: random.Rng) -> Command {
   scale = [3, 60, 600][rng.below(3)]
   shortest = rng.between(1, scale)
-  if rng.chance(0.5) { return :set_heartbeat(shortest) }
-  :set_election(TimeRange { shortest, longest: shortest + rng.below(scale) })
+  if rng.chance(0.5) { return :set(:heartbeat(shortest)) }
+  :set(:election(TimeRange { shortest, longest: shortest + rng.below(scale) }))
 }
 
 // One node goes down, or all do. Most outages are brief, and an election often follows, so that
@@ -90,7 +90,9 @@ pub fn random_nodes(edit rng: random.Rng, cluster_size: Size) -> List<NodeId> {
 }
 
 pub fn random_probe(edit rng: random.Rng, cluster_size: Size) -> Command {
-  :set_probe_list(if rng.chance(0.1) { :all } else { :only(random_nodes(edit rng, cluster_size)) })
+  :set(
+    :probe_list(if rng.chance(0.1) { :all } else { :only(random_nodes(edit rng, cluster_size)) })
+  )
 }
 
 // The lines of a script for a network with no faults, and the timeouts that README.md advises.

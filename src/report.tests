@@ -28,10 +28,10 @@ test "through any faults, a list that's too short gives the run that `probe all`
   // These make no majority, whichever node leads.
   var nodes = random_nodes(edit rng, cluster_size)
   nodes.truncate(cluster_size / 2 - 1)
-  probe = Command.set_probe_list(:only(nodes))
+  probe = Command.set(:probe_list(:only(nodes)))
   short = run(Script { cluster_size, commands: [probe] + drawn.commands }, seed)
   all = run(
-    Script { cluster_size, commands: [Command.set_probe_list(:all)] + drawn.commands },
+    Script { cluster_size, commands: [Command.set(:probe_list(:all))] + drawn.commands },
     seed,
   )
   unremarked = short.replace(", and probes every node, as the list is too short\n", "\n")

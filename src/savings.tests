@@ -119,7 +119,7 @@ fn burst_amid_faults(seed: Int, count: Size, faults: Faults) -> Simulation {
   var cluster = Simulation(size, seed)
   for command in before + [burst] + after { cluster.run(command) }
   for id in 0..size { cluster.run(:resume(id)) }
-  for command in [Command.set(:heal), :wait(1000)] { cluster.run(command) }
+  for command in [Command.set(:network(:heal)), :wait(1000)] { cluster.run(command) }
   cluster
 }
 

@@ -104,19 +104,19 @@ fn Script.parse_command(self, verb: Str, words: [Str]) -> Command {
       }
     }
     "wait" => if words is [time] { :wait(parse_time(time)) } else { fail Problem.wait_usage }
-    "partition" => :set(:partition(@parse_sides(words)))
-    "heal" => if words is [] { :set(:heal) } else { fail Problem.heal_usage }
+    "partition" => :set(:network(:partition(@parse_sides(words))))
+    "heal" => if words is [] { :set(:network(:heal)) } else { fail Problem.heal_usage }
     "campaign" => :campaign(@parse_one_node(words))
     "pause" => :pause(@parse_one_node(words))
     "resume" => :resume(@parse_one_node(words))
     "crash" => :crash(@parse_one_node(words))
     "restart" => :restart(@parse_one_node(words))
-    "delay" => :set(:delay(parse_time_range(words, :delay_usage)))
-    "loss" => :set(:loss(parse_percent(words)))
-    "duplicate" => :set(:duplication(parse_percent(words)))
-    "heartbeat" => :set_heartbeat(parse_interval(words))
-    "election" => :set_election(parse_time_range(words, :election_usage))
-    "probe" => :set_probe_list(@parse_probe_list(words))
+    "delay" => :set(:network(:delay(parse_time_range(words, :delay_usage))))
+    "loss" => :set(:network(:loss(parse_percent(words))))
+    "duplicate" => :set(:network(:duplication(parse_percent(words))))
+    "heartbeat" => :set(:heartbeat(parse_interval(words)))
+    "election" => :set(:election(parse_time_range(words, :election_usage)))
+    "probe" => :set(:probe_list(@parse_probe_list(words)))
     else => fail Problem.unknown_command
   }
 }

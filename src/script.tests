@@ -14,19 +14,21 @@ test "each command is read" {
   expect command("lookup café times 7") == :look_up("café", none, 7)
   expect command("lookup api at n3 times 7") == :look_up("api", 2, 7)
   expect command("wait 2s") == :wait(2000)
-  expect command("partition n1 n3|n2") == :set(:partition([[0, 2], [1]]))
-  expect command("heal") == :set(:heal)
+  expect command("partition n1 n3|n2") == :set(:network(:partition([[0, 2], [1]])))
+  expect command("heal") == :set(:network(:heal))
   expect command("pause n1") == :pause(0)
   expect command("resume n1") == :resume(0)
   expect command("crash n2") == :crash(1)
   expect command("restart n3") == :restart(2)
-  expect command("delay 3ms") == :set(:delay(TimeRange { shortest: 3, longest: 3 }))
-  expect command("delay 3ms to 1s") == :set(:delay(TimeRange { shortest: 3, longest: 1000 }))
-  expect command("loss 100%") == :set(:loss(100))
-  expect command("duplicate 0%") == :set(:duplication(0))
-  expect command("heartbeat 1ms") == :set_heartbeat(1)
-  expect command("election 1ms") == :set_election(TimeRange { shortest: 1, longest: 1 })
-  expect command("election 2s to 4s") == :set_election(TimeRange { shortest: 2000, longest: 4000 })
+  expect command("delay 3ms") == :set(:network(:delay(TimeRange { shortest: 3, longest: 3 })))
+  expect command("delay 3ms to 1s")
+    == :set(:network(:delay(TimeRange { shortest: 3, longest: 1000 })))
+  expect command("loss 100%") == :set(:network(:loss(100)))
+  expect command("duplicate 0%") == :set(:network(:duplication(0)))
+  expect command("heartbeat 1ms") == :set(:heartbeat(1))
+  expect command("election 1ms") == :set(:election(TimeRange { shortest: 1, longest: 1 }))
+  expect command("election 2s to 4s")
+    == :set(:election(TimeRange { shortest: 2000, longest: 4000 }))
 }
 
 type Printable = u8 where '!' <= it <= '~'
@@ -92,9 +94,9 @@ test "`crash` and `restart` have the mistakes that `pause` has" {
 }
 
 test "`probe` takes `all`, or nodes that it puts in number order" {
-  expect command("probe all # the default") == :set_probe_list(:all)
-  expect command("probe n2") == :set_probe_list(:only([1]))
-  expect parse("nodes 12\nprobe n10 n2 n1").commands == [:set_probe_list(:only([0, 1, 9]))]
+  expect command("probe all # the default") == :set(:probe_list(:all))
+  expect command("probe n2") == :set(:probe_list(:only([1])))
+  expect parse("nodes 12\nprobe n10 n2 n1").commands == [:set(:probe_list(:only([0, 1, 9])))]
 }
 
 test "`probe` needs `all` alone, or known nodes with none of them twice" {

@@ -13,6 +13,13 @@ import ./traffic { Traffic }
 
 const default_election_timeouts = TimeRange { shortest: 150, longest: 300 }
 
+// A change to the whole cluster, which lasts until another replaces it.
+pub type Setting =
+  | network(Condition)
+  | heartbeat(Interval)
+  | election(TimeRange)
+  | probe_list(ProbeList)
+
 // With no node, a client goes to the latest leader that's up.
 pub type Command =
   | register(Registration, at: NodeId?)
@@ -22,10 +29,7 @@ pub type Command =
   | resume(NodeId)
   | crash(NodeId)
   | restart(NodeId)  // crashes the node first if it's up
-  | set(Condition)
-  | set_heartbeat(Interval)
-  | set_election(TimeRange)
-  | set_probe_list(ProbeList)
+  | set(Setting)
   | wait(Millis)
 
 pub data Record { at: Millis, what: Happening }
@@ -38,10 +42,7 @@ pub type Happening =
   | restarted(NodeId, Term, log_size: Size)
   | refused_registration(NodeId, Registration)  // by a node that's down
   | refused_lookup(NodeId, service: Text)
-  | set(Condition)
-  | set_heartbeat(Interval)
-  | set_election(TimeRange)
-  | set_probe_list(ProbeList)
+  | set(Setting)
 
 type Host { node: Node, election_deadline: Millis, is_paused: Bool = false, is_down: Bool = false }
 
@@ -150,25 +151,23 @@ pub fn Simulation.run(edit self, command: Command) {
     }
     :crash(id) => @crash(id)
     :restart(id) => @restart(id)
-    :set(condition) => {
-      @network.set(condition)
-      @record(:set(condition))
-    }
-    :set_heartbeat(interval) => {
-      @heartbeat_interval = interval
-      @record(:set_heartbeat(interval))
-    }
-    :set_election(delay) => {
-      @election_timeouts = delay
-      for id in 0..@hosts.size { @restart_election_timer(id) }
-      @record(:set_election(delay))
-    }
-    :set_probe_list(list) => {
-      @probe_list = list
-      @record(:set_probe_list(list))
-    }
+    :set(setting) => @set(setting)
     :wait(duration) => for _ in 0..duration { @tick() }
   }
+}
+
+fn Simulation.set(edit self, setting: Setting) {
+  match setting {
+    :network(condition) => @network.set(condition)
+    :heartbeat(interval) => @heartbeat_interval = interval
+    :election(timeouts) => {
+      @election_timeouts = timeouts
+      for id in 0..@hosts.size { @restart_election_timer(id) }
+    }
+    :probe_list(list) => @probe_list = list
+  }
+
+  @record(:set(setting))
 }
 
 // Of the nodes that think they lead, returns the one with the highest term. If there's none,

@@ -13,8 +13,8 @@ fn after_faults(seed: Int, faults: Faults) -> Simulation {
   var simulation = Simulation(script.cluster_size, seed)
   for command in script.commands { simulation.run(command) }
   if faults.timeouts > 0.0 {
-    simulation.run(:set_heartbeat(50))
-    simulation.run(:set_election(TimeRange { shortest: 150, longest: 300 }))
+    simulation.run(:set(:heartbeat(50)))
+    simulation.run(:set(:election(TimeRange { shortest: 150, longest: 300 })))
   }
 
   simulation
@@ -48,7 +48,7 @@ test "with a list that's too short, any majority that's up brings the answer" (s
   var rng = random.new(seed)
   cluster_size = rng.between(4, 7)
   var simulation = Simulation(cluster_size, seed)
-  no_elections = Command.set_election(TimeRange { shortest: 100_000, longest: 100_000 })
+  no_elections = Command.set(:election(TimeRange { shortest: 100_000, longest: 100_000 }))
   for command in [no_elections, :campaign(0), :wait(30)] { simulation.run(command) }
   for _ in 0..(cluster_size - 1) / 2 { simulation.run(:crash(rng.between(1, cluster_size - 1))) }
 
@@ -56,11 +56,11 @@ test "with a list that's too short, any majority that's up brings the answer" (s
   short_list.truncate(cluster_size / 2 - Int(not short_list.has(0)))
   for command in [
     random_probe(edit rng, cluster_size),
-    :set(:loss(rng.below(60))),
+    :set(:network(:loss(rng.below(60)))),
     :look_up("api", 0, 1),
     :wait(rng.below(100)),
-    :set_probe_list(:only(short_list)),
-    :set(:loss(0)),
+    :set(:probe_list(:only(short_list))),
+    :set(:network(:loss(0))),
     :wait(200),
   ] {
     simulation.run(command)
@@ -74,7 +74,12 @@ test "a lookup after a restart gets a check, whatever is left from before it" (s
   var rng = random.new(seed)
   var simulation = Simulation(3, seed)
   delay = TimeRange { shortest: 1, longest: rng.between(1, 60) }
-  for command in [Command.campaign(0), :wait(30), :set(:delay(delay)), :set(:duplication(30))] {
+  for command in [
+    Command.campaign(0),
+    :wait(30),
+    :set(:network(:delay(delay))),
+    :set(:network(:duplication(30))),
+  ] {
     simulation.run(command)
   }
 
@@ -99,7 +104,7 @@ fn Simulation.recover_and_audit(edit self) {
   }
 
   for condition in [Condition.heal, :loss(0), :delay(TimeRange { shortest: 1, longest: 5 })] {
-    @run(:set(condition))
+    @run(:set(:network(condition)))
   }
 
   @run(:wait(2000))
@@ -136,7 +141,7 @@ test "a client goes to the first node if there's no leader, and else to the late
   for command in [
     Command.campaign(2),
     :wait(30),
-    :set(:partition([[2]])),
+    :set(:network(:partition([[2]]))),
     :campaign(1),
     :wait(30),
   ] {
@@ -151,7 +156,7 @@ test "a client goes to the latest leader that's up, or else the first node that'
   for command in [
     Command.campaign(3),
     :wait(30),
-    :set(:partition([[3]])),
+    :set(:network(:partition([[3]]))),
     :campaign(2),
     :wait(30),
   ] {
@@ -211,7 +216,12 @@ test "however slow the network is, each check answers a lookup" (seed: Int) {
   var simulation = Simulation(cluster_size, seed)
   longest = rng.between(1, 90)
   delay = TimeRange { shortest: rng.between(1, longest), longest }
-  for command in [Command.campaign(0), :wait(30), :set(:delay(delay)), :set(:duplication(30))] {
+  for command in [
+    Command.campaign(0),
+    :wait(30),
+    :set(:network(:delay(delay))),
+    :set(:network(:duplication(30))),
+  ] {
     simulation.run(command)
   }
 
@@ -258,9 +268,9 @@ test "on a steady network, a lookup takes at most twelve delays, or four at the 
 test "every node's timeout is drawn anew from the range, with both of its ends" {
   var simulation = Simulation(40, seed: 1)
   for command in [
-    Command.set(:loss(100)),
+    Command.set(:network(:loss(100))),
     :wait(100),
-    :set_election(TimeRange { shortest: 400, longest: 402 }),
+    :set(:election(TimeRange { shortest: 400, longest: 402 })),
     :wait(500),
   ] {
     simulation.run(command)

@@ -6,7 +6,7 @@ import ./network { Condition }
 import ./node { Answer, Event }
 import ./quorum { NodeId }
 import ./script { node_name }
-import ./simulation { Happening, Record }
+import ./simulation { Happening, Record, Setting }
 
 // A burst of lookups would fill the screen, so equal lines are printed once, with a count.
 type Line { at: Millis, text: Text, count: Int = 1 }
@@ -70,11 +70,7 @@ fn Timeline.tell(edit self, happening: Happening, at: Millis) -> Text {
       "{node_name(node)} refuses {describe_registration(registration)}, as it's down"
     :refused_lookup(node, service) =>
       "{node_name(node)} refuses a lookup for {service}, as it's down"
-    :set(condition) => "-- {describe_condition(condition)}"
-    :set_heartbeat(interval) => "-- heartbeats come every {interval}ms"
-    :set_election(delay) => "-- nodes campaign after {describe_range(delay)} of silence"
-    :set_probe_list(:all) => "-- checks probe every node"
-    :set_probe_list(:only(nodes)) => "-- checks probe {node_names(nodes)}"
+    :set(setting) => "-- {describe_setting(setting)}"
   }
 }
 
@@ -129,6 +125,16 @@ fn describe_answer(answer: Answer, asked_at: Millis) -> Text {
 
 fn describe_registration(registration: Registration) -> Text {
   "{registration.service} = {registration.address}"
+}
+
+fn describe_setting(setting: Setting) -> Text {
+  match setting {
+    :network(condition) => describe_condition(condition)
+    :heartbeat(interval) => "heartbeats come every {interval}ms"
+    :election(timeouts) => "nodes campaign after {describe_range(timeouts)} of silence"
+    :probe_list(:all) => "checks probe every node"
+    :probe_list(:only(nodes)) => "checks probe {node_names(nodes)}"
+  }
 }
 
 fn describe_condition(condition: Condition) -> Text {

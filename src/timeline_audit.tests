@@ -65,8 +65,7 @@ fn requests_in(script: Script) -> List<Request> {
         subject = "{registration.service} = {registration.address}"
         requests.push(Request { at: now, node: id.map(name), subject })
       }
-      :campaign(_) | :pause(_) | :resume(_) | :set(_) | :set_heartbeat(_) | :set_election(_) => {}
-      :crash(_) | :restart(_) | :set_probe_list(_) => {}
+      :campaign(_) | :pause(_) | :resume(_) | :crash(_) | :restart(_) | :set(_) => {}
     }
   }
 
