@@ -20,7 +20,7 @@ pub type Setting =
   | election(TimeRange)
   | probe_list(ProbeList)
 
-// With no node, a client goes to the latest leader that's up.
+// With no node, a client goes to `Simulation.default_node`.
 pub type Command =
   | register(Registration, at: NodeId?)
   | look_up(service: Text, at: NodeId?, count: Size)
@@ -133,9 +133,9 @@ pub fn Simulation.run(edit self, command: Command) {
   claim if (old self).ignores(command) { identical(self, old self) }
 
   match command {
-    :register(registration, at) => @register(at else @latest_leader(), registration)
+    :register(registration, at) => @register(at else @default_node(), registration)
     :look_up(service, at, count) => {
-      id = at else @latest_leader()
+      id = at else @default_node()
       for _ in 0..count { @look_up(id, service) }
     }
     :campaign(id) => if not @hosts[id].is_down and @hosts[id].node.role is not :leader(_) {
@@ -170,12 +170,24 @@ fn Simulation.set(edit self, setting: Setting) {
   @record(:set(setting))
 }
 
-// Of the nodes that think they lead, returns the one with the highest term. If there's none,
-// returns the first node that's up, or else the first node.
-fn Simulation.latest_leader(self) -> NodeId {
-  @hosts.find_max_by(host => {
-    (not host.is_down, if host.node.role is :leader(_) { host.node.term } else { 0 })
-  }) else panic("a cluster has a node")
+// Where a client goes if it names no node: to the latest leader, or else to the first node that's
+// up, or else to the first node.
+fn Simulation.default_node(self) -> NodeId {
+  @latest_leader() else @hosts.find_where(host => not host.is_down) else 0
+}
+
+// Of the nodes that think they lead, returns the one with the highest term. A node that's down is
+// never one of them, since a crash leaves it a follower.
+fn Simulation.latest_leader(self) -> NodeId? {
+  var latest: NodeId? = none, latest_term: Term = 0
+  for id, host in @hosts {
+    if host.node.role is :leader(_) and host.node.term > latest_term {
+      latest = id
+      latest_term = host.node.term
+    }
+  }
+
+  latest
 }
 
 fn Simulation.register(edit self, id: NodeId, registration: Registration) {

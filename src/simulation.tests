@@ -112,7 +112,7 @@ fn Simulation.recover_and_audit(edit self) {
   expect findings.unanswered == 0
 
   // A leader that's still in office has acknowledged all that it took in its term.
-  (events, term) = (@events(), @hosts[@latest_leader()].node.term)
+  (events, term) = (@events(), @hosts[@default_node()].node.term)
   for (id, event) in events {
     if event is :accepted(position, registration) and position.term == term {
       expect events.has((id, :acknowledged(position, registration)))
@@ -137,7 +137,7 @@ test "a quiet cluster elects one leader, and keeps it" {
 
 test "a client goes to the first node if there's no leader, and else to the latest leader" {
   var simulation = Simulation(3, seed: 1)
-  expect simulation.latest_leader() == 0
+  expect simulation.latest_leader() is none and simulation.default_node() == 0
   for command in [
     Command.campaign(2),
     :wait(30),
@@ -148,7 +148,7 @@ test "a client goes to the first node if there's no leader, and else to the late
     simulation.run(command)
   }
 
-  expect simulation.hosts[2].node.role is :leader(_) and simulation.latest_leader() == 1
+  expect simulation.hosts[2].node.role is :leader(_) and simulation.default_node() == 1
 }
 
 test "a client goes to the latest leader that's up, or else the first node that's up, or else n1" {
@@ -172,7 +172,7 @@ test "a client goes to the latest leader that's up, or else the first node that'
     (:crash(4), 0),
   ] {
     simulation.run(command)
-    expect simulation.latest_leader() == next
+    expect simulation.default_node() == next
   }
 }
 
