@@ -1,6 +1,7 @@
 // Checks the reports of drawn scripts. Those of scripts that are written out are in src/reports/.
 import random
 import ./drawn { Faults, random_nodes, random_script }
+import ./names { node_names }
 import ./printout { read_report }
 import ./simulation { Command }
 import ./table_audit { audit_table }
@@ -35,7 +36,7 @@ test "through any faults, a list that's too short gives the run that `probe all`
     seed,
   )
   unremarked = short.replace(", and probes every node, as the list is too short\n", "\n")
-  expect unremarked.replace("probe {timeline.node_names(nodes)}\n", "probe every node\n") == all
+  expect unremarked.replace("probe {node_names(nodes)}\n", "probe every node\n") == all
 }
 
 test "most drawn scripts with crashes lose, refuse, answer and acknowledge something" {

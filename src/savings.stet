@@ -1,10 +1,9 @@
 // Reports what each check cost, and how many messages its lookups saved by sharing it.
 import unicode
 import ./checks { CheckId }
+import ./names { check_name, node_name, node_names }
 import ./quorum { NodeId }
-import ./script { node_name }
 import ./simulation { Record }
-import ./timeline { check_name, node_names }
 import ./traffic { Traffic }
 
 // A request to the leader, and the grant that comes back.

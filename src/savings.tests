@@ -1,5 +1,6 @@
 import random
 import ./drawn { Faults, random_commands, random_nodes, random_steady_network, refused_service }
+import ./script
 import ./simulation { Command, Simulation }
 
 fn run(commands: Str, size: Size = 5, seed: Int = 1) -> Simulation {

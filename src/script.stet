@@ -38,8 +38,6 @@ pub table Problem   | message: Str {
   control_character | "a name or an address can't have a control character in it"
 }
 
-pub fn node_name(id: NodeId) -> Text { "n{id + 1}" }
-
 spec fn lookups_in(commands: [Command]) -> Int {
   commands.sum(command => if command is :look_up(_, _, count) { count } else { 0 })
 }

@@ -1,11 +1,11 @@
 // Tells the story of a run: each answer and the check behind it, and what was left waiting.
-import ./checks { CheckId, Ticket }
+import ./checks { Ticket }
 import ./durations { Millis, TimeRange }
 import ./entries { Position, Registration }
+import ./names { check_name, node_name, node_names }
 import ./network { Condition }
 import ./node { Answer, Event }
 import ./quorum { NodeId }
-import ./script { node_name }
 import ./simulation { Happening, Record, Setting }
 
 // A burst of lookups would fill the screen, so equal lines are printed once, with a count.
@@ -151,7 +151,3 @@ fn describe_range(range: TimeRange) -> Text {
   TimeRange { shortest, longest } = range
   if shortest == longest { "{shortest}ms" } else { "{shortest}ms to {longest}ms" }
 }
-
-pub fn check_name(check: CheckId) -> Text { "{check.term}.{check.number}" }
-
-pub fn node_names(nodes: [NodeId]) -> Text { nodes.map(node_name).join(" ") }
