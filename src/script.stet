@@ -42,26 +42,27 @@ spec fn lookups_in(commands: [Command]) -> Int {
   commands.sum(command => if command is :look_up(_, _, count) { count } else { 0 })
 }
 
+// The script as far as it has been read.
+type Reader { script: Script = Script {}, is_at_start: Bool = true, lookups: Int = 0 }
+  claim @lookups == lookups_in(@script.commands)
+  claim @script.cluster_size <= max_nodes and @lookups <= max_lookups
+
 pub fn parse(text: Str) -> Script {
   // No script that's over a limit gets to run.
   claim if succeeds {
     result.cluster_size <= 10_001 and lookups_in(result.commands) <= 10_000_000
   }
 
-  var script = Script {}, is_first = true, lookups = 0
+  var reader = Reader {}
   for index, line in text.lines() {
-    invariant lookups == lookups_in(script.commands) and lookups <= max_lookups
-
     words = words_before_comment(line)
     if words.is_empty() { continue }
-    script.add(words[0], words[1..], is_first, edit lookups) catch problem {
+    reader.read_line(words[0], words[1..]) catch problem {
       fail Mistake { line_number: index + 1, problem }
     }
-
-    is_first = false
   }
 
-  script
+  reader.script
 }
 
 // Only a `#` that begins a word starts a comment, so that an address can have one in it.
@@ -71,19 +72,26 @@ fn words_before_comment(line: Str) -> List<Str> {
   words
 }
 
-// `lookups` counts those that the script has asked for so far.
-fn Script.add(edit self, verb: Str, words: [Str], is_first: Bool, edit lookups: Int) {
+fn Reader.read_line(edit self, verb: Str, words: [Str]) {
   if verb == "nodes" {
-    if not is_first { fail Problem.late_nodes }
+    if not @is_at_start { fail Problem.late_nodes }
     [count] = words else fail Problem.nodes_usage
-    @cluster_size = parse_count(count)
-    if @cluster_size > max_nodes { fail Problem.too_many_nodes }
+    @script.cluster_size = within_node_limit(parse_count(count))
   } else {
-    command = @parse_command(verb, words)
-    if command is :look_up(_, _, count) { lookups += count }
-    if lookups > max_lookups { fail Problem.too_many_lookups }
-    @commands.push(command)
+    command = @script.parse_command(verb, words)
+    if command is :look_up(_, _, count) { @lookups = within_lookup_limit(@lookups + count) }
+    @script.commands.push(command)
   }
+
+  @is_at_start = false
+}
+
+fn within_node_limit(nodes: Size) -> Size {
+  if nodes <= max_nodes { nodes } else { fail Problem.too_many_nodes }
+}
+
+fn within_lookup_limit(lookups: Int) -> Int {
+  if lookups <= max_lookups { lookups } else { fail Problem.too_many_lookups }
 }
 
 fn Script.parse_command(self, verb: Str, words: [Str]) -> Command {
@@ -155,7 +163,7 @@ fn Script.parse_one_node(self, words: [Str]) -> NodeId {
 fn Script.parse_node(self, name: Str) -> NodeId {
   claim if succeeds { result < @cluster_size }
 
-  number = number_between("n", name, "") else fail Problem.unknown_node
+  number = number_with_prefix(name, "n") else fail Problem.unknown_node
   if 1 <= number <= @cluster_size { number - 1 } else { fail Problem.unknown_node }
 }
 
@@ -182,13 +190,13 @@ fn parse_interval(words: [Str]) -> Interval {
 
 fn parse_percent(words: [Str]) -> Percent {
   [word] = words else fail Problem.bad_percent
-  number = number_between("", word, "%") else fail Problem.bad_percent
+  number = number_with_suffix(word, "%") else fail Problem.bad_percent
   Percent.of(number) else fail Problem.bad_percent
 }
 
 fn parse_time(word: Str) -> Millis {
-  if number_between("", word, "s") is some(seconds) { return seconds * 1000 }
-  number_between("", word, "ms") else fail Problem.bad_time
+  if number_with_suffix(word, "s") is some(seconds) { return seconds * 1000 }
+  number_with_suffix(word, "ms") else fail Problem.bad_time
 }
 
 // A count that's too large for a Size is still read, so that it's refused for going over its limit.
@@ -197,7 +205,12 @@ fn parse_count(word: Str) -> Size {
   fail Problem.bad_count
 }
 
-fn number_between(prefix: Str, word: Str, suffix: Str) -> Size? {
-  digits = try (try word.strip_prefix(prefix)).strip_suffix(suffix)
-  Size(try u32.of(try digits.parse_digits(10)))
+fn number_with_prefix(word: Str, prefix: Str) -> Size? {
+  parse_number(try word.strip_prefix(prefix))
 }
+
+fn number_with_suffix(word: Str, suffix: Str) -> Size? {
+  parse_number(try word.strip_suffix(suffix))
+}
+
+fn parse_number(digits: Str) -> Size? { Size(try u32.of(try digits.parse_digits(10))) }
