@@ -70,7 +70,7 @@ fn Timeline.tell(edit self, happening: Happening, at: Millis) -> Text {
       "{node_name(node)} refuses {describe_registration(registration)}, as it's down"
     :refused_lookup(node, service) =>
       "{node_name(node)} refuses a lookup for {service}, as it's down"
-    :set(setting) => "-- {describe_setting(setting)}"
+    :set(setting) => setting_line(setting)
   }
 }
 
@@ -127,23 +127,23 @@ fn describe_registration(registration: Registration) -> Text {
   "{registration.service} = {registration.address}"
 }
 
-fn describe_setting(setting: Setting) -> Text {
+fn setting_line(setting: Setting) -> Text {
   match setting {
-    :network(condition) => describe_condition(condition)
-    :heartbeat(interval) => "heartbeats come every {interval}ms"
-    :election(timeouts) => "nodes campaign after {describe_range(timeouts)} of silence"
-    :probe_list(:all) => "checks probe every node"
-    :probe_list(:only(nodes)) => "checks probe {node_names(nodes)}"
+    :network(condition) => condition_line(condition)
+    :heartbeat(interval) => "-- heartbeats come every {interval}ms"
+    :election(timeouts) => "-- nodes campaign after {describe_range(timeouts)} of silence"
+    :probe_list(:all) => "-- checks probe every node"
+    :probe_list(:only(nodes)) => "-- checks probe {node_names(nodes)}"
   }
 }
 
-fn describe_condition(condition: Condition) -> Text {
+fn condition_line(condition: Condition) -> Text {
   match condition {
-    :partition(sides) => "a partition isolates {sides.map(side => node_names(side)).join(" | ")}"
-    :heal => "the network heals"
-    :delay(delay) => "messages take {describe_range(delay)}"
-    :loss(percent) => "{percent}% of messages are lost"
-    :duplication(percent) => "{percent}% of messages arrive twice"
+    :partition(sides) => "-- a partition isolates {sides.map(side => node_names(side)).join(" | ")}"
+    :heal => "-- the network heals"
+    :delay(delay) => "-- messages take {describe_range(delay)}"
+    :loss(percent) => "-- {percent}% of messages are lost"
+    :duplication(percent) => "-- {percent}% of messages arrive twice"
   }
 }
 
