@@ -1,17 +1,21 @@
-// What's proved of a whole cluster, of any size, whose nodes obey src/rules.stet.
+// What's proved of a whole cluster, of any size, whose nodes obey src/rules.stet. The three rules
+// that SPEC.md asks for come first. The theorems about lookups, checks and the log follow them.
 //
 // A run is any sequence of steps. The network may lose, repeat, delay and reorder messages, and
 // timers may fire and nodes may crash at any time. A node that's down just takes no steps. All
-// that's assumed is that a message is only received by its addressee, after it was sent. The parts
-// prove, layer by layer, what each step preserves.
-part safety/elections, safety/logs, safety/succession, safety/commits, safety/grants
-part safety/leaders
-part safety/freshness
-part safety/tickets
-part safety/reports
-part safety/terms
-part safety/coverage
-part safety/durability, safety/origins
+// that's assumed is that a message is only received by its addressee, after it was sent.
+
+// What a run is.
+part safety/runs
+
+// The invariants that each step preserves, layer by layer, and then all together.
+part safety/elections, safety/logs, safety/succession, safety/commits, safety/grants, safety/leaders
+part safety/soundness
+
+// The lemmas behind particular theorems: those about lookups, then checks, then the log.
+part safety/freshness, safety/origins, safety/tickets
+part safety/reports, safety/coverage
+part safety/durability, safety/first_commits
 
 import ./checks { Check, CheckId, Grant }
 import ./entries { Entry, Position, Registration, latest_address, term_at }
@@ -26,190 +30,144 @@ import ./rules {
   spares_commits, checking, checked, latest_grant, losses_of,
 }
 
-pub spec data World {
-  nodes: List<Node>,
-  sent: List<Message> = [],
-  leaders: List<Node> = [],  // each state that a leader has been in, oldest first
-}
+// --- The three rules that SPEC.md asks for ---
 
-pub spec fn World.allows(self, step: Step) -> Bool {
-  id = step.before.id
-  id < @nodes.size
-    and identical(step.before, @nodes[id])
-    and is_allowed(step)
-    and if step.input is :receive(message) { message.to == id and @sent.has(message) }
-}
-
-pub spec fn World.after(self, step: Step) -> World {
-  if step.before.id >= @nodes.size { return self }
-  World {
-    nodes: @nodes.with_item_at(step.before.id, step.after),
-    sent: @sent + step.output.messages,
-    leaders: if leads(step.after) { @leaders + [step.after] } else { @leaders },
-  }
-}
-
-// The cluster as it stands before step number `time`.
-pub spec fn world_at(size: Size, run: [Step], time: Int) -> World {
-  claim result.nodes.size == size
-
-  if 0 < time <= run.size { return world_at(size, run, time - 1).after(run[time - 1]) }
-  World { nodes: new_nodes(size, size) }
-}
-
-spec fn new_nodes(count: Size, size: Size) -> [Node] {
-  claim result.size == count
-  claim every id in 0..count { identical(result[id], Node(id, size)) }
-
-  if count == 0 { [] } else { new_nodes(count - 1, size) + [Node(count - 1, size)] }
-}
-
-pub spec fn is_run(size: Size, run: [Step]) -> Bool {
-  every time in 0..run.size { world_at(size, run, time).allows(run[time]) }
-}
-
-// The cluster as it stands after the last step.
-pub spec fn world_after(size: Size, run: [Step]) -> World { world_at(size, run, run.size) }
-
-// This is how a driver shows that it makes a run, a step at a time.
-pub proof fn run_goes_on(size: Size, run: [Step], step: Step) {
-  require is_run(size, run), world_after(size, run).allows(step)
-  claim is_run(size, run + [step])
-  claim identical(world_after(size, run + [step]), world_after(size, run).after(step))
-}
-
-pub spec fn happens(run: [Step], time: Size, event: Event) -> Bool {
-  time < run.size and run[time].output.events.has(event)
-}
-
-// Step number `time` reports that this check starts, at this commit position.
-pub spec fn check_starts(run: [Step], time: Size, check: CheckId, index: Size) -> Bool {
-  time < run.size and run[time].reports_start(check, index)
-}
-
-// A lookup arrives at a node in step `asked`, and that node gives this answer in step `answered`.
-pub spec fn is_lookup(run: [Step], asked: Size, answered: Size, answer: Answer) -> Bool {
-  asked <= answered
-    and happens(run, asked, :asked(answer.lookup))
-    and happens(run, answered, :answered(answer))
-    and run[asked].before.id == run[answered].before.id
-}
-
-// No term has two leaders, even one after the other.
-pub proof fn one_leader_per_term(
-  size: Size,
-  run: [Step],
-  earlier: Size,
-  later: Size,
-  a: Size,
-  b: Size,
-) {
-  require is_run(size, run), earlier <= later <= run.size, a < size, b < size
-
-  spec first = world_at(size, run, earlier).nodes[a]
-  spec second = world_at(size, run, later).nodes[b]
-  claim if leads(first) and leads(second) and first.term == second.term { a == b }
-
-  always_sound(size, run, earlier)
-  always_sound(size, run, later)
-  run_keeps_wins(size, run, earlier, later, a, first.term)
-  one_winner(world_at(size, run, later), first.term, a, b)
-}
-
-// Once any node has committed an entry, no node ever commits another at that index.
-pub proof fn commits_are_final(
-  size: Size,
-  run: [Step],
-  earlier: Size,
-  later: Size,
-  a: Size,
-  b: Size,
-) {
-  require is_run(size, run), earlier <= later <= run.size, a < size, b < size
-
-  spec first = world_at(size, run, earlier).nodes[a]
-  spec second = world_at(size, run, later).nodes[b]
-  claim every i in 0..min(first.replica.committed, second.replica.committed) {
-    first.replica.log[i] == second.replica.log[i]
-  }
-
-  always_sound(size, run, earlier)
-  run_keeps_choices(size, run, earlier, later)
-  commits_agree(world_at(size, run, earlier), world_at(size, run, later), first, second)
-}
-
-// A node keeps each entry that it has committed, even after a crash has made it forget the commit.
-pub proof fn commits_outlast_crashes(
-  size: Size,
-  run: [Step],
-  earlier: Size,
-  later: Size,
-  id: Size,
-) {
-  require is_run(size, run), earlier <= later <= run.size, id < size
-
-  spec was = world_at(size, run, earlier).nodes[id].replica
-  claim was.log[..was.committed].is_prefix_of(world_at(size, run, later).nodes[id].replica.log)
-
-  run_keeps_commits(size, run, earlier, later, id)
-}
-
-// An acknowledged registration is never lost. From then on it's in the logs of a majority, of every
-// leader of that term or a later one, and of every node that has committed that far.
-pub proof fn acknowledgements_are_kept(
+// A lookup reflects every registration that was acknowledged before it began: its answer is the
+// service's latest address in a committed log that has that registration.
+pub proof fn lookups_reflect_acknowledgements(
   size: Size,
   run: [Step],
   acknowledged: Size,
   position: Position,
   registration: Registration,
-  later: Size,
+  asked: Size,
+  answered: Size,
+  answer: Answer,
 ) {
-  require is_run(size, run), acknowledged <= later <= run.size
-  require happens(run, acknowledged, :acknowledged(position, registration))
+  require is_run(size, run), is_lookup(run, asked, answered, answer)
+  require acknowledged <= asked, happens(run, acknowledged, :acknowledged(position, registration))
 
-  spec world = world_at(size, run, later)
-  claim most_nodes(size, id => world.keeps(id, position, registration))
-  claim every id, node in world.nodes {
-    if (leads(node) and node.term >= position.term) or node.replica.committed >= position.index {
-      world.keeps(id, position, registration)
+  spec replica = run[answered].before.replica
+  claim 1 <= position.index <= replica.applied
+    and replica.log[position.index - 1].change == :register(registration)
+    and answer.address == latest_address(replica.log[..replica.applied], answer.lookup.service)
+
+  // So nobody is given an old address. It's the acknowledged one, or one that was committed later.
+  claim if answer.lookup.service == registration.service {
+    any i in position.index - 1..replica.committed {
+      registers(replica.log[i], registration.service, answer.address)
     }
   }
 
-  step = run[acknowledged]
-  always_sound(size, run, acknowledged)
-  prove step.may_report(:acknowledged(position, registration))
-  acknowledged_is_chosen(world_at(size, run, acknowledged), step.before, position, registration)
-  run_keeps_choices(size, run, acknowledged, later)
-  majority_keeps(world, position, registration)
-  prove every id, node in world.nodes {
-    if leads(node) and node.term >= position.term { world.keeps(id, position, registration) }
-  } by {
-    later_leaders_agree(world, position, node.term)
+  answer_is_fresh(size, run, asked, answered, answer)
+  (leader, reader) = (run[acknowledged].before.id, run[answered].before.id)
+  commit_is_recorded(size, run, acknowledged, asked, leader)
+  commits_are_final(size, run, acknowledged, answered, leader, reader)
+  prove may_answer(run[answered].before, answer)
+  prove 1 <= position.index <= replica.applied
+  latest_is_no_older(replica.log[..replica.applied], position.index - 1, registration)
+}
+
+pub spec fn registers(entry: Entry, service: Text, address: Text?) -> Bool {
+  entry.change is :register(registration)
+    and registration.service == service
+    and address == registration.address
+}
+
+// A lookup never relies on a check that started before it arrived, or on a confirmation that was
+// sent before then.
+pub proof fn checks_follow_lookups(
+  size: Size,
+  run: [Step],
+  started: Size,
+  index: Size,
+  asked: Size,
+  answered: Size,
+  answer: Answer,
+) {
+  require is_run(size, run), is_lookup(run, asked, answered, answer)
+
+  spec check = answer.grant.check
+  claim not world_at(size, run, asked).has_started(check.term, check.number)
+  claim if check_starts(run, started, check, index) { asked < started }
+  claim every id in 0..size {
+    not world_at(size, run, asked).confirmed(id, check.term, check.number)
   }
 
-  prove every id, node in world.nodes {
-    if node.replica.committed >= position.index { world.keeps(id, position, registration) }
-  } by {
-    commits_are_final(size, run, acknowledged, later, step.before.id, id)
+  always_sound(size, run, asked)
+  answer_is_fresh(size, run, asked, answered, answer)
+  if started < asked and check_starts(run, started, check, index) {
+    stays_started(size, run, check, started, asked)
   }
 }
 
-pub spec fn World.keeps(self, id: Int, position: Position, registration: Registration) -> Bool {
-  @nodes.get(id) is some(node) and has_registration(node.replica.log, position, registration)
+// A leader starts no check and answers no lookup until it has reported a commit in its own term.
+pub proof fn new_leaders_wait(size: Size, run: [Step], time: Size, event: Event) {
+  require is_run(size, run), happens(run, time, event)
+
+  spec node = run[time].before
+  claim if leads(node) and event is :check_started(_, _, _) | :answered(_) {
+    was_established(run, time, node.id, node.term)
+  }
+
+  leaders_stay_announced(size, run, time)
 }
 
-// No message that has been sent, however late it arrives, asks a node to overwrite a committed
-// entry. A run has only steps that finished, so this is about the step that could come next. It's
-// why the panic in `Replica.merge` can't happen.
-pub proof fn messages_spare_commits(size: Size, run: [Step], message: Message) {
-  spec world = world_after(size, run)
+pub spec fn was_established(run: [Step], time: Int, id: Int, term: Int) -> Bool {
+  any earlier in 0..min(time, run.size) {
+    run[earlier].before.id == id and any event in run[earlier].output.events {
+      event is :established(position) and position.term == term
+    }
+  }
+}
 
-  require is_run(size, run), world.sent.has(message), message.to < size
+// --- Lookups and their answers ---
 
-  claim spares_commits(world.nodes[message.to], message)
+// An address never goes back once it has been seen, even if it's never acknowledged. A lookup is
+// answered from at least as much of the log as any answer that was given before it began.
+pub proof fn answers_never_go_back(
+  size: Size,
+  run: [Step],
+  seen: Size,
+  first: Answer,
+  asked: Size,
+  answered: Size,
+  second: Answer,
+) {
+  require is_run(size, run), is_lookup(run, asked, answered, second)
+  require seen <= asked, happens(run, seen, :answered(first))
+  claim first.applied <= second.applied
 
-  always_sound(size, run, run.size)
-  append_spares_commits(world, world.nodes[message.to], message)
+  answers_are_committed(size, run, seen, first)
+  commit_is_recorded(size, run, seen, asked, run[seen].before.id)
+  answer_is_fresh(size, run, asked, answered, second)
+}
+
+// Whether or not anything has been acknowledged, an answer comes from committed entries alone. So
+// nobody is given an address that a later leader could undo.
+pub proof fn answers_are_committed(size: Size, run: [Step], time: Size, answer: Answer) {
+  require is_run(size, run), happens(run, time, :answered(answer))
+
+  spec replica = run[time].before.replica
+  claim answer.applied <= replica.committed
+    and answer.address == latest_address(replica.log[..answer.applied], answer.lookup.service)
+}
+
+// Nobody is given an address that no client registered for that service.
+pub proof fn addresses_were_registered(size: Size, run: [Step], time: Size, answer: Answer) {
+  require is_run(size, run), happens(run, time, :answered(answer))
+  claim if answer.address is some(address) {
+    was_registered(run, time, Registration { service: answer.lookup.service, address })
+  }
+
+  replica = run[time].before.replica
+  entries_stay_genuine(size, run, time)
+  prove may_answer(run[time].before, answer)
+  latest_is_logged(replica.log[..replica.applied], answer.lookup.service)
+}
+
+pub spec fn was_registered(run: [Step], time: Int, registration: Registration) -> Bool {
+  any earlier in 0..min(time, run.size) { run[earlier].input == :register(registration) }
 }
 
 // Every answer is to a lookup that a client asked of that node, for that service. So the theorems
@@ -271,6 +229,49 @@ pub proof fn only_crashes_lose_lookups(size: Size, run: [Step], time: Size, look
     == (run[time].input is :crash and run[time].before.lookups.copies_of(lookup) > 0)
 }
 
+// --- Checks ---
+
+// No lookup is answered until a majority has confirmed its check, and the node has applied the log
+// as far as that check noted. Both the start and the majority have been reported by then.
+pub proof fn answers_are_checked(size: Size, run: [Step], time: Size, answer: Answer) {
+  require is_run(size, run), happens(run, time, :answered(answer))
+  claim world_at(size, run, time).is_confirmed(answer.grant.check)
+  claim was_started(run, time, answer.grant.check, answer.grant.index)
+  claim was_concluded(run, time, answer.grant.check)
+  claim run[time].before.replica.applied == answer.applied >= answer.grant.index
+
+  always_sound(size, run, time)
+  checks_stay_reported(size, run, time)
+  prove world_at(size, run, time).granted(run[time].before.id, answer.grant)
+}
+
+pub spec fn was_started(run: [Step], time: Int, check: CheckId, index: Size) -> Bool {
+  any started in 0..min(time, run.size) { check_starts(run, started, check, index) }
+}
+
+pub spec fn was_concluded(run: [Step], time: Int, check: CheckId) -> Bool {
+  any concluded in 0..min(time, run.size) { run[concluded].concludes(check) }
+}
+
+// The nodes that are reported to have confirmed a check are a majority, and each has sent its
+// confirmation of that check.
+pub proof fn majorities_are_real(
+  size: Size,
+  run: [Step],
+  time: Size,
+  check: CheckId,
+  majority: List<NodeId>,
+) {
+  require is_run(size, run), happens(run, time, :check_confirmed(check, majority))
+  claim names_most_nodes(majority, size)
+  claim every id in majority {
+    world_at(size, run, time).confirmed(id, check.term, check.number)
+  }
+
+  always_sound(size, run, time)
+  named_nodes_confirmed(world_at(size, run, time), run[time], check, majority)
+}
+
 // A check starts once, at a leader that has committed in its own term, and the position that's
 // reported is that leader's commit position. So a grant has the only position that its check noted.
 pub proof fn checks_start_once(
@@ -330,92 +331,109 @@ pub spec fn was_covered(run: [Step], time: Int, term: Int, reader: Int, ticket: 
   }
 }
 
-// The nodes that are reported to have confirmed a check are a majority, and each has sent its
-// confirmation of that check.
-pub proof fn majorities_are_real(
+// --- The log and its leaders ---
+
+// An acknowledged registration is never lost. From then on it's in the logs of a majority, of every
+// leader of that term or a later one, and of every node that has committed that far.
+pub proof fn acknowledgements_are_kept(
   size: Size,
   run: [Step],
-  time: Size,
-  check: CheckId,
-  majority: List<NodeId>,
+  acknowledged: Size,
+  position: Position,
+  registration: Registration,
+  later: Size,
 ) {
-  require is_run(size, run), happens(run, time, :check_confirmed(check, majority))
-  claim names_most_nodes(majority, size)
-  claim every id in majority {
-    world_at(size, run, time).confirmed(id, check.term, check.number)
-  }
+  require is_run(size, run), acknowledged <= later <= run.size
+  require happens(run, acknowledged, :acknowledged(position, registration))
 
-  always_sound(size, run, time)
-  named_nodes_confirmed(world_at(size, run, time), run[time], check, majority)
-}
-
-// No lookup is answered until a majority has confirmed its check, and the node has applied the log
-// as far as that check noted. Both the start and the majority have been reported by then.
-pub proof fn answers_are_checked(size: Size, run: [Step], time: Size, answer: Answer) {
-  require is_run(size, run), happens(run, time, :answered(answer))
-  claim world_at(size, run, time).is_confirmed(answer.grant.check)
-  claim was_started(run, time, answer.grant.check, answer.grant.index)
-  claim was_concluded(run, time, answer.grant.check)
-  claim run[time].before.replica.applied == answer.applied >= answer.grant.index
-
-  always_sound(size, run, time)
-  checks_stay_reported(size, run, time)
-  prove world_at(size, run, time).granted(run[time].before.id, answer.grant)
-}
-
-pub spec fn was_started(run: [Step], time: Int, check: CheckId, index: Size) -> Bool {
-  any started in 0..min(time, run.size) { check_starts(run, started, check, index) }
-}
-
-pub spec fn was_concluded(run: [Step], time: Int, check: CheckId) -> Bool {
-  any concluded in 0..min(time, run.size) { run[concluded].concludes(check) }
-}
-
-// A lookup never relies on a check that started before it arrived, or on a confirmation that was
-// sent before then.
-pub proof fn checks_follow_lookups(
-  size: Size,
-  run: [Step],
-  started: Size,
-  index: Size,
-  asked: Size,
-  answered: Size,
-  answer: Answer,
-) {
-  require is_run(size, run), is_lookup(run, asked, answered, answer)
-
-  spec check = answer.grant.check
-  claim not world_at(size, run, asked).has_started(check.term, check.number)
-  claim if check_starts(run, started, check, index) { asked < started }
-  claim every id in 0..size {
-    not world_at(size, run, asked).confirmed(id, check.term, check.number)
-  }
-
-  always_sound(size, run, asked)
-  answer_is_fresh(size, run, asked, answered, answer)
-  if started < asked and check_starts(run, started, check, index) {
-    stays_started(size, run, check, started, asked)
-  }
-}
-
-// A leader starts no check and answers no lookup until it has reported a commit in its own term.
-pub proof fn new_leaders_wait(size: Size, run: [Step], time: Size, event: Event) {
-  require is_run(size, run), happens(run, time, event)
-
-  spec node = run[time].before
-  claim if leads(node) and event is :check_started(_, _, _) | :answered(_) {
-    was_established(run, time, node.id, node.term)
-  }
-
-  leaders_stay_announced(size, run, time)
-}
-
-pub spec fn was_established(run: [Step], time: Int, id: Int, term: Int) -> Bool {
-  any earlier in 0..min(time, run.size) {
-    run[earlier].before.id == id and any event in run[earlier].output.events {
-      event is :established(position) and position.term == term
+  spec world = world_at(size, run, later)
+  claim most_nodes(size, id => world.keeps(id, position, registration))
+  claim every id, node in world.nodes {
+    if (leads(node) and node.term >= position.term) or node.replica.committed >= position.index {
+      world.keeps(id, position, registration)
     }
   }
+
+  step = run[acknowledged]
+  always_sound(size, run, acknowledged)
+  prove step.may_report(:acknowledged(position, registration))
+  acknowledged_is_chosen(world_at(size, run, acknowledged), step.before, position, registration)
+  run_keeps_choices(size, run, acknowledged, later)
+  majority_keeps(world, position, registration)
+  prove every id, node in world.nodes {
+    if leads(node) and node.term >= position.term { world.keeps(id, position, registration) }
+  } by {
+    later_leaders_agree(world, position, node.term)
+  }
+
+  prove every id, node in world.nodes {
+    if node.replica.committed >= position.index { world.keeps(id, position, registration) }
+  } by {
+    commits_are_final(size, run, acknowledged, later, step.before.id, id)
+  }
+}
+
+pub spec fn World.keeps(self, id: Int, position: Position, registration: Registration) -> Bool {
+  @nodes.get(id) is some(node) and has_registration(node.replica.log, position, registration)
+}
+
+// Once any node has committed an entry, no node ever commits another at that index.
+pub proof fn commits_are_final(
+  size: Size,
+  run: [Step],
+  earlier: Size,
+  later: Size,
+  a: Size,
+  b: Size,
+) {
+  require is_run(size, run), earlier <= later <= run.size, a < size, b < size
+
+  spec first = world_at(size, run, earlier).nodes[a]
+  spec second = world_at(size, run, later).nodes[b]
+  claim every i in 0..min(first.replica.committed, second.replica.committed) {
+    first.replica.log[i] == second.replica.log[i]
+  }
+
+  always_sound(size, run, earlier)
+  run_keeps_choices(size, run, earlier, later)
+  commits_agree(world_at(size, run, earlier), world_at(size, run, later), first, second)
+}
+
+// A node keeps each entry that it has committed, even after a crash has made it forget the commit.
+pub proof fn commits_outlast_crashes(
+  size: Size,
+  run: [Step],
+  earlier: Size,
+  later: Size,
+  id: Size,
+) {
+  require is_run(size, run), earlier <= later <= run.size, id < size
+
+  spec was = world_at(size, run, earlier).nodes[id].replica
+  claim was.log[..was.committed].is_prefix_of(world_at(size, run, later).nodes[id].replica.log)
+
+  run_keeps_commits(size, run, earlier, later, id)
+}
+
+// No term has two leaders, even one after the other.
+pub proof fn one_leader_per_term(
+  size: Size,
+  run: [Step],
+  earlier: Size,
+  later: Size,
+  a: Size,
+  b: Size,
+) {
+  require is_run(size, run), earlier <= later <= run.size, a < size, b < size
+
+  spec first = world_at(size, run, earlier).nodes[a]
+  spec second = world_at(size, run, later).nodes[b]
+  claim if leads(first) and leads(second) and first.term == second.term { a == b }
+
+  always_sound(size, run, earlier)
+  always_sound(size, run, later)
+  run_keeps_wins(size, run, earlier, later, a, first.term)
+  one_winner(world_at(size, run, later), first.term, a, b)
 }
 
 // When a leader reports that commit, it's of an entry of its own term, which a majority has stored.
@@ -431,116 +449,25 @@ pub proof fn first_commits_are_real(size: Size, run: [Step], time: Size, positio
   prove world_at(size, run, time + 1).is_chosen(position)
 }
 
-// A lookup reflects every registration that was acknowledged before it began: its answer is the
-// service's latest address in a committed log that has that registration.
-pub proof fn lookups_reflect_acknowledgements(
-  size: Size,
-  run: [Step],
-  acknowledged: Size,
-  position: Position,
-  registration: Registration,
-  asked: Size,
-  answered: Size,
-  answer: Answer,
-) {
-  require is_run(size, run), is_lookup(run, asked, answered, answer)
-  require acknowledged <= asked, happens(run, acknowledged, :acknowledged(position, registration))
+// --- What a driver needs, to show that it makes a run ---
 
-  spec replica = run[answered].before.replica
-  claim 1 <= position.index <= replica.applied
-    and replica.log[position.index - 1].change == :register(registration)
-    and answer.address == latest_address(replica.log[..replica.applied], answer.lookup.service)
-
-  // So nobody is given an old address. It's the acknowledged one, or one that was committed later.
-  claim if answer.lookup.service == registration.service {
-    any i in position.index - 1..replica.committed {
-      registers(replica.log[i], registration.service, answer.address)
-    }
-  }
-
-  answer_is_fresh(size, run, asked, answered, answer)
-  (leader, reader) = (run[acknowledged].before.id, run[answered].before.id)
-  commit_is_recorded(size, run, acknowledged, asked, leader)
-  commits_are_final(size, run, acknowledged, answered, leader, reader)
-  prove may_answer(run[answered].before, answer)
-  prove 1 <= position.index <= replica.applied
-  latest_is_no_older(replica.log[..replica.applied], position.index - 1, registration)
+// This is how a driver shows that it makes a run, a step at a time.
+pub proof fn run_goes_on(size: Size, run: [Step], step: Step) {
+  require is_run(size, run), world_after(size, run).allows(step)
+  claim is_run(size, run + [step])
+  claim identical(world_after(size, run + [step]), world_after(size, run).after(step))
 }
 
-// Whether or not anything has been acknowledged, an answer comes from committed entries alone. So
-// nobody is given an address that a later leader could undo.
-pub proof fn answers_are_committed(size: Size, run: [Step], time: Size, answer: Answer) {
-  require is_run(size, run), happens(run, time, :answered(answer))
+// No message that has been sent, however late it arrives, asks a node to overwrite a committed
+// entry. A run has only steps that finished, so this is about the step that could come next. It's
+// why the panic in `Replica.merge` can't happen.
+pub proof fn messages_spare_commits(size: Size, run: [Step], message: Message) {
+  spec world = world_after(size, run)
 
-  spec replica = run[time].before.replica
-  claim answer.applied <= replica.committed
-    and answer.address == latest_address(replica.log[..answer.applied], answer.lookup.service)
-}
+  require is_run(size, run), world.sent.has(message), message.to < size
 
-// Nor does an address go back once it has been seen, even if it's never acknowledged. A lookup is
-// answered from at least as much of the log as any answer that was given before it began.
-pub proof fn answers_never_go_back(
-  size: Size,
-  run: [Step],
-  seen: Size,
-  first: Answer,
-  asked: Size,
-  answered: Size,
-  second: Answer,
-) {
-  require is_run(size, run), is_lookup(run, asked, answered, second)
-  require seen <= asked, happens(run, seen, :answered(first))
-  claim first.applied <= second.applied
+  claim spares_commits(world.nodes[message.to], message)
 
-  answers_are_committed(size, run, seen, first)
-  commit_is_recorded(size, run, seen, asked, run[seen].before.id)
-  answer_is_fresh(size, run, asked, answered, second)
-}
-
-// Nobody is given an address that no client registered for that service.
-pub proof fn addresses_were_registered(size: Size, run: [Step], time: Size, answer: Answer) {
-  require is_run(size, run), happens(run, time, :answered(answer))
-  claim if answer.address is some(address) {
-    was_registered(run, time, Registration { service: answer.lookup.service, address })
-  }
-
-  replica = run[time].before.replica
-  entries_stay_genuine(size, run, time)
-  prove may_answer(run[time].before, answer)
-  latest_is_logged(replica.log[..replica.applied], answer.lookup.service)
-}
-
-pub spec fn was_registered(run: [Step], time: Int, registration: Registration) -> Bool {
-  any earlier in 0..min(time, run.size) { run[earlier].input == :register(registration) }
-}
-
-pub spec fn registers(entry: Entry, service: Text, address: Text?) -> Bool {
-  entry.change is :register(registration)
-    and registration.service == service
-    and address == registration.address
-}
-
-spec fn is_sound(world: World) -> Bool {
-  elections_are_sound(world)
-    and logs_are_sound(world)
-    and succession_is_sound(world)
-    and commits_are_sound(world)
-    and grants_are_sound(world)
-    and leaders_are_sound(world)
-}
-
-proof fn always_sound(size: Size, run: [Step], time: Int) {
-  require is_run(size, run), 0 <= time <= run.size
-  claim is_sound(world_at(size, run, time))
-
-  if time > 0 {
-    always_sound(size, run, time - 1)
-    (world, step) = (world_at(size, run, time - 1), run[time - 1])
-    elections_stay_sound(world, step)
-    logs_stay_sound(world, step)
-    succession_stays_sound(world, step)
-    commits_stay_sound(world, step)
-    grants_stay_sound(world, step)
-    leaders_stay_sound(world, step)
-  }
+  always_sound(size, run, run.size)
+  append_spares_commits(world, world.nodes[message.to], message)
 }
