@@ -30,18 +30,13 @@ They hold whichever nodes crash, even all at once, and whichever nodes `probe` l
 ## Other rules that a user would notice
 
 ### Clients
-- With no `at` and no leader that's up, a command goes to the lowest-numbered node that's up, or
-  else to n1.
-- A node that doesn't lead refuses a registration, and doesn't forward it. A refused registration is
-  in no list or total, whatever the reason was.
+- A refused registration is in no list or total, whether its node was down or didn't lead.
 - A registration is acknowledged when the leader that took it applies it. If that leader is deposed
   or crashes first, it's listed as never acknowledged, and may or may not have taken effect.
-- A lookup never times out. One that's still waiting at the end is listed as never answered, and the
-  exit code is 0.
+- A lookup never times out.
 - "Isn't registered" is an answer like any other, and needs a check.
 
 ### Elections
-- A cluster starts with no leader.
 - A leader that's cut off counts as a leader, even for `campaign`, until it hears of a later term. A
   follower that's cut off keeps campaigning, so its return forces an election.
 
@@ -69,6 +64,5 @@ They hold whichever nodes crash, even all at once, and whichever nodes `probe` l
 ### Scripts
 - A setting that's the same as before is still printed and carried out, so `election` starts the
   timers again. `probe` names its nodes even if it lists them all.
-- Timeouts that work badly together get no warning.
 - Only ASCII white space separates words, so a `#` after a no-break space starts no comment.
 - The number in a time has to fit in 32 bits, and every millisecond of a `wait` is simulated.

@@ -1,49 +1,106 @@
 # Reads That Skip the Log
 
-A service directory, replicated with Raft, that answers lookups without logging them. The leader
-notes its commit position, has a majority confirm that it still leads, and releases the waiting
-lookups once that position is applied. Lookups that arrive during a check share the next one, and
-followers borrow the leader's checks to answer from their own copies.
+This program simulates a service directory that's kept on several nodes. Clients register the
+address of a service, and look it up. You write a script of registrations, lookups and faults, and
+the program reports each answer, why it was safe to give, and how many messages it took. Use it to
+see how a cluster can answer lookups cheaply without ever giving an old address.
 
-The command runs a script on a simulated cluster. It prints each answer with the check that
-justified it, and the messages that batching saved.
+## How it works
+
+The nodes follow Raft. They elect a *leader*, and the others are its *followers*. Each election starts
+a new, numbered *term*. The leader writes each registration as an *entry* in a *log*, which it copies
+to the followers, and it sends them regular *heartbeats* so that they don't elect another. Once a
+majority of the nodes hold the entry, the leader *commits* it. The number of the last committed entry
+is the *commit position*. Each node *applies* the committed entries to its own copy of the directory,
+and the leader then *acknowledges* the registration to its client.
+
+A leader can't simply answer a lookup from its copy, because it may have been cut off and replaced
+without knowing it. Writing every lookup to the log would be safe, but would swamp the log. So the
+leader runs a *check*, which asks the other nodes whether it still leads:
+
+1. The leader notes its commit position.
+2. It sends a message, called a *probe*, to the other nodes.
+3. Once a majority, counting the leader, has confirmed that it still leads, the waiting lookups are
+   answered from a copy that has applied the log as far as the noted position.
+
+Lookups that arrive during a check share the next one, which is called *batching*. A follower
+*borrows* the leader's checks. It sends a *request*, gets the noted position back in a *grant*, and
+answers from its own copy.
 
 ## Running it
 
+Build the program, and give it a script, either as a file or on standard input.
+
     stet build
-    tmp/main examples/batching.txt            # 1,001 lookups share two checks
-    tmp/main examples/deposed.txt             # a leader is cut off while an address changes
-    tmp/main --seed 7 < examples/waiting.txt  # a new leader and a slow follower hold lookups
-    tmp/main examples/continents.txt          # a slow network, with timeouts to suit it
-    tmp/main examples/power.txt               # every node crashes at once
-    tmp/main examples/site.txt                # checks that stay at the main site cost half as much
+    tmp/main examples/first.txt
 
-The second prints this, among other lines. Check 2.1 is the first check of term 2.
+That script uses the default cluster of three nodes, which are named n1, n2 and n3.
 
-        70ms  n3 acknowledges api = 10.0.0.2
-        80ms  n1 is asked for api (10 times)
-        80ms  n1 starts check 1.1 at commit position 2
-       180ms  -- the network heals
-       205ms  n1 learns that term 1 is over, and steps down
-       225ms  n1 answers api = 10.0.0.2 [asked at 80ms, check 2.2, entry 4 applied] (10 times)
+    # Elect a leader, register an address, and ask a follower for it 100 times.
+    campaign n1
+    wait 20ms
+    register api 10.0.0.1
+    wait 20ms
+    lookup api at n2 times 100
+
+This is its whole report.
+
+    Timeline
+         0ms  n1 campaigns for term 1
+        10ms  n1 leads term 1
+        20ms  n1 logs api = 10.0.0.1 as entry 2
+        20ms  n1 commits entry 1 in its own term, and may now answer
+        30ms  n1 acknowledges api = 10.0.0.1
+        40ms  n2 is asked for api (100 times)
+        45ms  n1 starts check 1.1 at commit position 2
+        55ms  n1 has check 1.1 confirmed by n1 n2
+        60ms  n2 answers api = 10.0.0.1 [asked at 40ms, check 1.1, entry 2 applied] (100 times)
 
     Check  Leader  Position  Confirmed by  Messages  Lookups  Saved
-    1.1    n1             2  no majority         14        0      0
-    2.1    n3             4  n3 n4 n5             6      100    792
-    2.2    n3             4  n1 n2 n3             8       10     90
+    1.1    n1             2  n1 n2                4      100    594
 
-"Saved" is how many more messages it would take for each lookup to repeat its check alone, counting
-a request and a grant for each lookup at a follower. With faults, or with delays over a sixth of the
-time between heartbeats (8ms by default), it's an estimate, and can be out either way.
+    Answered 100 lookups with 1 check.
+    Lookups took 6 messages (4 for checks, 2 to borrow them).
+    Batching saved 594 of the 600 that they'd have taken.
+    Elections, entries and heartbeats took 96 messages.
 
-- It leaves out checks that answered nothing, and requests and grants that were sent again. With
-  three nodes and `delay 30ms`, ten lookups at a follower show 54 saved, and really save 72.
-- It supposes that each lookup's own check would have met the same faults as the shared one. If a
-  brief partition catches only the shared check, ten lookups can show 72 saved, and really save 32.
+The timeline says what each node did, and when. Entry 1 is an empty one, which a new leader has to
+commit before it may answer. Check 1.1 is the first check of term 1.
 
-The same script and seed always give the same run. The exit code is 1 for a mistake in the script, 2
-for a wrong option or a file that can't be read, 3 if output was lost, and 102 if memory ran out. A
-closed pipe gives 141.
+The table has a row for each check. This one took two probes and two replies, and n2 took two more
+messages to borrow it. One by one, the 100 lookups would have taken 600 messages, so batching saved
+594. If a run ends with work unfinished, the report lists it under "Never answered" and "Never
+acknowledged".
+
+**A cluster starts with no leader, so a `register` before the first election is refused.** Only a
+leader takes a registration, and a refused one isn't forwarded or tried again. So begin with
+`campaign` and a `wait`, as this script does, or wait for a node to time out and campaign by itself.
+A lookup that comes before the first election isn't refused, and waits for a leader.
+
+The same script and seed always give the same run. `--seed 7` chooses other election timeouts and
+network faults than the default seed, which is 1.
+
+The other scripts in examples/ each show one thing.
+
+| Script | What it shows |
+|-|-|
+| batching.txt | Two checks answer 1,001 lookups. |
+| deposed.txt | A leader is cut off while an address changes, and never gives the old one. |
+| waiting.txt | A new leader and a slow follower hold lookups back. |
+| power.txt | Every node crashes at once, and the acknowledged address survives. |
+| site.txt | Checks that stay at the main site cost half as much. |
+| continents.txt | A slow network answers, with timeouts that suit it. |
+
+### Exit codes
+
+| Code | What it means |
+|-|-|
+| 0 | The script ran, even if some lookups were never answered. |
+| 1 | The script has a mistake, so nothing ran. |
+| 2 | An option is wrong, or the file can't be read. |
+| 3 | Some output was lost. |
+| 102 | Memory ran out. |
+| 141 | The pipe that it was writing to was closed. |
 
 ## Scripts
 
@@ -69,6 +126,9 @@ comment, and elsewhere it's part of its word, as in `http://h/app#v2`. Time pass
 | `election 2s [to 4s]` | Sets the silence after which a node campaigns, and starts every node's timer again. Each timeout is drawn from the range. The default is 150ms to 300ms. |
 | `probe n1 n2 n3`, `probe all` | Has checks probe just these nodes, or every node, which is the default. |
 
+The latest leader is the one with the highest term. If no leader is up, a command with no `at` goes
+to the lowest-numbered node that's up, or else to n1.
+
 ### Limits
 
 A cluster may have at most 10,001 nodes. A script may ask for at most 10,000,000 lookups in all,
@@ -84,33 +144,13 @@ with 102, unless the operating system kills it first.
 
 A node that crashes keeps its term, its vote and its whole log. It forgets its role, who leads, its
 commit position, its addresses, and its checks, requests and grants. While it's down it does nothing,
-refuses its clients and misses the messages that arrive. A command with no `at` goes to a node that's
-up, if there is one. After a restart, a node learns the commit position and applies its log again, so
-a lookup there may wait for a heartbeat.
+refuses its clients and misses the messages that arrive. After a restart, a node learns the commit
+position and applies its log again, so a lookup there may wait for a heartbeat.
 
-In examples/power.txt, the power fails just after n1 has logged a registration. It prints this, among
-other lines.
-
-        30ms  n1 acknowledges api = 10.0.0.1
-        62ms  n1 logs db = 10.0.0.9 as entry 3
-        62ms  -- n1 crashes
-        62ms  -- n2 crashes
-        62ms  n2 loses a lookup for api [asked at 60ms] (3 times)
-        62ms  -- n3 crashes
-        62ms  n1 refuses a lookup for api, as it's down (1,000 times)
-      5062ms  -- n1 restarts in term 1, with its log up to entry 3
-      5062ms  -- n2 restarts in term 1, with its log up to entry 2
-      5102ms  n1 answers api = 10.0.0.1 [asked at 5062ms, check 2.1, entry 4 applied]
-      5107ms  n2 answers db = 10.0.0.9 [asked at 5062ms, check 2.1, entry 4 applied]
-
-    Never acknowledged
-        62ms  db = 10.0.0.9 at n1
-
-    Answered 2 lookups with 1 check.
-    Crashes cost 1,003 lookups (3 lost, 1,000 refused).
-
-The acknowledged address survives, as it must. The other was never acknowledged, but took effect all
-the same. Lost and refused lookups aren't listed as never answered, and save nothing.
+In examples/power.txt, the power fails at every node just after n1 has logged a second registration.
+The first, which was acknowledged, survives, as it must. The second is listed as never acknowledged,
+but takes effect all the same. The totals say that the crashes cost 1,003 lookups, of which 3 were
+lost and 1,000 refused. Those aren't listed as never answered, and save nothing.
 
 ### Choosing the nodes to probe
 
@@ -119,27 +159,23 @@ nodes, and still confirms its own check for free, listed or not. The others stil
 and heartbeats, and borrow checks. The list outlasts crashes and changes of leader.
 
 examples/site.txt asks five nodes for 100 lookups, and does so again after `probe n1 n2 n3`. The
-second check takes 4 messages in place of 8.
+second check takes 4 messages in place of 8. That saving shows under "Messages". "Saved" is still
+what batching saved, so it falls too.
 
-    Check  Leader  Position  Confirmed by  Messages  Lookups  Saved
-    1.1    n1             2  n1 n2 n3             8      100    990
-    1.2    n1             2  n1 n2 n3             4      100    594
+**A list needs a spare node if lookups are to go on while a listed node is down.** Say that n1 leads
+five nodes, and n2 is down or cut off. After `probe n1 n2 n3`, a check can't get its three
+confirmations, though n4 and n5 could have given them. Its lookups wait until n2 is back, or the list
+is changed. After `probe n1 n2 n3 n4`, they're answered as usual.
 
-The list's saving shows under "Messages". "Saved" is still what batching saved, so it falls too.
-
-- The price is that a check may wait for a listed node that's down or cut off, though the other nodes
-  could have made a majority. Its lookups wait until that node is back, or the list is changed.
 - Each `probe` replaces the last, and sends nothing. A running check keeps its confirmations, and those
   on their way, and uses the new list when its probes are next sent again.
 - A list is too short if the listed nodes and the leader make no majority, whatever confirmations a
-  check already has. It isn't refused. While it's too short, probes go to every node that hasn't
-  confirmed the check, as after `probe all`. So on five nodes, `probe n1 n2` saves nothing while n1
-  leads, but is followed while n3 does.
-
-A check that starts while the list is too short says so. Nothing more is printed for a check if the
-list changes while it runs.
-
-        30ms  n1 starts check 1.1 at commit position 1, and probes every node, as the list is too short
+  check already has. A listed node counts even if it's down or cut off. Such a list isn't refused.
+  While it's too short, probes go to every node that hasn't confirmed the check, as after `probe all`.
+  So on five nodes, `probe n1 n2` saves nothing while n1 leads, but is followed while n3 does.
+- If a check starts while the list is too short, its line in the timeline ends in "and probes every
+  node, as the list is too short". Nothing more is printed for a check if the list changes while it
+  runs.
 
 ### Choosing the timeouts
 
@@ -164,19 +200,42 @@ follower has one request out at a time, so a lookup may wait six delays for an e
 more for its own. A leader's lookup can take four. The run still stops one second after the last
 line, so end with a `wait` if the answers need longer.
 
-Use `campaign` to get a first leader without waiting for a timeout. Settings that work badly together
-are allowed. They can waste messages or leave lookups unanswered, but never give an old address.
+Settings that work badly together are allowed, with no warning. They can waste messages or leave
+lookups unanswered, but never give an old address.
 
-## What's proved
+### How far to trust "Saved"
 
-These rules hold in every run of the command, whatever its script and seed. That means any number of
-nodes, any timing, any loss, repetition or reordering of messages, any probe lists, and any crashes,
-even of every node at once.
+"Saved" is how many more messages it would take for each lookup to repeat its check alone, counting
+a request and a grant for each lookup at a follower. With faults, or with delays over a sixth of the
+time between heartbeats (8ms by default), it's an estimate, and can be out either way.
+
+- It leaves out checks that answered nothing, and requests and grants that were sent again. With
+  three nodes and `delay 30ms`, ten lookups at a follower show 54 saved, and really save 72.
+- It supposes that each lookup's own check would have met the same faults as the shared one. If a
+  brief partition catches only the shared check, ten lookups can show 72 saved, and really save 32.
+
+## What's proved, and what's only tested
+
+These three rules matter most, and they're proved.
+
+1. **A lookup never gets an old address.** It reflects every registration that was acknowledged before
+   it began, so it gets that address or one that was committed later, whichever node answers.
+2. **A lookup never relies on a check that started before it arrived,** or on a confirmation that was
+   sent before then. That holds even when messages are sent again, or the node has restarted.
+3. **A new leader answers no lookup until it has committed an entry in its own term,** and starts no
+   check until then either.
+
+They hold in every run of the command, whatever its script and seed. That means any number of nodes,
+any timing, any loss, repetition or reordering of messages, any probe lists, and any crashes, even of
+every node at once.
+
+Three main things are only tested: that lookups do get answered once the faults end, that a script
+is read and carried out as it's written, and that the printed report, with its "Saved", is right.
+
+### What else is proved
 
 **Lookups**
 
-- A lookup reflects every registration that was acknowledged before it began. It gets that address
-  or one that was committed later, whichever node answers.
 - Once an address has been given in an answer, no lookup that begins later gets an older one.
 - Every address that's given is committed, and is one that a client registered for that service.
 - Every answer is to a lookup that was asked at that node, for that service.
@@ -188,9 +247,6 @@ even of every node at once.
 
 - No lookup is answered until a majority has confirmed its check, and the node has applied the log
   as far as that check noted.
-- A lookup never relies on a check that started, or a confirmation that was sent, before it arrived.
-  That holds even when messages are sent again, or the node has restarted.
-- A new leader starts no check and answers no lookup until it has committed an entry in its own term.
 - A leader starts a check only if it covers a lookup that no earlier check of that term covered. The
   check may still answer nothing, as when it fails or its lookups are lost in a crash.
 - A check starts once, and notes its leader's commit position. The nodes that it names are a
@@ -224,7 +280,7 @@ even of every node at once.
 
 ### Where the proofs stop
 
-- They say what never happens, and not that anything does. A cluster that never answered would meet
+- The proofs say what never happens, and not that anything does. A cluster that never answered would meet
   them.
 - Apart from the two rules on scripts, they start at what a node is told to do. Reading the script
   and carrying it out are only tested. That includes accepting a script that's within the limits,
@@ -273,14 +329,31 @@ even of every node at once.
 
 ## Where things are
 
+**The program**
+
+- src/main.stet is the command. src/script.stet reads a script, and src/report.stet plays it.
 - src/node.stet and src/node/ are a node, with no clock or network. Start at src/node/reads.stet.
-- src/checks.stet batches a leader's checks and keeps its latest grants, and src/lookups.stet holds a
-  node's waiting lookups.
-- src/network.stet and src/simulation.stet run the cluster, and src/traffic.stet counts its messages.
-- src/script.stet reads the input, and src/timeline.stet and src/savings.stet write the report.
+- src/checks.stet batches a leader's checks and keeps its latest grants, src/probe_list.stet chooses
+  whom they probe, and src/lookups.stet holds a node's waiting lookups.
+- src/entries.stet and src/replica.stet are the log and the directory, src/messages.stet is what
+  nodes say to each other, and src/quorum.stet counts a majority.
+- src/simulation.stet runs the cluster on src/network.stet, with the times in src/durations.stet, and
+  src/traffic.stet counts its messages.
+- src/timeline.stet and src/savings.stet write the report, with the names in src/names.stet.
+
+**The proofs**
+
 - src/rules.stet and src/rules/ say what a node may do, and src/probing.stet says where a check's
   probes have to go. src/node.stet is proved to obey both.
-- src/safety.stet has the theorems that follow from the rules, and src/safety/ has their lemmas.
-  src/simulation.stet proves that they apply to every run of the command.
-- src/drawn.tests draws runs with faults and crashes. src/audit.tests checks their events, and
-  src/timeline_audit.tests and src/table_audit.tests check what's printed.
+- src/safety.stet has the theorems that follow from the rules, with the three main ones first.
+  src/safety/ defines a run and has their lemmas, and src/simulation.stet proves that they apply to
+  every run of the command.
+
+**The tests**
+
+- A module's tests are in it, or beside it in a .tests file of the same name.
+- src/reports/ has scripts with the reports that they should give, in a file for each subject.
+- src/drawn.tests draws runs with faults. src/audit.tests checks their events. src/printout.tests
+  reads their reports back, for src/timeline_audit.tests and src/table_audit.tests to check.
+- src/bench.tests delivers messages by hand, for the tests of a node.
+- The scripts in test/ run the built program, mostly on very large inputs.

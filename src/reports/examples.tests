@@ -5,9 +5,20 @@ import ../report { report_of }
 const batching: Str = embed "../../examples/batching.txt"
 const continents: Str = embed "../../examples/continents.txt"
 const deposed: Str = embed "../../examples/deposed.txt"
+const first: Str = embed "../../examples/first.txt"
 const power: Str = embed "../../examples/power.txt"
 const site: Str = embed "../../examples/site.txt"
 const waiting: Str = embed "../../examples/waiting.txt"
+const readme: Str = embed "../../README.md"
+
+fn indented(text: Str) -> Text {
+  text.lines().map(line => if line.is_empty() { "\n" } else { "    {line}\n" }).join("")
+}
+
+test "README.md shows its first script, and that script's whole report" {
+  expect readme.contains("\n\n{indented(first)}\n")
+  expect readme.contains("\n\n{indented(report_of(first))}\n")
+}
 
 test "a thousand lookups that miss one check share the next" {
   // 999 lookups are spared a check's 8 messages, and 299 + 199 are spared the 2 that borrow it.
